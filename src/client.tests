@@ -1,0 +1,39 @@
+// A DNS client for tests, which shares no code with the server.
+import cursor
+
+pub const a: u16 = 1
+pub const soa: u16 = 6
+pub const mx: u16 = 15
+pub const txt: u16 = 16
+
+pub fn query(name: Str, type_code: u16) -> List<u8> {
+  var bytes: List<u8> = [0x12, 0x34, 1, 0, 0, 1, 0, 0, 0, 0, 0, 0]
+  for label in name.split('.') {
+    bytes.push(u8(label.size))
+    bytes.extend(label)
+  }
+
+  bytes.push(0)
+  bytes.put_be16(type_code)
+  bytes.put_be16(1)
+  bytes
+}
+
+// Returns a reply's address or text, or else the usual name of its outcome, such as NXDOMAIN.
+pub fn summary(reply: [u8]) -> Text {
+  status = reply[3] & 15
+  if status != 0 {
+    return ["FORMERR", "SERVFAIL", "NXDOMAIN", "NOTIMP", "REFUSED"][status - 1]
+  }
+
+  if reply.be16(6) == 0 { return "NODATA" }
+
+  var input = cursor.new(reply[12..])
+  _ = input.bytes_until(0)
+  _ = input.bytes(6)  // the rest of the question, and the record's owner
+  type_code = input.be16()
+  _ = input.bytes(6)  // the class and the TTL
+  body = input.bytes(input.be16())
+  if type_code == a { return body.map(byte => "{byte}").join(".") }
+  if type_code == txt { body[1..][..body[0]].utf8_lossy() } else { "type {type_code}" }
+}

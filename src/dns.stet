@@ -1,0 +1,163 @@
+// The part of the DNS wire format (RFC 1035) that a blocklist needs: one question in, and at most
+// one record out.
+import cursor { Cursor }
+
+pub const max_name_size = 255  // on the wire, with each label's length and the final zero
+pub const max_label_size = 63
+pub const internet_class: u16 = 1
+
+const header_size = 12
+const response_flag: u16 = 0x8000
+const opcode_mask: u16 = 0x7800
+const authoritative_flag: u16 = 0x0400
+const recursion_desired_flag: u16 = 0x0100
+const pointer_flag: u16 = 0xc000
+
+pub table RecordType | code: u16 {
+  a                  | 1
+  soa                | 6
+  txt                | 16
+  everything         | 255
+}
+
+pub table Status  | code: u16 | is_authoritative: Bool {
+  ok              | 0         | true
+  malformed       | 1         | false
+  no_such_name    | 3         | true
+  not_implemented | 4         | false
+  refused         | 5         | false
+}
+
+// The labels keep the sender's case, since resolvers vary it and check that it comes back.
+pub data Question { labels: List<List<u8>>, type_code: u16, class_code: u16 }
+
+// Returns none for a type that a blocklist never has.
+pub fn Question.record_type(self) -> RecordType? {
+  RecordType.all.first_where(record_type => record_type.code == @type_code)
+}
+
+// An `soa` belongs to the zone, which is the question's name without its first `depth` labels.
+pub type Record = a(u32) | txt(Text) | soa(depth: Size)
+
+// `authority` tells a resolver how long it may remember that there was no `record` (RFC 2308).
+pub data Answer {
+  status: Status,
+  record: Record? = none,
+  authority: Record? = none,
+  ttl_seconds: u32 = 0,
+}
+
+data Header { id: u16, flags: u16 }
+
+// Returns the reply to a datagram, or none if it should get no reply.
+pub fn reply_to(datagram: [u8], answer: fn(Question) -> Answer) -> List<u8>? {
+  if datagram.size < header_size { return none }
+  header = Header { id: try datagram.be16(0), flags: try datagram.be16(2) }
+
+  // Two servers that replied to each other's replies would never stop.
+  if (header.flags & response_flag) != 0 { return none }
+  if (header.flags & opcode_mask) != 0 {
+    return encode(header, none, Answer { status: :not_implemented })
+  }
+
+  question = read_question(datagram[4..]) catch _ {
+    return encode(header, none, Answer { status: :malformed })
+  }
+
+  encode(header, question, answer(question))
+}
+
+type Malformed {}
+
+// `bytes` begins with the header's four counts.
+fn read_question(bytes: [u8]) -> Question {
+  var input = cursor.new(bytes)
+  if input.be16() != 1 { fail Malformed {} }
+  _ = input.bytes(6)
+  labels = read_name(edit input)
+  Question { labels, type_code: input.be16(), class_code: input.be16() }
+}
+
+// A question has no earlier name to point to, so a compression pointer is malformed.
+fn read_name(edit input: Cursor) -> List<List<u8>> {
+  var labels = List<List<u8>>(), name_size = 1
+  loop {
+    size = Int(input.u8())
+    if size == 0 { return labels }
+    name_size += 1 + size
+    if size > max_label_size or name_size > max_name_size { fail Malformed {} }
+    labels.push(input.bytes(size))
+  }
+}
+
+fn encode(header: Header, question: Question?, answer: Answer) -> List<u8> {
+  echoed_flags = header.flags & (opcode_mask | recursion_desired_flag)
+  authority_flag: u16 = if answer.status.is_authoritative { authoritative_flag } else { 0 }
+  var out = List<u8>()
+  out.put_be16(header.id)
+  out.put_be16(response_flag | echoed_flags | authority_flag | answer.status.code)
+  out.put_be16(count_of(question))
+  out.put_be16(count_of(answer.record))
+  out.put_be16(count_of(answer.authority))
+  out.put_be16(0)
+
+  asked = question else return out
+  for label in asked.labels { put_string(edit out, label) }
+  out.push(0)
+  out.put_be16(asked.type_code)
+  out.put_be16(asked.class_code)
+  if answer.record is some(record) { put_record(edit out, asked, record, answer.ttl_seconds) }
+  if answer.authority is some(record) { put_record(edit out, asked, record, answer.ttl_seconds) }
+  out
+}
+
+fn count_of<T>(item: T?) -> u16 {
+  if item is none { 0 } else { 1 }
+}
+
+fn put_string(edit out: List<u8>, bytes: [u8]) {
+  out.push(u8(bytes.size))
+  out.extend(bytes)
+}
+
+// Refers to the question's name, without its first `depth` labels.
+fn name_pointer(question: Question, depth: Size) -> u16 {
+  pointer_flag | u16(header_size + question.labels[..depth].sum(label => 1 + label.size))
+}
+
+fn put_record(edit out: List<u8>, question: Question, record: Record, ttl_seconds: u32) {
+  owner = name_pointer(question, if record is :soa(depth) { depth } else { 0 })
+  var body = List<u8>()
+  record_type: RecordType = match record {
+    :a(address) => {
+      body.put_be32(address)
+      :a
+    }
+    :txt(text) => {
+      put_string(edit body, text)
+      :txt
+    }
+    :soa(_) => {
+      put_soa(edit body, owner, ttl_seconds)
+      :soa
+    }
+  }
+
+  out.put_be16(owner)
+  out.put_be16(record_type.code)
+  out.put_be16(internet_class)
+  out.put_be32(ttl_seconds)
+  out.put_be16(u16(body.size))
+  out.extend(body)
+}
+
+// An SOA's serial, refresh, retry and expire. Only a zone transfer would use them.
+const transfer_fields: [u32; 4] = [1, 3600, 600, 86_400]
+
+fn put_soa(edit out: List<u8>, zone_pointer: u16, negative_ttl_seconds: u32) {
+  out.put_be16(zone_pointer)
+  put_string(edit out, "postmaster")
+  out.put_be16(zone_pointer)
+  for field in transfer_fields { out.put_be32(field) }
+  out.put_be32(negative_ttl_seconds)
+}
