@@ -1,0 +1,16 @@
+// What a complaint says.
+import addr { Addr }
+import time
+
+// A date in UTC, counted from the start of 1970.
+pub type Day = time.DayNumber
+
+// A listing's address is 127.0.0.`code`. `weight` is what a complaint weighs on its own date.
+pub table Category | code: u8 | weight: u16 {
+  spam             | 2        | 400
+  spamtrap         | 3        | 700
+  phishing         | 4        | 1500
+  malware          | 5        | 2000
+}
+
+pub data Complaint { day: Day, address: Addr, category: Category }

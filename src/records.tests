@@ -1,0 +1,33 @@
+const line = "complaint case#1 1970-01-11 192.0.2.1 spam"
+const complaint: Complaint = Complaint { day: 10, address: :v4(0xc000_0201), category: :spam }
+
+test "comments, blank lines, tabs and a Windows editor's marks are allowed" {
+  text = "\u{feff}# January\r\n\r\n  complaint\tcase#1  1970-01-11 192.0.2.1 spam  # from Ann\r\n"
+  expect parse(text).complaints == parse("{line}\r\n").complaints
+  expect parse(text).complaints.get("case#1") == complaint
+  expect parse("").complaints.size == 0
+}
+
+test "a complaint that's loaded twice is kept once, however its address is spelled" {
+  again = line.replace("192.0.2.1", each("192.0.2.1", "::ffff:192.0.2.1", "::FFFF:c000:201"))
+  expect parse("{line}\n{again}").complaints.values() == [complaint]
+}
+
+test "complaints that differ only in their ids are separate" {
+  expect parse("{line}\n{line.replace("#1", "#2")}").complaints.values() == [complaint, complaint]
+}
+
+test "a mistake is reported with its line" {
+  mistakes: List<(Text, Mistake)> = [
+    ("complain b 1970-01-11 192.0.2.1 spam", :unknown_line),
+    ("complaint 1970-01-11 192.0.2.1 spam", :unknown_line),
+    ("complaint b 1970-01-11 192.0.2.1 spam twice", :unknown_line),
+    ("complaint b 1970-02-30 192.0.2.1 spam", :bad_date),
+    ("complaint b 1970-01-11 192.0.2.0/24 spam", :bad_address),
+    ("complaint b 1970-01-11 192.0.2.1 rude", :bad_category),
+    ("complaint case#1 1970-01-12 192.0.2.1 spam", :reused_id),
+  ]
+  for (bad_line, mistake) in mistakes {
+    expect parse("{line}\n\n{bad_line}") fails BadLine { number: 3, mistake }
+  }
+}
