@@ -1,0 +1,31 @@
+fn history(entries: [(Day, Category)]) -> List<Complaint> {
+  entries.map(((day, category)) => Complaint { day, address: :v4(1), category })
+}
+
+test "it takes three fresh spam complaints to list an address" {
+  expect assess([], 100) is none
+  expect assess(history([(100, :spam), (100, :spam)]), 100) is none
+  expect assess(history([(100, :spam), (100, :spam), (100, :spam)]), 100)
+    == Offense { category: :spam, complaint_count: 3, weight: 1200, expiry: 103 }
+}
+
+test "a complaint loses weight with age, until the listing expires" {
+  malware = history([(100, :malware)])
+  fresh = Offense { category: :malware, complaint_count: 1, weight: 2000, expiry: 108 }
+  expect assess(malware, 100) == fresh
+  expect assess(malware, 107) == Offense { ..fresh, weight: 1000 }
+  expect assess(malware, 108) is none
+}
+
+test "complaints that have run out, or are dated in the future, aren't used" {
+  entries = history([(2_932_896, :malware), (1000, :phishing), (1001, :malware), (-719_528, :spam)])
+  expect assess(entries, 1000)
+    == Offense { category: :phishing, complaint_count: 1, weight: 1500, expiry: 1005 }
+}
+
+test "the category is the one that weighs most, or the more serious in a tie" {
+  spam = history([(100, :spam)])[0]
+  malware = history([(100, :malware)])
+  expect assess(List.filled(5, spam) + malware, 100)?.category == :malware
+  expect assess(List.filled(6, spam) + malware, 100)?.category == :spam
+}
