@@ -1,21 +1,35 @@
 // Decides what the blocklist says to each DNS question.
+import ./complaints { seconds_per_day }
 import ./dns { Answer, Question, Record }
+import ./explanations
+import ./live { Live }
 import ./zone as zones { Zone }
 
-const ttl_seconds: u32 = 300
+const max_ttl_seconds = 300
+const loopback_network: u32 = 0x7f00_0000
 
-// 127.0.0.2, which every blocklist lists so that clients can check that it works (RFC 5782).
-const test_address: u32 = 0x7f00_0002
+// Listings change at midnight, so a resolver mustn't keep an answer past it.
+fn ttl_seconds_at(now: Moment) -> u32 {
+  u32(min(max_ttl_seconds, seconds_per_day - 1 - now.seconds().floor_mod(seconds_per_day)))
+}
 
-pub fn answer(question: Question, zone: Zone) -> Answer {
+pub fn answer(question: Question, zone: Zone, now: Moment) -> Answer {
   depth = zone.depth_of(question.labels) else return Answer { status: :refused }
   if question.class_code != dns.internet_class { return Answer { status: :refused } }
 
   labels = question.labels[..depth]
-  is_listed = zones.address_of(labels)?.unmapped() == :v4(test_address)
+  ttl_seconds = ttl_seconds_at(now)
+  today = complaints.day_of(now)
+  listing = if zones.address_of(labels) is some(address) {
+    Live.look_up(address, today)
+  } else {
+    none
+  }
+
   record: Record? = match question.record_type() {
-    some(:a | :everything) if is_listed => :a(test_address)
-    some(:txt) if is_listed => :txt("test entry: 0 complaints; never expires")
+    some(:a | :everything) if listing is some(found) =>
+      :a(loopback_network + explanations.code(found))
+    some(:txt) if listing is some(found) => :txt(explanations.explain(found))
     some(:soa | :everything) if depth == 0 => :soa(depth)
     else => none
   }
@@ -23,7 +37,7 @@ pub fn answer(question: Question, zone: Zone) -> Answer {
   if record is not none { return Answer { status: :ok, record, ttl_seconds } }
 
   // A resolver takes "no such name" to cover every name below it too (RFC 8020).
-  name_exists = is_listed or zones.has_addresses_below(labels)
+  name_exists = listing is not none or zones.has_addresses_below(labels)
   Answer {
     status: if name_exists { :ok } else { :no_such_name },
     authority: :soa(depth),

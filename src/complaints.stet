@@ -14,3 +14,10 @@ pub table Category | code: u8 | weight: u16 {
 }
 
 pub data Complaint { day: Day, address: Addr, category: Category }
+
+pub const seconds_per_day = 86_400
+
+pub fn day_of(moment: Moment) -> Day {
+  Day.of(moment.seconds().floor_div(seconds_per_day))
+    else panic("the clock is in the years 0 to 9999")
+}

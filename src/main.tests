@@ -1,15 +1,30 @@
 // These tests run the real main on a simulated network and clock.
 import addr
+import time
 import server/scenarios { checkpoint, run_command, send_sigterm, udp_connect_to, write_bytes }
 import ./client
 
 with scenarios
 
-fn with_server(scenario: fn()) {
-  scenarios.run(main, settings: ["--listen", "127.0.0.1:8090", "--zone", "BL.example."], () => {
-    udp_connect_to("client", 8090)
-    scenario()
-  })
+const arguments = "--listen 127.0.0.1:8090 --zone BL.example. --records records.txt"
+
+// Runs `scenario` at noon on 2027-01-06, against a server whose file holds `contents`.
+fn with_server(contents: Str, scenario: fn()) {
+  scenarios.run(
+    main,
+    settings: arguments.words().list(),
+    files: [("records.txt", contents)],
+    () => {
+      set_clock("2027-01-06T12:00:00Z")
+      udp_connect_to("client", 8090)
+      scenario()
+    },
+  )
+}
+
+fn set_clock(timestamp: Str) {
+  moment = time.parse(timestamp) else panic("not a timestamp")
+  scenarios.move_clock(moment - Moment.from_ms(checkpoint().at))
 }
 
 fn send(datagram: [u8]) -> List<u8> { write_bytes("client", datagram, 1s).bytes() }
@@ -27,7 +42,7 @@ fn look_up(address: Str) -> Text { ask(name_of(address)) }
 fn explain(address: Str) -> Text { ask(name_of(address), client.txt) }
 
 test "the standard test address is listed, in both families" {
-  with_server(() => {
+  with_server("", () => {
     expect ask("2.0.0.127.bl.EXAMPLE") == "127.0.0.2"
     expect look_up("::ffff:127.0.0.2") == "127.0.0.2"
     expect explain("127.0.0.2") == "test entry: 0 complaints; never expires"
@@ -38,7 +53,7 @@ test "the standard test address is listed, in both families" {
 }
 
 test "a name exists if an address could be below it" {
-  with_server(() => {
+  with_server("", () => {
     expect ask("bl.example", client.soa) == "type 6"
     for start in ["", "127.", "0.0.127.", "1.0.0.2.", "8.B.d.0.1.0.0.2."] {
       expect ask("{start}bl.example") == "NODATA"
@@ -51,7 +66,7 @@ test "a name exists if an address could be below it" {
 }
 
 test "other domains and classes are refused" {
-  with_server(() => {
+  with_server("", () => {
     expect ask("example") == "REFUSED"
     expect ask("2.0.0.127.xbl.example") == "REFUSED"
     var query = client.query("2.0.0.127.bl.example", client.a)
@@ -61,7 +76,7 @@ test "other domains and classes are refused" {
 }
 
 test "the server outlasts junk, and stops cleanly when it's told to" {
-  with_server(() => {
+  with_server("", () => {
     expect send([1, 2, 3]).is_empty()
     expect look_up("127.0.0.2") == "127.0.0.2"
     since = checkpoint()
@@ -73,8 +88,64 @@ test "the server outlasts junk, and stops cleanly when it's told to" {
 test "a zone has to be a domain, with room for an IPv6 address" {
   scenarios.run(main, autostart: false, () => {
     for name in ["a..b", ".", "a/b", "x".repeat(64), "x.".repeat(94) + "xx"] {
-      result = run_command("--listen 127.0.0.1:8090 --zone {name}")
+      result = run_command(arguments.replace("BL.example.", name))
       expect result.exit_code == 2 and result.stderr.contains("must be a domain")
     }
+  })
+}
+
+const one_of_each = """
+  complaint a1 2027-01-06 192.0.2.1 spam
+  complaint a2 2027-01-06 192.0.2.1 spam
+  complaint a3 2027-01-06 192.0.2.1 spam
+  complaint b1 2027-01-06 192.0.2.2 spamtrap
+  complaint b2 2027-01-06 192.0.2.2 spam
+  complaint c1 2027-01-06 2001:db8::a1 phishing
+  complaint d1 2027-01-06 192.0.2.4 malware
+  complaint e1 2027-01-06 192.0.2.5 spamtrap
+  complaint f1 2027-01-06 127.0.0.1 malware
+  """
+
+test "a listing has a category code and an explanation, which loading twice doesn't change" {
+  with_server("{one_of_each}\n".repeat(each(1, 2)), () => {
+    expect look_up("192.0.2.1") == "127.0.0.2"
+    expect look_up("192.0.2.2") == "127.0.0.3"
+    expect look_up("2001:db8::a1") == "127.0.0.4"
+    expect look_up("::ffff:192.0.2.4") == "127.0.0.5"
+    expect look_up("192.0.2.5") == "NXDOMAIN"
+    expect look_up("127.0.0.1") == "NXDOMAIN"
+    expect explain("192.0.2.1")
+      == "spam: 3 complaints (weight 1200, threshold 1000); expected to expire on 2027-01-09"
+    expect explain("192.0.2.4")
+      == "malware: 1 complaint (weight 2000, threshold 1000); expected to expire on 2027-01-14"
+    expect explain("192.0.2.5") == "NXDOMAIN"
+  })
+}
+
+fn ttl_of(address: Str) -> u32? {
+  reply = send(client.query(name_of(address), client.a))
+  reply.be32(reply.size - 10)
+}
+
+test "a listing ends as its expiry date begins, even in a resolver's cache" {
+  with_server(one_of_each, () => {
+    expect ttl_of("192.0.2.1") == 300
+    set_clock("2027-01-08T23:59:29.5Z")
+    expect ttl_of("192.0.2.1") == 30
+    expect look_up("192.0.2.1") == "127.0.0.2"
+    scenarios.wait(31s)
+    expect look_up("192.0.2.1") == "NXDOMAIN"
+
+    set_clock("2027-01-08T12:00:00Z")  // A clock that was wrong has been put back.
+    expect look_up("192.0.2.1") == "127.0.0.2"
+  })
+}
+
+test "the server doesn't start if its file is missing or has a mistake" {
+  scenarios.run(main, autostart: false, () => {
+    expect run_command(arguments).exit_code == 2
+    scenarios.write_file("records.txt", "\ncomplaint a1 yesterday 192.0.2.1 spam")
+    result = run_command(arguments)
+    expect result.exit_code == 2 and result.stderr.contains("line 2: the date must be")
   })
 }
