@@ -2,42 +2,61 @@
 import ./complaints { Category, Complaint, Day }
 
 pub const listing_weight = 1000
-const lifetime_days = 14
+
+// A complaint counts for `first_lifetime` days, and for `lifetime_per_repeat` more for each of the
+// `memory_days` before it on which its address drew a complaint.
+const first_lifetime = 14
+const lifetime_per_repeat = 7
+const max_lifetime = 84
+const memory_days = 180
+
+type Lifetime = Int where first_lifetime <= it <= max_lifetime
 
 // Why an address is listed. `expiry` is the first day on which it no longer is, unless more
 // complaints come.
 pub data Offense { category: Category, complaint_count: Int, weight: Int, expiry: Int }
 
-fn is_in_force(complaint: Complaint, today: Day) -> Bool {
-  complaint.day <= today < complaint.day + lifetime_days
+// A complaint with its lifetime, in days.
+data Strike { day: Day, category: Category, lifetime: Lifetime }
+
+// `complaint_days` is the dates of all the complaints about an address, each once. Only earlier
+// ones matter, so a complaint's lifetime doesn't change as time passes.
+fn lifetime_of(day: Day, complaint_days: [Day]) -> Lifetime {
+  repeats = complaint_days.count(earlier => day - memory_days <= earlier < day)
+  min(first_lifetime + lifetime_per_repeat * repeats, max_lifetime)
 }
 
-// A complaint's weight falls in a straight line, to nothing at the end of its lifetime.
-fn weight_on(complaint: Complaint, day: Int) -> Int {
-  end = complaint.day + lifetime_days
-  if complaint.day <= day < end {
-    Int(complaint.category.weight) * (end - day) / lifetime_days
-  } else {
-    0
+fn strikes_in_force(history: [Complaint], today: Day) -> List<Strike> {
+  complaint_days = Set.of(history.map(complaint => complaint.day)).into_list()
+  var strikes = List<Strike>()
+  for complaint in history {
+    Complaint { day, category, .. } = complaint
+    if not (day <= today < day + max_lifetime) { continue }
+    lifetime = lifetime_of(day, complaint_days)
+    if today < day + lifetime { strikes.push(Strike { day, category, lifetime }) }
   }
+
+  strikes
 }
 
-fn total_weight(complaints: [Complaint], day: Int) -> Int {
-  complaints.sum(complaint => weight_on(complaint, day))
+// The weight falls in a straight line, to nothing at the end of the lifetime.
+fn Strike.weight_on(self, day: Int) -> Int {
+  end = @day + @lifetime
+  if @day <= day < end { Int(@category.weight) * (end - day) / @lifetime } else { 0 }
 }
+
+fn total_weight(strikes: [Strike], day: Int) -> Int { strikes.sum(strike => strike.weight_on(day)) }
 
 // A tie goes to the more serious category.
-fn heaviest_category(complaints: [Complaint], today: Day) -> Category {
+fn heaviest_category(strikes: [Strike], today: Day) -> Category {
   Category.all.max_by(category => {
-    weight =
-      complaints.sum(each => if each.category == category { weight_on(each, today) } else { 0 })
-    (weight, category.weight)
+    (total_weight(strikes.filter(strike => strike.category == category), today), category.weight)
   }) else panic("there are categories")
 }
 
 // `history` is every complaint about one address. Returns none if they don't get it listed today.
 pub fn assess(history: [Complaint], today: Day) -> Offense? {
-  used = history.filter(complaint => is_in_force(complaint, today))
+  used = strikes_in_force(history, today)
   weight = total_weight(used, today)
   if weight < listing_weight { return none }
 

@@ -29,3 +29,24 @@ test "the category is the one that weighs most, or the more serious in a tie" {
   expect assess(List.filled(5, spam) + malware, 100)?.category == :malware
   expect assess(List.filled(6, spam) + malware, 100)?.category == :spam
 }
+
+// The number of days for which one malware complaint lists an address with these earlier ones.
+fn days_listed(earlier_days: [Day]) -> Int {
+  earlier = earlier_days.map(day => Complaint { day, address: :v4(1), category: :spam })
+  offense = assess(history([(1000, :malware)]) + earlier, 1000) else panic("it isn't listed")
+  expect offense.complaint_count == 1
+  offense.expiry - 1000
+}
+
+test "a repeat offender stays listed longer, up to a limit" {
+  expect days_listed([]) == 8
+  expect days_listed([900]) == 11
+  expect days_listed([900, 850]) == 15
+  expect days_listed(List.filled_by(each(10, 50), index => Day(850 + index))) == 43
+}
+
+test "one bad day is one repeat, and is forgotten after 180 days" {
+  expect days_listed([900, 900, 900]) == 11
+  expect days_listed([820]) == 11
+  expect days_listed([819]) == 8
+}
