@@ -24,7 +24,7 @@ fn find_offenders(records: Records, day: Day) -> Map<Addr, Offense> {
   histories = records.complaints.values().group_by(complaint => complaint.address)
   var offenders = Map<Addr, Offense>()
   for address, history in histories {
-    if address == never_listed { continue }
+    if address == never_listed or records.exemptions.covers(address) { continue }
     if offenses.assess(history, day) is some(offense) { offenders[address] = offense }
   }
 
@@ -33,6 +33,7 @@ fn find_offenders(records: Records, day: Day) -> Map<Addr, Offense> {
 
 pub fn Blocklist.look_up(self, sender: Addr) -> Listing? {
   address = sender.unmapped()
+  if @records.exemptions.covers(address) { return none }
   if address == always_listed { return :test_entry }
   :offender(try @offenders.get(address))
 }

@@ -149,3 +149,14 @@ test "the server doesn't start if its file is missing or has a mistake" {
     expect result.exit_code == 2 and result.stderr.contains("line 2: the date must be")
   })
 }
+
+test "an exemption wins, wherever it is in the file" {
+  exemptions = "exempt 192.0.2.0/30\nexempt 2001:db8::a1  # a partner\nexempt 127.0.0.2"
+  with_server(each("{exemptions}\n{one_of_each}", "{one_of_each}\n{exemptions}"), () => {
+    for address in ["192.0.2.1", "::ffff:192.0.2.2", "2001:db8::a1", "127.0.0.2"] {
+      expect look_up(address) == "NXDOMAIN" and explain(address) == "NXDOMAIN"
+    }
+
+    expect look_up("192.0.2.4") == "127.0.0.5"
+  })
+}

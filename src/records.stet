@@ -2,15 +2,20 @@
 import addr
 import time
 import ./complaints { Category, Complaint }
+import ./exemptions { Exemptions }
 
 // Complaints are kept by their ids, so none can be there twice.
-pub type Records { pub readonly complaints: Map<Text, Complaint> = Map() }
+pub type Records {
+  pub readonly complaints: Map<Text, Complaint> = Map(),
+  pub readonly exemptions: Exemptions = Exemptions(),
+}
 
 pub table Mistake | message: Str {
-  unknown_line    | "expected `complaint ID DATE ADDRESS CATEGORY`"
+  unknown_line    | "expected `complaint ID DATE ADDRESS CATEGORY` or `exempt NETWORK`"
   bad_date        | "the date must be a real one, written as YYYY-MM-DD"
   bad_address     | "the address must be a single IPv4 or IPv6 address"
   bad_category    | "the category must be spam, spamtrap, phishing or malware"
+  bad_network     | "expected an address, or a network with no bits set after its prefix"
   reused_id       | "an earlier line gives this id to a different complaint"
 }
 
@@ -48,6 +53,7 @@ fn Records.add_line(edit self, line: Str) fails Mistake {
     [] => {}
     ["complaint", id, date, address, category] =>
       @add_complaint(id, parse_complaint(date, address, category))
+    ["exempt", network] => @exemptions.add(addr.parse_net(network) else fail :bad_network)
     else => fail :unknown_line
   }
 }

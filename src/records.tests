@@ -25,6 +25,8 @@ test "a mistake is reported with its line" {
     ("complaint b 1970-02-30 192.0.2.1 spam", :bad_date),
     ("complaint b 1970-01-11 192.0.2.0/24 spam", :bad_address),
     ("complaint b 1970-01-11 192.0.2.1 rude", :bad_category),
+    ("exempt 192.0.2.1/24", :bad_network),
+    ("exempt 192.0.2.1 192.0.2.2", :unknown_line),
     ("complaint case#1 1970-01-12 192.0.2.1 spam", :reused_id),
   ]
   for (bad_line, mistake) in mistakes {

@@ -1,0 +1,30 @@
+// The addresses and networks that must never be listed.
+import addr { Addr, Net }
+
+// An IPv4 address is the last 32 bits of its IPv6 form, ::ffff:192.0.2.1.
+const mapped_prefix_length = 96
+
+// A search tries each prefix length that's in use, however many networks there are.
+pub type Exemptions { networks: Set<Net>, prefix_lengths: List<Int> }
+
+pub fn Exemptions.new() -> Exemptions { Exemptions { networks: Set(), prefix_lengths: [] } }
+
+pub fn Exemptions.add(edit self, network: Net) {
+  plain = unmapped(network)
+  _ = @prefix_lengths.push_unique(plain.prefix_length)
+  @networks.add(plain)
+}
+
+pub fn Exemptions.covers(self, address: Addr) -> Bool {
+  @prefix_lengths.any(length => {
+    Net.new(address.unmapped(), length) is some(network) and @networks.has(network)
+  })
+}
+
+// Returns the IPv4 network that a network such as ::ffff:192.0.2.0/120 stands for.
+fn unmapped(network: Net) -> Net {
+  first = network.first.unmapped()
+  if first == network.first { return network }
+  Net.new(first, network.prefix_length - mapped_prefix_length)
+    else panic("a network has no bits set after its prefix")
+}
