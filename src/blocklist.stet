@@ -1,6 +1,7 @@
 // Everything that's listed on one day, worked out in advance so that a lookup is quick.
-import addr { Addr }
+import addr { Addr, Net }
 import ./complaints { Day }
+import ./networks { Outbreak, network_of }
 import ./offenses { Offense }
 import ./records { Records }
 
@@ -8,32 +9,56 @@ import ./records { Records }
 const always_listed: Addr = :v4(0x7f00_0002)
 const never_listed: Addr = :v4(0x7f00_0001)
 
-pub type Listing = test_entry | offender(Offense)
+pub type Listing =
+  | test_entry
+  | offender(Offense, Outbreak?)  // for its own complaints, and perhaps with its network too
+  | neighbor(Outbreak)            // only with its network
 
 pub type Blocklist {
   pub readonly records: Frozen<Records>,
   pub readonly day: Day,
   offenders: Map<Addr, Offense>,
+  outbreaks: Map<Net, Outbreak>,
 }
 
 pub fn Blocklist.new(records: Frozen<Records>, day: Day) -> Blocklist {
-  Blocklist { records, day, offenders: find_offenders(records.value, day) }
+  offenders = find_offenders(records.value, day)
+  outbreaks = find_outbreaks(offenders)
+  Blocklist { records, day, offenders, outbreaks }
+}
+
+fn is_exempt(records: Records, address: Addr) -> Bool {
+  address == never_listed or records.exemptions.covers(address)
 }
 
 fn find_offenders(records: Records, day: Day) -> Map<Addr, Offense> {
   histories = records.complaints.values().group_by(complaint => complaint.address)
   var offenders = Map<Addr, Offense>()
   for address, history in histories {
-    if address == never_listed or records.exemptions.covers(address) { continue }
+    if is_exempt(records, address) { continue }
     if offenses.assess(history, day) is some(offense) { offenders[address] = offense }
   }
 
   offenders
 }
 
+fn find_outbreaks(offenders: Map<Addr, Offense>) -> Map<Net, Outbreak> {
+  var outbreaks = Map<Net, Outbreak>()
+  for network, members in offenders.entry_list().group_by(member => network_of(member.key)) {
+    if networks.assess(network, members.map(member => member.value)) is some(outbreak) {
+      outbreaks[network] = outbreak
+    }
+  }
+
+  outbreaks
+}
+
 pub fn Blocklist.look_up(self, sender: Addr) -> Listing? {
   address = sender.unmapped()
-  if @records.exemptions.covers(address) { return none }
+  if is_exempt(@records.value, address) { return none }
   if address == always_listed { return :test_entry }
-  :offender(try @offenders.get(address))
+
+  outbreak: Outbreak? = @outbreaks.get(network_of(address))
+  if @offenders.get(address) is some(offense) { return :offender(offense, outbreak) }
+  :neighbor(try outbreak)
 }

@@ -160,3 +160,70 @@ test "an exemption wins, wherever it is in the file" {
     expect look_up("192.0.2.4") == "127.0.0.5"
   })
 }
+
+// One complaint about each of `count` addresses, which begin with `prefix` and count up from 1.
+fn neighbors(prefix: Str, count: Size, category: Str = "malware") -> Text {
+  List
+    .filled_by(count, index => {
+      address = "{prefix}{index + 1}"
+      "complaint {category}-{address} 2027-01-06 {address} {category}\n"
+    })
+    .join("")
+}
+
+test "five listed addresses get their network listed, and nothing outside it" {
+  with_server(neighbors("192.0.2.", 5) + neighbors("2001:db8::", 5), () => {
+    for address in ["192.0.2.0", "::ffff:192.0.2.255", "2001:db8::ffff:0:0:0"] {
+      expect look_up(address) == "127.0.0.10"
+    }
+
+    for address in ["192.0.1.255", "192.0.3.0", "2001:db8:0:1::"] {
+      expect look_up(address) == "NXDOMAIN"
+    }
+
+    expect look_up("192.0.2.1") == "127.0.0.5"
+    expect explain("192.0.2.99")
+      == "network 192.0.2.0/24: 5 complaints about 5 listed addresses; expected to expire on 2027-01-14"
+  })
+}
+
+test "a fifth address doesn't count if it's exempt, unlisted or one of the other four" {
+  fifth = each(
+    "complaint x 2027-01-06 192.0.2.5 malware\nexempt 192.0.2.5",
+    "complaint x 2027-01-06 192.0.2.5 spam",
+    "complaint x 2027-01-06 ::ffff:192.0.2.4 malware",
+  )
+  with_server(neighbors("192.0.2.", 4) + fifth, () => {
+    expect look_up("192.0.2.99") == "NXDOMAIN"
+  })
+}
+
+test "no number of complaints about one address gets its neighbors listed" {
+  flood = List.filled_by(1000, id => "complaint {id} 2027-01-06 192.0.2.1 malware").join("\n")
+  with_server(flood, () => {
+    expect explain("192.0.2.1").starts_with("malware: 1000 complaints ")
+    expect look_up("192.0.2.2") == "NXDOMAIN"
+  })
+}
+
+test "an exempt address isn't listed inside a listed network" {
+  with_server(neighbors("192.0.2.", 6) + neighbors("127.0.0.1", 5) + "exempt 192.0.2.6", () => {
+    expect look_up("192.0.2.6") == "NXDOMAIN"
+    expect explain("192.0.2.7").contains(": 5 complaints about 5 listed addresses;")
+    expect look_up("127.0.0.1") == "NXDOMAIN" and look_up("127.0.0.3") == "127.0.0.10"
+  })
+}
+
+test "an offender's expiry allows for a network listing that outlasts its own" {
+  with_server(neighbors("192.0.2.", 5) + neighbors("192.0.2.9", 1, "phishing"), () => {
+    expect explain("192.0.2.91").split_text("; ").list() == [
+      "phishing: 1 complaint (weight 1500, threshold 1000)",
+      "network 192.0.2.0/24: 6 complaints about 6 listed addresses",
+      "expected to expire on 2027-01-14",
+    ]
+    set_clock("2027-01-13T23:59:00Z")
+    expect look_up("192.0.2.91") == "127.0.0.10"
+    set_clock("2027-01-14T00:00:00Z")
+    expect look_up("192.0.2.91") == "NXDOMAIN"
+  })
+}
