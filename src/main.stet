@@ -1,8 +1,10 @@
 // blocklist --listen HOST:PORT --zone DOMAIN --records FILE
 //
-// Answers mail servers' DNS blocklist lookups over UDP.
+// Answers mail servers' DNS blocklist lookups over UDP, and takes up changes to the file.
 
 import cli
+import cores
+import error
 import io
 import net
 import serving
@@ -19,6 +21,7 @@ import ./zone { Zone }
 
 const max_datagram_size = 4096
 const max_file_size = 128 << 20
+const reload_interval = 2s
 
 // Answers DNS blocklist lookups over UDP.
 data Options is cli.Cli {
@@ -27,14 +30,30 @@ data Options is cli.Cli {
   records: cli.File,    // the file of complaints and exemptions
 }
 
-fn load(file: Path) -> Blocklist {
+// A large file takes seconds to work through, so that's done on another thread.
+fn load(file: Path) -> Frozen<Blocklist> {
   text = io.read_text(file, max_file_size)
-  parsed = records.parse(text) catch bad_line {
+  today = complaints.day_of(Clock.now())
+  loaded = cores.compute(
+    () => Frozen.of(Blocklist(Frozen.of(records.parse(text)), today))
+  ) catch bad_line {
     reason = system.unquoted_line(bad_line.mistake.message)
     fail settings.invalid("--records", "line {bad_line.number}: {reason}")
   }
 
-  Blocklist(Frozen.of(parsed), complaints.day_of(Clock.now()))
+  loaded else fail error.other("the server is stopping")
+}
+
+fn follow_file_until_stopped(file: Path) {
+  tasks.cancel_when(
+    () => settings.on_reload(
+      [file],
+      reload_interval,
+      _ => load(file),
+      loaded => Live.replace(loaded),
+    ),
+    () => { _ = Signal.wait_for_term() },
+  )
 }
 
 data Datagram { sender: net.Peer, bytes: List<u8> }
@@ -70,7 +89,8 @@ fn main() -> u8 {
     return cli.report(e)
   }
 
-  blocklist = load(file.path()) catch e { return io.report(2, "blocklist: {e}") }
+  path = file.path()
+  blocklist = load(path) catch e { return io.report(2, "blocklist: {e}") }
   _serving = serving.begin()
   socket = net.listen_udp(listen.host, listen.port) catch e {
     return io.report(1, "blocklist: {e}")
@@ -80,7 +100,7 @@ fn main() -> u8 {
   Console.line("listening on {listen.line_with_port(port)}")
   with Live = live.Current { blocklist } {
     was_told_to_stop =
-      tasks.cancel_when(() => serve(socket, zone), () => { _ = Signal.wait_for_term() })
+      tasks.cancel_when(() => serve(socket, zone), () => follow_file_until_stopped(path))
     if was_told_to_stop { 0 } else { io.report(1, "blocklist: the socket failed") }
   }
 }

@@ -1,5 +1,6 @@
 // These tests run the real main on a simulated network and clock.
 import addr
+import tasks
 import time
 import server/scenarios { checkpoint, run_command, send_sigterm, udp_connect_to, write_bytes }
 import ./client
@@ -225,5 +226,65 @@ test "an offender's expiry allows for a network listing that outlasts its own" {
     expect look_up("192.0.2.91") == "127.0.0.10"
     set_clock("2027-01-14T00:00:00Z")
     expect look_up("192.0.2.91") == "NXDOMAIN"
+  })
+}
+
+test "changes to the file are taken up, and reading it again adds nothing" {
+  with_server(one_of_each, () => {
+    scenarios.reload_config([("records.txt", "{one_of_each}\nexempt 192.0.2.4")])
+    scenarios.wait(100ms)
+    expect look_up("192.0.2.4") == "NXDOMAIN"
+    expect explain("192.0.2.1").starts_with("spam: 3 complaints ")
+
+    scenarios.write_file("records.txt", "{one_of_each}\ncomplaint a4 2027-01-06 192.0.2.1 spam")
+    scenarios.wait(5s)
+    expect look_up("192.0.2.4") == "127.0.0.5"
+    expect explain("192.0.2.1").starts_with("spam: 4 complaints ")
+  })
+}
+
+type Mishap = mistyped | not_utf8 | emptied | removed
+
+test "the last good file stays in use, and keeps aging, until a bad one is mended" {
+  with_server(one_of_each, () => {
+    scenarios.wait(5s)
+    since = checkpoint()
+    match each(Mishap.all) {
+      :mistyped => scenarios.write_file("records.txt", "exempt 192.0.2.4\nexempt everyone")
+      :not_utf8 => scenarios.write_file("records.txt", [0xff])
+      :emptied => scenarios.write_file("records.txt", "")
+      :removed => scenarios.remove_file("records.txt")
+    }
+
+    scenarios.wait(5s)
+    expect since.was_logged("reload")
+    set_clock("2027-01-09T00:00:00Z")
+    expect look_up("192.0.2.4") == "127.0.0.5" and look_up("192.0.2.1") == "NXDOMAIN"
+
+    scenarios.write_file("records.txt", "# no complaints")
+    scenarios.wait(10s)
+    expect look_up("192.0.2.4") == "NXDOMAIN"
+  })
+}
+
+test "lookups that race with a reload and a new date see one whole file, and don't undo the reload" {
+  with_server(neighbors("192.0.2.", 6), () => {
+    for index in 0..3 { udp_connect_to("client-{index}", 8090) }
+    set_clock("2027-01-07T00:00:00Z")
+    simulate(only: [], () => {
+      _ = tasks.all(
+        () => scenarios.reload_config([
+          ("records.txt", neighbors("192.0.2.", 6) + "exempt 192.0.2.6"),
+        ]),
+        () => tasks.map_index(3, index => {
+          reply = write_bytes("client-{index}", client.query(name_of("192.0.2.99"), client.txt), 1s)
+          text = client.summary(reply.bytes())
+          expect [5, 6].any(count => text.contains(": {count} complaints about {count} listed"))
+        }),
+      )
+    })
+
+    scenarios.wait(1s)
+    expect look_up("192.0.2.6") == "NXDOMAIN"
   })
 }
