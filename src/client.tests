@@ -37,3 +37,11 @@ pub fn summary(reply: [u8]) -> Text {
   if type_code == a { return body.map(byte => "{byte}").join(".") }
   if type_code == txt { body[1..][..body[0]].utf8_lossy() } else { "type {type_code}" }
 }
+
+// Adds an EDNS record with a cookie, as resolvers do.
+pub fn with_edns(take bytes: List<u8>, version: u8 = 0) -> List<u8> {
+  bytes[11] = 1
+  bytes.extend([0, 0, 41, 16, 0, 0, version, 0x80, 0, 0, 12, 0, 10, 0, 8])
+  bytes.extend("a cookie")
+  bytes
+}

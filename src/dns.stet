@@ -13,6 +13,10 @@ const authoritative_flag: u16 = 0x0400
 const recursion_desired_flag: u16 = 0x0100
 const pointer_flag: u16 = 0xc000
 
+// EDNS (RFC 6891), which nearly every resolver offers.
+const edns_type_code: u16 = 41
+const edns_datagram_size: u16 = 1232
+
 pub table RecordType | code: u16 {
   a                  | 1
   soa                | 6
@@ -26,6 +30,7 @@ pub table Status  | code: u16 | is_authoritative: Bool {
   no_such_name    | 3         | true
   not_implemented | 4         | false
   refused         | 5         | false
+  bad_version     | 16        | false
 }
 
 // The labels keep the sender's case, since resolvers vary it and check that it comes back.
@@ -48,6 +53,7 @@ pub data Answer {
 }
 
 data Header { id: u16, flags: u16 }
+data Query { question: Question, edns_version: u8? }
 
 // Returns the reply to a datagram, or none if it should get no reply.
 pub fn reply_to(datagram: [u8], answer: fn(Question) -> Answer) -> List<u8>? {
@@ -60,22 +66,40 @@ pub fn reply_to(datagram: [u8], answer: fn(Question) -> Answer) -> List<u8>? {
     return encode(header, none, Answer { status: :not_implemented })
   }
 
-  question = read_question(datagram[4..]) catch _ {
+  query = read_query(datagram[4..]) catch _ {
     return encode(header, none, Answer { status: :malformed })
   }
 
-  encode(header, question, answer(question))
+  if query.edns_version is some(1..=255) {
+    return encode(header, query, Answer { status: :bad_version })
+  }
+
+  encode(header, query, answer(query.question))
 }
 
 type Malformed {}
 
 // `bytes` begins with the header's four counts.
-fn read_question(bytes: [u8]) -> Question {
+fn read_query(bytes: [u8]) -> Query {
   var input = cursor.new(bytes)
-  if input.be16() != 1 { fail Malformed {} }
-  _ = input.bytes(6)
+  counts = (input.be16(), input.be16(), input.be16(), input.be16())
+  (1, 0, 0, additional_count) = counts else fail Malformed {}
   labels = read_name(edit input)
-  Question { labels, type_code: input.be16(), class_code: input.be16() }
+  question = Question { labels, type_code: input.be16(), class_code: input.be16() }
+  match additional_count {
+    0 => Query { question, edns_version: none }
+    1 => Query { question, edns_version: read_edns_version(edit input) }
+    else => fail Malformed {}
+  }
+}
+
+fn read_edns_version(edit input: Cursor) -> u8 {
+  if input.u8() != 0 or input.be16() != edns_type_code { fail Malformed {} }
+  _ = input.bytes(3)  // a status, and the sender's size limit, which every reply is within
+  version = input.u8()
+  _ = input.be16()               // flags
+  _ = input.bytes(input.be16())  // options
+  version
 }
 
 // A question has no earlier name to point to, so a compression pointer is malformed.
@@ -90,25 +114,34 @@ fn read_name(edit input: Cursor) -> List<List<u8>> {
   }
 }
 
-fn encode(header: Header, question: Question?, answer: Answer) -> List<u8> {
+fn encode(header: Header, query: Query?, answer: Answer) -> List<u8> {
   echoed_flags = header.flags & (opcode_mask | recursion_desired_flag)
   authority_flag: u16 = if answer.status.is_authoritative { authoritative_flag } else { 0 }
   var out = List<u8>()
   out.put_be16(header.id)
-  out.put_be16(response_flag | echoed_flags | authority_flag | answer.status.code)
-  out.put_be16(count_of(question))
+  out.put_be16(response_flag | echoed_flags | authority_flag | (answer.status.code % 16))
+  out.put_be16(count_of(query))
   out.put_be16(count_of(answer.record))
   out.put_be16(count_of(answer.authority))
-  out.put_be16(0)
+  out.put_be16(count_of(query?.edns_version))
 
-  asked = question else return out
+  asked = query?.question else return out
   for label in asked.labels { put_string(edit out, label) }
   out.push(0)
   out.put_be16(asked.type_code)
   out.put_be16(asked.class_code)
   if answer.record is some(record) { put_record(edit out, asked, record, answer.ttl_seconds) }
   if answer.authority is some(record) { put_record(edit out, asked, record, answer.ttl_seconds) }
+  if query?.edns_version is not none { put_edns(edit out, answer.status) }
   out
+}
+
+fn put_edns(edit out: List<u8>, status: Status) {
+  out.push(0)  // an empty name
+  out.put_be16(edns_type_code)
+  out.put_be16(edns_datagram_size)
+  out.push(u8(status.code / 16))  // the part that doesn't fit in the header
+  out.grow_by(5, 0)               // version 0, with no flags or options
 }
 
 fn count_of<T>(item: T?) -> u16 {

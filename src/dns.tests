@@ -30,7 +30,8 @@ test "a negative reply has the zone's SOA" {
 }
 
 test "a query that's cut short is malformed, or ignored if it has no whole header" {
-  query = client.query("x.bl", client.a)
+  plain = client.query("x.bl", client.a)
+  query = each(plain, client.with_edns(plain))
   for size in 0..12 { expect reply(query[..size]) is none }
   for size in 12..query.size { expect reply(query[..size]) == format_error }
 }
@@ -56,4 +57,19 @@ test "the reply to a damaged query would itself be ignored" (damage: List<(u8, u
   var query = client.query("2.0.0.127.bl", client.a)
   for (at, byte) in damage { query[at % query.size] = byte }
   if reply(query) is some(bytes) { expect bytes[..2] == query[..2] and reply(bytes) is none }
+}
+
+test "a query with EDNS gets a reply with EDNS" {
+  bytes = reply(client.with_edns(client.query("x.bl", client.a))) else panic("no reply")
+  expect client.summary(bytes) == "127.0.0.2"
+  expect bytes.be16(10) == 1 and bytes.ends_with([0, 0, 41, 4, 208, 0, 0, 0, 0, 0, 0])
+}
+
+test "a later version of EDNS is rejected" {
+  expected: List<u8> = [
+    0x12, 0x34, 0x81, 0, 0, 1, 0, 0, 0, 0, 0, 1,
+    1, 'x', 2, 'b', 'l', 0, 0, 1, 0, 1,
+    0, 0, 41, 4, 208, 1, 0, 0, 0, 0, 0,
+  ]
+  expect reply(client.with_edns(client.query("x.bl", client.a), version: 1)) == expected
 }

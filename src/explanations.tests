@@ -1,0 +1,19 @@
+import addr
+import ./client
+import ./dns
+
+// The numbers are far beyond what the largest file can hold.
+test "the longest explanation, of the longest name, fits in a plain DNS datagram" {
+  count = 999_999_999
+  network = addr.parse_net("ffff:ffff:ffff:ffff::/64") else panic("not a network")
+  text = explain(
+    :offender(
+      Offense { category: :spamtrap, complaint_count: count, weight: count * 2000, expiry: 30_000 },
+      Outbreak { network, offender_count: count, complaint_count: count, expiry: 30_000 },
+    )
+  )
+  query = client.with_edns(client.query("x.".repeat(126) + "x", client.txt))
+  reply =
+    dns.reply_to(query, _ => dns.Answer { status: :ok, record: :txt(text) }) else panic("no reply")
+  expect reply.size <= 512 and client.summary(reply) == text
+}
