@@ -1,0 +1,115 @@
+#!/usr/bin/env python3
+"""Runs the built server on real sockets, with the largest file, damaged queries and a reload."""
+import datetime
+import ipaddress
+import itertools
+import os
+import random
+import signal
+import socket
+import struct
+import subprocess
+import time
+from concurrent.futures import ThreadPoolExecutor
+
+MAX_FILE_SIZE = 128 << 20
+TODAY = datetime.datetime.now(datetime.timezone.utc).date()
+COMMAND = [os.environ["PROGRAM"], "--listen", "127.0.0.1:0", "--zone", "bl.example",
+           "--records", "records.txt"]
+
+
+def write_largest_file():
+    """Gives a third of the complaints to one address, a third to one network, and scatters the
+    rest. Returns how many each third has."""
+    size = 0
+    with open("records.txt", "w") as file:
+        for count in itertools.count():
+            date = TODAY - datetime.timedelta(days=count % 10)
+            neighbor = f"2001:db8::{count >> 16:x}:{count & 0xffff:x}"
+            stranger = socket.inet_ntoa(struct.pack(">I", (10 << 24) + count * 256))
+            lines = (f"complaint a{count} {date} 192.0.2.1 malware\n"
+                     f"complaint b{count} {TODAY} {neighbor} phishing\n"
+                     f"complaint c{count} {TODAY} {stranger} malware\n")
+            if size + len(lines) > MAX_FILE_SIZE:
+                file.write("\n" * (MAX_FILE_SIZE - size))
+                return count
+            size += file.write(lines)
+
+
+def text_query(address):
+    labels = ipaddress.ip_address(address).reverse_pointer.split(".")[:-2] + ["bl", "example"]
+    name = b"".join(bytes([len(label)]) + label.encode() for label in labels)
+    return struct.pack(">6H", 7, 0, 1, 0, 0, 0) + name + struct.pack(">BHH", 0, 16, 1)
+
+
+def explain(port, address):
+    """Returns the address's explanation, or None if it isn't listed."""
+    query = text_query(address)
+    with socket.socket(type=socket.SOCK_DGRAM) as client:
+        client.settimeout(30)
+        client.connect(("127.0.0.1", port))
+        client.send(query)
+        reply = client.recv(512)
+    if reply[3] == 3:
+        return None
+    assert reply[:8] == struct.pack(">4H", 7, 0x8400, 1, 1), reply
+    return reply[len(query) + 13:].decode()
+
+
+def check_many_clients(port, count):
+    def check(_):
+        assert explain(port, "192.0.2.1").startswith(f"malware: {count} complaints ")
+        assert f": {count} complaints about {count} listed" in explain(port, "2001:db8::1:0:0")
+        assert explain(port, "10.0.1.0").startswith("malware: 1 complaint ")
+        assert explain(port, "192.0.2.2") is None
+
+    with ThreadPoolExecutor(20) as pool:
+        list(pool.map(check, range(1000)))
+
+
+def check_damaged_queries(port, vandal):
+    rng = random.Random(1)
+    for _ in range(400):
+        for _ in range(50):
+            query = bytearray(text_query(rng.choice(["192.0.2.1", "2001:db8::1"])))
+            for _ in range(rng.randint(1, 3)):
+                query[rng.randrange(len(query))] = rng.randrange(256)
+            size = rng.choice([len(query), rng.randrange(len(query)), rng.randrange(5000)])
+            vandal.sendto(query[:size].ljust(size, b"\0"), ("127.0.0.1", port))
+        assert explain(port, "127.0.0.2").startswith("test entry")
+
+
+def check_reload(server, port):
+    with open("records.new", "w") as file:
+        file.write(f"complaint a {TODAY} 192.0.2.1 malware\nexempt 192.0.2.1\n")
+    os.replace("records.new", "records.txt")
+    server.send_signal(signal.SIGHUP)
+    deadline = time.monotonic() + 90
+    while explain(port, "192.0.2.1") is not None:
+        assert time.monotonic() < deadline, "the new file wasn't taken up"
+        time.sleep(0.1)
+
+
+def main():
+    count = write_largest_file()
+    server = subprocess.Popen(COMMAND, stdout=subprocess.PIPE, text=True)
+    try:
+        port = int(server.stdout.readline().rpartition(":")[2])
+        check_many_clients(port, count)
+
+        # This stays open, so that no later client gets its port and the replies meant for it.
+        with socket.socket(type=socket.SOCK_DGRAM) as vandal:
+            check_damaged_queries(port, vandal)
+            check_reload(server, port)
+        server.terminate()
+        assert server.wait(30) == 0
+    finally:
+        server.kill()
+
+    with open("records.txt", "w") as file:
+        file.write("\n" * (MAX_FILE_SIZE + 1))
+    assert subprocess.run(COMMAND, timeout=60).returncode == 2
+
+
+if __name__ == "__main__":
+    main()
