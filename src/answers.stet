@@ -2,7 +2,7 @@
 import ./complaints { seconds_per_day }
 import ./dns { Answer, Question, Record }
 import ./explanations
-import ./live { Live }
+import ./live
 import ./zone as zones { Zone }
 
 const max_ttl_seconds = 300
@@ -21,7 +21,7 @@ pub fn answer(question: Question, zone: Zone, now: Moment) -> Answer {
   ttl_seconds = ttl_seconds_at(now)
   today = complaints.day_of(now)
   listing = if zones.address_of(labels) is some(address) {
-    Live.look_up(address, today)
+    live.blocklist_on(today).look_up(address)
   } else {
     none
   }

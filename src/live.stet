@@ -1,16 +1,23 @@
 // The blocklist that the server's tasks share.
-import addr { Addr }
-import ./blocklist { Blocklist, Listing }
+import serving
+import ./blocklist { Blocklist }
 import ./complaints { Day }
 
-pub shared port Live = Current { look_up, replace }
+pub shared port Live = Current { get, replace }
 
 pub data Current { blocklist: Frozen<Blocklist> }
 
-// The first lookup on a new date works out that day's listings, so no answer is ever a day old.
-pub fn Current.look_up(edit self, address: Addr, today: Day) -> Listing? {
-  if @blocklist.day != today { @blocklist = Frozen.of(Blocklist(@blocklist.records, today)) }
-  @blocklist.look_up(address)
-}
-
+pub fn Current.get(self) -> Frozen<Blocklist> { @blocklist }
 pub fn Current.replace(edit self, take blocklist: Frozen<Blocklist>) { @blocklist = blocklist }
+
+// The first lookup on a new date works out that day's listings, so no answer is ever a day old.
+// This mustn't wait between `get` and `replace`, or it could undo a reload.
+pub fn blocklist_on(today: Day) -> Frozen<Blocklist> {
+  claim result.day == today
+
+  latest = Live.get()
+  if latest.day == today { return latest }
+  fresh = serving.without_cpu_limit(() => Frozen.of(Blocklist(latest.records, today)))
+  Live.replace(fresh)
+  fresh
+}

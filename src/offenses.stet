@@ -19,15 +19,21 @@ pub data Offense { category: Category, complaint_count: Int, weight: Int, expiry
 // A complaint with its lifetime, in days.
 data Strike { day: Day, category: Category, lifetime: Lifetime }
 
-// `complaint_days` is the dates of all the complaints about an address, each once. Only earlier
-// ones matter, so a complaint's lifetime doesn't change as time passes.
+// The dates of an address's complaints, each once. Leaving out those that can't affect a complaint
+// that's in force today keeps the list short, however long the history is.
+fn recent_days(history: [Complaint], today: Day) -> List<Day> {
+  days = history.map(complaint => complaint.day)
+  Set.of(days.filter(day => today - max_lifetime - memory_days < day < today)).into_list()
+}
+
+// Only earlier days matter, so a complaint's lifetime doesn't change as time passes.
 fn lifetime_of(day: Day, complaint_days: [Day]) -> Lifetime {
   repeats = complaint_days.count(earlier => day - memory_days <= earlier < day)
   min(first_lifetime + lifetime_per_repeat * repeats, max_lifetime)
 }
 
 fn strikes_in_force(history: [Complaint], today: Day) -> List<Strike> {
-  complaint_days = Set.of(history.map(complaint => complaint.day)).into_list()
+  complaint_days = recent_days(history, today)
   var strikes = List<Strike>()
   for complaint in history {
     Complaint { day, category, .. } = complaint

@@ -50,3 +50,10 @@ test "one bad day is one repeat, and is forgotten after 180 days" {
   expect days_listed([820]) == 11
   expect days_listed([819]) == 8
 }
+
+test "the oldest day that matters still lengthens the oldest complaint in force" {
+  earlier_days: List<Day> = [820, 821, 822, 823, 824, 825, 826, 827, 828, 829, 1000]
+  entries = history(earlier_days.map(day => (day, Category.spam)))
+  expect assess(entries + history([(1083, :malware)]), 1083)?.complaint_count == 2
+  expect assess(entries + history([(1083, :malware)]), 1084)?.complaint_count == 1
+}
