@@ -54,6 +54,9 @@ fn find_outbreaks(offenders: Map<Addr, Offense>) -> Map<Net, Outbreak> {
 }
 
 pub fn Blocklist.look_up(self, sender: Addr) -> Listing? {
+  // An exempt address is never listed.
+  claim if @records.exemptions.covers(sender) { result is none }
+
   address = sender.unmapped()
   if is_exempt(@records.value, address) { return none }
   if address == always_listed { return :test_entry }

@@ -6,11 +6,27 @@ const mapped_prefix_length = 96
 
 // A search tries each prefix length that's in use, however many networks there are.
 pub type Exemptions { networks: Set<Net>, prefix_lengths: List<Int> }
+  claim every network in @networks { @prefix_lengths.has(network.prefix_length) }
 
-pub fn Exemptions.new() -> Exemptions { Exemptions { networks: Set(), prefix_lengths: [] } }
+pub fn Exemptions.new() -> Exemptions {
+  claim every address: Addr { not result.covers(address) }
+
+  Exemptions { networks: Set(), prefix_lengths: [] }
+}
 
 pub fn Exemptions.add(edit self, network: Net) {
+  proved require addr.is_network_start(network.first, network.prefix_length)
+  claim every address: Addr {
+    if network.contains(address) or (old self).covers(address) { @covers(address) }
+  }
+
   plain = unmapped(network)
+  prove every address: Addr {
+    if network.contains(address) { Net.new(address.unmapped(), plain.prefix_length) == plain }
+  } by {
+    masking_finds_network(network, plain, address)
+  }
+
   _ = @prefix_lengths.push_unique(plain.prefix_length)
   @networks.add(plain)
 }
@@ -27,4 +43,15 @@ fn unmapped(network: Net) -> Net {
   if first == network.first { return network }
   Net.new(first, network.prefix_length - mapped_prefix_length)
     else panic("a network has no bits set after its prefix")
+}
+
+// `covers` finds a network by clearing an address's last bits.
+proof fn masking_finds_network(network: Net, plain: Net, address: Addr) {
+  require addr.is_network_start(network.first, network.prefix_length)
+  require plain == unmapped(network)
+  claim if network.contains(address) {
+    Net.new(address.unmapped(), plain.prefix_length) == plain
+  } by {
+    cases network.first.unmapped() == network.first
+  }
 }

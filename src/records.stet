@@ -47,6 +47,13 @@ fn parse_complaint(date: Str, address: Str, category: Str) -> Complaint fails Mi
 }
 
 fn Records.add_line(edit self, line: Str) fails Mistake {
+  // No line undoes an earlier one.
+  claim every address: addr.Addr {
+    if (old @exemptions).covers(address) { @exemptions.covers(address) }
+  }
+
+  claim every id, complaint in old @complaints { @complaints.get(id) == complaint }
+
   words = line.words().list()
   comment_start = words.find_where(word => word.starts_with("#")) else words.size
   match words[..comment_start] {
