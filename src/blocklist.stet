@@ -1,6 +1,6 @@
 // Everything that's listed on one day, worked out in advance so that a lookup is quick.
 import addr { Addr, Net }
-import ./complaints { Day }
+import ./complaints { Complaint, Day }
 import ./networks { Outbreak, network_of }
 import ./offenses { Offense }
 import ./records { Records }
@@ -20,6 +20,33 @@ pub type Blocklist {
   offenders: Map<Addr, Offense>,
   outbreaks: Map<Net, Outbreak>,
 }
+  claim are_offenders(@offenders, @records.value, @day)
+  claim are_outbreaks(@outbreaks, @offenders)
+
+spec fn history_of(address: Addr, records: Records) -> [Complaint] {
+  records.complaints.values().filter(complaint => complaint.address == address)
+}
+
+// Each offender is judged on all the complaints about it, and on no others.
+spec fn are_offenders(offenders: Map<Addr, Offense>, records: Records, day: Day) -> Bool {
+  every address, offense in offenders {
+    not is_exempt(records, address)
+      and offenses.is_supported(offense, history_of(address, records), day)
+  }
+}
+
+spec fn are_outbreaks(outbreaks: Map<Net, Outbreak>, offenders: Map<Addr, Offense>) -> Bool {
+  every network, outbreak in outbreaks { is_outbreak(outbreak, network, offenders) }
+}
+
+// A listed network has at least five separate offenders, and its counts are exactly theirs.
+spec fn is_outbreak(outbreak: Outbreak, network: Net, offenders: Map<Addr, Offense>) -> Bool {
+  members = offenders.entry_list().filter(member => network_of(member.key) == network)
+  members.size >= 5
+    and outbreak.network == network
+    and outbreak.offender_count == members.size
+    and outbreak.complaint_count == members.sum(member => member.value.complaint_count)
+}
 
 pub fn Blocklist.new(records: Frozen<Records>, day: Day) -> Blocklist {
   offenders = find_offenders(records.value, day)
@@ -32,9 +59,13 @@ fn is_exempt(records: Records, address: Addr) -> Bool {
 }
 
 fn find_offenders(records: Records, day: Day) -> Map<Addr, Offense> {
+  claim are_offenders(result, records, day)
+
   histories = records.complaints.values().group_by(complaint => complaint.address)
   var offenders = Map<Addr, Offense>()
   for address, history in histories {
+    invariant are_offenders(offenders, records, day)
+
     if is_exempt(records, address) { continue }
     if offenses.assess(history, day) is some(offense) { offenders[address] = offense }
   }
@@ -43,8 +74,12 @@ fn find_offenders(records: Records, day: Day) -> Map<Addr, Offense> {
 }
 
 fn find_outbreaks(offenders: Map<Addr, Offense>) -> Map<Net, Outbreak> {
+  claim are_outbreaks(result, offenders)
+
   var outbreaks = Map<Net, Outbreak>()
   for network, members in offenders.entry_list().group_by(member => network_of(member.key)) {
+    invariant are_outbreaks(outbreaks, offenders)
+
     if networks.assess(network, members.map(member => member.value)) is some(outbreak) {
       outbreaks[network] = outbreak
     }
@@ -53,9 +88,34 @@ fn find_outbreaks(offenders: Map<Addr, Offense>) -> Map<Net, Outbreak> {
   outbreaks
 }
 
+spec fn is_only_accused(culprit: Addr, network: Net, records: Records) -> Bool {
+  every complaint in records.complaints.values() {
+    complaint.address == culprit or network_of(complaint.address) != network
+  }
+}
+
 pub fn Blocklist.look_up(self, sender: Addr) -> Listing? {
   // An exempt address is never listed.
   claim if @records.exemptions.covers(sender) { result is none }
+
+  // If every complaint in the sender's network is about one other address, it isn't listed.
+  claim every culprit: Addr {
+    if culprit != sender.unmapped()
+        and is_only_accused(culprit, network_of(sender.unmapped()), @records.value) {
+      result is none or sender.unmapped() == always_listed
+    }
+  } by {
+    lone_culprit_is_only_offender(self, culprit, network_of(sender.unmapped()))
+  }
+
+  // The evidence is about this sender, and its own network.
+  claim if result is some(:offender(offense, _)) {
+    offenses.is_supported(offense, history_of(sender.unmapped(), @records.value), @day)
+  }
+
+  claim if result is some(:offender(_, some(found)) | :neighbor(found)) {
+    is_outbreak(found, network_of(sender.unmapped()), @offenders)
+  }
 
   address = sender.unmapped()
   if is_exempt(@records.value, address) { return none }
@@ -64,4 +124,18 @@ pub fn Blocklist.look_up(self, sender: Addr) -> Listing? {
   outbreak: Outbreak? = @outbreaks.get(network_of(address))
   if @offenders.get(address) is some(offense) { return :offender(offense, outbreak) }
   :neighbor(try outbreak)
+}
+
+proof fn lone_culprit_is_only_offender(list: Blocklist, culprit: Addr, network: Net) {
+  require is_only_accused(culprit, network, list.records.value)
+  claim every address, _ in list.offenders { address == culprit or network_of(address) != network }
+  claim not list.outbreaks.has(network)
+
+  prove every address, _ in list.offenders { address == culprit or network_of(address) != network }
+
+  members = list.offenders.entry_list().filter(member => network_of(member.key) == network)
+  prove members.all_distinct(member => member.key)
+  prove every member in members { member.key == culprit }
+  prove if members.size > 1 { members[0].key == members[1].key }
+  prove members.size <= 1
 }

@@ -8,6 +8,8 @@ pub const min_offenders = 5
 pub data Outbreak { network: Net, offender_count: Int, complaint_count: Int, expiry: Int }
 
 pub fn network_of(address: Addr) -> Net {
+  claim never panics
+
   Net.new(address, if address is :v4(_) { 24 } else { 64 }) else panic("the prefix fits the family")
 }
 

@@ -1,4 +1,6 @@
 // Weighs the complaints about one address, to decide whether it's listed and until when.
+part offenses_spec
+
 import ./complaints { Category, Complaint, Day }
 
 pub const listing_weight = 1000
@@ -22,6 +24,11 @@ data Strike { day: Day, category: Category, lifetime: Lifetime }
 // The dates of an address's complaints, each once. Leaving out those that can't affect a complaint
 // that's in force today keeps the list short, however long the history is.
 fn recent_days(history: [Complaint], today: Day) -> List<Day> {
+  claim result.all_distinct(day => day)
+  claim every day in today - max_lifetime - memory_days + 1..today {
+    result.any(each => each == day) == history.any(complaint => complaint.day == day)
+  }
+
   days = history.map(complaint => complaint.day)
   Set.of(days.filter(day => today - max_lifetime - memory_days < day < today)).into_list()
 }
@@ -33,12 +40,31 @@ fn lifetime_of(day: Day, complaint_days: [Day]) -> Lifetime {
 }
 
 fn strikes_in_force(history: [Complaint], today: Day) -> List<Strike> {
+  claim result.size == history.count(complaint => share_of(complaint, history, today, today) > 0)
+  claim every later: Int {
+    if later >= today {
+      result.sum(strike => strike.weight_on(later)) == weight_of(history, today, later)
+    }
+  }
+
   complaint_days = recent_days(history, today)
   var strikes = List<Strike>()
-  for complaint in history {
+  for at, complaint in history {
+    invariant strikes.size == history[..at].count(each => share_of(each, history, today, today) > 0)
+    invariant every later: Int {
+      if later >= today {
+        strikes.sum(strike => strike.weight_on(later))
+          == history[..at].sum(each => share_of(each, history, today, later))
+      }
+    }
+
     Complaint { day, category, .. } = complaint
     if not (day <= today < day + max_lifetime) { continue }
     lifetime = lifetime_of(day, complaint_days)
+    prove lifetime == lifetime_in(history, day) by {
+      dates_count_bad_days(complaint_days, history, day - memory_days, day)
+    }
+
     if today < day + lifetime { strikes.push(Strike { day, category, lifetime }) }
   }
 
@@ -47,6 +73,9 @@ fn strikes_in_force(history: [Complaint], today: Day) -> List<Strike> {
 
 // The weight falls in a straight line, to nothing at the end of the lifetime.
 fn Strike.weight_on(self, day: Int) -> Int {
+  claim result == faded(@category, day - @day, @lifetime)
+  claim never panics
+
   end = @day + @lifetime
   if @day <= day < end { Int(@category.weight) * (end - day) / @lifetime } else { 0 }
 }
@@ -62,6 +91,9 @@ fn heaviest_category(strikes: [Strike], today: Day) -> Category {
 
 // `history` is every complaint about one address. Returns none if they don't get it listed today.
 pub fn assess(history: [Complaint], today: Day) -> Offense? {
+  claim (result is not none) == (weight_of(history, today, today) >= 1000)
+  claim if result is some(offense) { is_supported(offense, history, today) }
+
   used = strikes_in_force(history, today)
   weight = total_weight(used, today)
   if weight < listing_weight { return none }

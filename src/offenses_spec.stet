@@ -1,0 +1,69 @@
+// The rules for weighing complaints, stated plainly for the claims in offenses.stet.
+part of offenses
+
+// The number of days in `first..end` on which the address drew a complaint.
+spec fn bad_days(history: [Complaint], first: Int, end: Int) -> Int {
+  range_list(first, end).count(day => history.any(complaint => complaint.day == day))
+}
+
+spec fn lifetime_in(history: [Complaint], day: Int) -> Int {
+  opaque
+
+  claim 14 <= result <= 84
+
+  min(14 + 7 * bad_days(history, day - 180, day), 84)
+}
+
+spec fn faded(category: Category, age: Int, lifetime: Int) -> Int {
+  opaque
+
+  claim if lifetime <= 84 and 0 <= age < lifetime { result > 0 }
+  claim 0 <= age < lifetime or result == 0
+
+  if 0 <= age < lifetime { category.weight * (lifetime - age) / lifetime } else { 0 }
+}
+
+// What a complaint in `history` weighs on `day`. One that's dated after today isn't known yet.
+spec fn share_of(complaint: Complaint, history: [Complaint], today: Day, day: Int) -> Int {
+  if complaint.day > today { return 0 }
+  faded(complaint.category, day - complaint.day, lifetime_in(history, complaint.day))
+}
+
+spec fn weight_of(history: [Complaint], today: Day, day: Int) -> Int {
+  history.sum(complaint => share_of(complaint, history, today, day))
+}
+
+// The count is of just the complaints that add to the weight, and the expiry is the first day on
+// which they weigh too little.
+pub spec fn is_supported(offense: Offense, history: [Complaint], today: Day) -> Bool {
+  history.size > 0
+    and offense.weight == weight_of(history, today, today)
+    and offense.complaint_count
+      == history.count(complaint => share_of(complaint, history, today, today) > 0)
+    and offense.expiry > today
+    and (every day in today..offense.expiry { weight_of(history, today, day) >= 1000 })
+    and weight_of(history, today, offense.expiry) < 1000
+}
+
+// Counting a list of dates with no repeats comes to the same as going through the calendar.
+proof fn dates_count_bad_days(days: [Day], history: [Complaint], first: Int, end: Int) {
+  require first <= end, days.all_distinct(day => day)
+  require every day in first..end {
+    days.any(each => each == day) == history.any(complaint => complaint.day == day)
+  }
+
+  claim days.count(day => first <= day < end) == bad_days(history, first, end)
+  decreases end - first
+
+  if first < end {
+    dates_count_bad_days(days, history, first, end - 1)
+    date_counts_once(days, end - 1)
+    prove days.count(day => first <= day < end)
+      == days.count(day => first <= day < end - 1) + days.count(day => day == end - 1)
+  }
+}
+
+proof fn date_counts_once(days: [Day], wanted: Int) {
+  require days.all_distinct(day => day)
+  claim days.count(day => day == wanted) == Int(days.any(day => day == wanted))
+}
