@@ -39,13 +39,16 @@ spec fn are_outbreaks(outbreaks: Map<Net, Outbreak>, offenders: Map<Addr, Offens
   every network, outbreak in outbreaks { is_outbreak(outbreak, network, offenders) }
 }
 
-// A listed network has at least five separate offenders, and its counts are exactly theirs.
+// A listed network has at least five separate offenders, and its counts are exactly theirs. It
+// expires on the first day that fewer than five are left.
 spec fn is_outbreak(outbreak: Outbreak, network: Net, offenders: Map<Addr, Offense>) -> Bool {
   members = offenders.entry_list().filter(member => network_of(member.key) == network)
   members.size >= 5
     and outbreak.network == network
     and outbreak.offender_count == members.size
     and outbreak.complaint_count == members.sum(member => member.value.complaint_count)
+    and members.count(member => member.value.expiry >= outbreak.expiry) >= 5
+    and members.count(member => member.value.expiry > outbreak.expiry) < 5
 }
 
 pub fn Blocklist.new(records: Frozen<Records>, day: Day) -> Blocklist {
@@ -81,6 +84,9 @@ fn find_outbreaks(offenders: Map<Addr, Offense>) -> Map<Net, Outbreak> {
     invariant are_outbreaks(outbreaks, offenders)
 
     if networks.assess(network, members.map(member => member.value)) is some(outbreak) {
+      prove members.count(member => member.value.expiry >= outbreak.expiry) >= 5
+      prove members.count(member => member.value.expiry > outbreak.expiry) < 5
+      prove is_outbreak(outbreak, network, offenders)
       outbreaks[network] = outbreak
     }
   }

@@ -15,14 +15,36 @@ pub fn network_of(address: Addr) -> Net {
 
 // `offenses` has one item for each address in the network that's listed for its own complaints.
 pub fn assess(network: Net, offenses: [Offense]) -> Outbreak? {
-  if offenses.size < min_offenders { return none }
+  claim (result is not none) == (offenses.size >= 5)
+  claim if result is some(outbreak) {
+    outbreak.network == network
+      and outbreak.offender_count == offenses.size
+      and outbreak.complaint_count == offenses.sum(offense => offense.complaint_count)
+  }
 
   // The listing ends on the first day that too few offenders are left.
+  claim if result is some(outbreak) {
+    offenses.count(offense => offense.expiry >= outbreak.expiry) >= 5
+      and offenses.count(offense => offense.expiry > outbreak.expiry) < 5
+  }
+
+  if offenses.size < min_offenders { return none }
+
   expiries = offenses.map(offense => offense.expiry).sorted()
+  proof rank_in_sorted(expiries, expiries.size - min_offenders)
   Outbreak {
     network,
     offender_count: offenses.size,
     complaint_count: offenses.sum(offense => offense.complaint_count),
     expiry: expiries[expiries.size - min_offenders],
   }
+}
+
+proof fn rank_in_sorted(days: [Int], at: Int) {
+  require days.is_sorted(), 0 <= at < days.size
+  claim days.count(day => day >= days[at]) >= days.size - at
+  claim days.count(day => day > days[at]) < days.size - at
+
+  prove days[at..].count(day => day >= days[at]) == days.size - at
+  prove days[..at + 1].count(day => day > days[at]) == 0
 }

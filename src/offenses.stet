@@ -94,6 +94,11 @@ pub fn assess(history: [Complaint], today: Day) -> Offense? {
   claim (result is not none) == (weight_of(history, today, today) >= 1000)
   claim if result is some(offense) { is_supported(offense, history, today) }
 
+  // Nobody stays listed for long after their last complaint.
+  claim if result is some(offense) {
+    history.any(complaint => complaint.day <= today and offense.expiry <= complaint.day + 84)
+  }
+
   used = strikes_in_force(history, today)
   weight = total_weight(used, today)
   if weight < listing_weight { return none }
@@ -101,5 +106,6 @@ pub fn assess(history: [Complaint], today: Day) -> Offense? {
   var expiry = today + 1
   while total_weight(used, expiry) >= listing_weight { expiry += 1 }
 
+  proof weight_needs_recent_complaint(history, today, expiry - 1)
   Offense { category: heaviest_category(used, today), complaint_count: used.size, weight, expiry }
 }

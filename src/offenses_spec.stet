@@ -67,3 +67,33 @@ proof fn date_counts_once(days: [Day], wanted: Int) {
   require days.all_distinct(day => day)
   claim days.count(day => day == wanted) == Int(days.any(day => day == wanted))
 }
+
+// A complaint weighs at least what it would if it were the first about its address.
+pub proof fn repeats_never_lighten(
+  complaint: Complaint,
+  history: [Complaint],
+  today: Day,
+  day: Int,
+) {
+  claim share_of(complaint, history, today, day) >= share_of(complaint, [], today, day)
+
+  prove lifetime_in([], complaint.day) == 14
+
+  longer_life_weighs_more(
+    complaint.category,
+    day - complaint.day,
+    lifetime_in(history, complaint.day),
+  )
+}
+
+proof fn longer_life_weighs_more(category: Category, age: Int, lifetime: Int) {
+  require 14 <= lifetime <= 84
+  claim faded(category, age, lifetime) >= faded(category, age, 14)
+}
+
+proof fn weight_needs_recent_complaint(history: [Complaint], today: Day, day: Int) {
+  require weight_of(history, today, day) > 0
+  claim history.any(complaint => complaint.day <= today and day < complaint.day + 84)
+
+  prove history.any(complaint => share_of(complaint, history, today, day) > 0)
+}
