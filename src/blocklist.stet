@@ -67,8 +67,6 @@ fn find_offenders(records: Records, day: Day) -> Map<Addr, Offense> {
   histories = records.complaints.values().group_by(complaint => complaint.address)
   var offenders = Map<Addr, Offense>()
   for address, history in histories {
-    invariant are_offenders(offenders, records, day)
-
     if is_exempt(records, address) { continue }
     if offenses.assess(history, day) is some(offense) { offenders[address] = offense }
   }

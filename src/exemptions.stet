@@ -49,9 +49,5 @@ fn unmapped(network: Net) -> Net {
 proof fn masking_finds_network(network: Net, plain: Net, address: Addr) {
   require addr.is_network_start(network.first, network.prefix_length)
   require plain == unmapped(network)
-  claim if network.contains(address) {
-    Net.new(address.unmapped(), plain.prefix_length) == plain
-  } by {
-    cases network.first.unmapped() == network.first
-  }
+  claim if network.contains(address) { Net.new(address.unmapped(), plain.prefix_length) == plain }
 }

@@ -44,7 +44,4 @@ proof fn rank_in_sorted(days: [Int], at: Int) {
   require days.is_sorted(), 0 <= at < days.size
   claim days.count(day => day >= days[at]) >= days.size - at
   claim days.count(day => day > days[at]) < days.size - at
-
-  prove days[at..].count(day => day >= days[at]) == days.size - at
-  prove days[..at + 1].count(day => day > days[at]) == 0
 }

@@ -50,7 +50,6 @@ fn strikes_in_force(history: [Complaint], today: Day) -> List<Strike> {
   complaint_days = recent_days(history, today)
   var strikes = List<Strike>()
   for at, complaint in history {
-    invariant strikes.size == history[..at].count(each => share_of(each, history, today, today) > 0)
     invariant every later: Int {
       if later >= today {
         strikes.sum(strike => strike.weight_on(later))

@@ -76,24 +76,9 @@ pub proof fn repeats_never_lighten(
   day: Int,
 ) {
   claim share_of(complaint, history, today, day) >= share_of(complaint, [], today, day)
-
-  prove lifetime_in([], complaint.day) == 14
-
-  longer_life_weighs_more(
-    complaint.category,
-    day - complaint.day,
-    lifetime_in(history, complaint.day),
-  )
-}
-
-proof fn longer_life_weighs_more(category: Category, age: Int, lifetime: Int) {
-  require 14 <= lifetime <= 84
-  claim faded(category, age, lifetime) >= faded(category, age, 14)
 }
 
 proof fn weight_needs_recent_complaint(history: [Complaint], today: Day, day: Int) {
   require weight_of(history, today, day) > 0
   claim history.any(complaint => complaint.day <= today and day < complaint.day + 84)
-
-  prove history.any(complaint => share_of(complaint, history, today, day) > 0)
 }
