@@ -3,6 +3,7 @@
 ## Open questions
 - **Are the numbers right for your mail?** SPEC.md gives no weights, lifetimes or thresholds. Those in README.md are a first guess, and haven't been tried on real complaints.
 - **What makes two complaints the same?** Here it's an id that the postmaster gives each one. The same report under two ids counts twice.
+- **Should a complaint dated in the future be an error?** Here it's accepted, and plays no part in a listing or its expiry until its date. So a mistyped year goes unnoticed.
 
 ## Rules that must always hold
 1. An exempt address is never listed, even inside a listed network.
@@ -11,4 +12,22 @@
 4. The explanation gives the exact number of complaints used.
 5. A listing ends on the day that its explanation gives, unless the evidence changes. Nobody stays listed forever for old complaints.
 6. A repeat offender is never let off sooner than a first offender with the same complaints.
-7. No datagram, and no mistake in an edited file, stops a running server or empties its list.
+7. No datagram, and no malformed file, stops a running server or empties its list.
+
+## Other rules
+- An id is any word, and its case matters. Giving one id to two different complaints is a mistake in the file.
+- A comment begins at a word that starts with `#`.
+- An exempt network can't have bits set after its prefix, as 192.0.2.1/24 does.
+- A file that goes missing or becomes empty isn't taken up. To clear the list, leave a comment in it.
+- An IPv4 address and its mapped form, such as ::ffff:192.0.2.1, are one address. A wider IPv6 exemption, such as ::/0, covers no IPv4 address.
+- 127.0.0.1 is never listed. 127.0.0.2 is always listed as a test entry, unless it's exempt.
+- Each complaint's weight is rounded down. A tie between categories goes to the more serious one.
+- A complaint that has run out isn't counted in an explanation, though it can still make later ones last longer. After 264 days it has no effect, and can be deleted.
+- A network's explanation leaves out complaints about addresses that aren't listed on their own.
+- An offender in a listed network keeps its own code, and its explanation gives both reasons.
+- A listing ends as its expiry date begins, in UTC.
+- Resolvers may keep an answer for 5 minutes, but not past midnight UTC. So a new exemption can take that long to reach a mail server.
+- An unlisted name gets NXDOMAIN, or an empty answer if an address could be below it. That includes an IPv4 address of four single digits, such as 2.0.0.1, whose name is also the start of IPv6 ones.
+- Names outside the zone are refused. An ANY query about an address gets just its A record.
+- The zone has an SOA record, and no NS record, TCP or zone transfers. Every reply fits in 512 bytes.
+- A datagram gets no reply if it's itself a reply, has no whole header, or is over 4096 bytes.
