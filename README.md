@@ -60,4 +60,4 @@ Codes and explanations are also compared with a slow model of the rules above. t
 
 ## Size
 
-The file may be up to 128 MiB, which is about 3 million complaints. That takes about 2 seconds to load, and up to 1.3 GB of memory during a reload. Lookups go on during a reload. The first one after midnight UTC works out the day's listings, and others wait for it, for less time than a load takes.
+The file may be up to 128 MiB, which is about 3 million complaints. That takes about 2 seconds to load, and about 1.5 GB of memory during a reload. Lookups go on during a reload. The first one after midnight UTC works out the day's listings, and others wait for it, which at that size takes just over a second.
