@@ -243,7 +243,7 @@ test "changes to the file are taken up, and reading it again adds nothing" {
   })
 }
 
-type Mishap = mistyped | not_utf8 | emptied | removed
+type Mishap = mistyped | carriage_returns | not_utf8 | emptied | removed
 
 test "the last good file stays in use, and keeps aging, until a bad one is mended" {
   with_server(one_of_each, () => {
@@ -251,6 +251,8 @@ test "the last good file stays in use, and keeps aging, until a bad one is mende
     since = checkpoint()
     match each(Mishap.all) {
       :mistyped => scenarios.write_file("records.txt", "exempt 192.0.2.4\nexempt everyone")
+      :carriage_returns =>
+        scenarios.write_file("records.txt", "# January\n{one_of_each}".replace("\n", "\r"))
       :not_utf8 => scenarios.write_file("records.txt", [0xff])
       :emptied => scenarios.write_file("records.txt", "")
       :removed => scenarios.remove_file("records.txt")

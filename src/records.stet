@@ -16,6 +16,7 @@ pub table Mistake | message: Str {
   bad_address     | "the address must be a single IPv4 or IPv6 address"
   bad_category    | "the category must be spam, spamtrap, phishing or malware"
   bad_network     | "expected an address, or a network with no bits set after its prefix"
+  bad_line_ending | "a line must end with LF or CR LF, and not with CR alone"
   reused_id       | "an earlier line gives this id to a different complaint"
 }
 
@@ -53,6 +54,9 @@ fn Records.add_line(edit self, line: Str) fails Mistake {
   }
 
   claim every id, complaint in old @complaints { @complaints.get(id) == complaint }
+
+  // An editor shows a new line after a lone CR, but a comment would run on past it.
+  if line.trim().has('\r') { fail :bad_line_ending }
 
   words = line.words().list()
   comment_start = words.find_where(word => word.starts_with("#")) else words.size

@@ -17,6 +17,11 @@ test "complaints that differ only in their ids are separate" {
   expect parse("{line}\n{line.replace("#1", "#2")}").complaints.values() == [complaint, complaint]
 }
 
+test "a comment can't hide what follows a carriage return, which an editor shows as a new line" {
+  hidden = each("# January\r{line}\r", "{line} # from Ann\rexempt 192.0.2.1\n")
+  expect parse(hidden) fails BadLine { number: 1, mistake: :bad_line_ending }
+}
+
 test "a mistake is reported with its line" {
   mistakes: List<(Text, Mistake)> = [
     ("complain b 1970-01-11 192.0.2.1 spam", :unknown_line),
