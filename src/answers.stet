@@ -1,8 +1,8 @@
 // Decides what the blocklist says to each DNS question.
+import ./blocklist { Blocklist }
 import ./complaints { seconds_per_day }
 import ./dns { Answer, Question, Record }
 import ./explanations
-import ./live
 import ./zone as zones { Zone }
 
 const max_ttl_seconds = 300
@@ -13,15 +13,19 @@ fn ttl_seconds_at(now: Moment) -> u32 {
   u32(min(max_ttl_seconds, seconds_per_day - 1 - now.seconds().floor_mod(seconds_per_day)))
 }
 
-pub fn answer(question: Question, zone: Zone, now: Moment) -> Answer {
+// Returns the reply to a datagram, or none if it should get no reply.
+pub fn reply_to(datagram: [u8], zone: Zone, blocklist: Blocklist, now: Moment) -> List<u8>? {
+  dns.reply_to(datagram, question => answer(question, zone, blocklist, now))
+}
+
+fn answer(question: Question, zone: Zone, blocklist: Blocklist, now: Moment) -> Answer {
   depth = zone.depth_of(question.labels) else return Answer { status: :refused }
   if question.class_code != dns.internet_class { return Answer { status: :refused } }
 
   labels = question.labels[..depth]
   ttl_seconds = ttl_seconds_at(now)
-  today = complaints.day_of(now)
   listing = if zones.address_of(labels) is some(address) {
-    live.blocklist_on(today).look_up(address)
+    blocklist.look_up(address)
   } else {
     none
   }

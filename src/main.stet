@@ -14,7 +14,6 @@ import tasks
 import ./answers
 import ./blocklist { Blocklist }
 import ./complaints
-import ./dns
 import ./live { Live }
 import ./records
 import ./zone { Zone }
@@ -69,7 +68,8 @@ fn next_datagram(socket: net.Socket) -> tasks.Next<Datagram> {
 
 fn handle_datagram(socket: net.Socket, zone: Zone, datagram: Datagram) {
   now = Clock.now()
-  reply = dns.reply_to(datagram.bytes, question => answers.answer(question, zone, now)) else return
+  blocklist = live.blocklist_on(complaints.day_of(now))
+  reply = answers.reply_to(datagram.bytes, zone, blocklist.value, now) else return
   _ = Udp.reply(socket, datagram.sender, reply)  // A client that hears nothing asks again.
 }
 
