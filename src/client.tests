@@ -1,10 +1,16 @@
 // A DNS client for tests, which shares no code with the server.
+import addr
 import cursor
 
 pub const a: u16 = 1
 pub const soa: u16 = 6
 pub const mx: u16 = 15
 pub const txt: u16 = 16
+
+pub fn name_of(address: Str) -> Text {
+  name = (addr.parse(address) else panic("not an address")).reverse_dns_name()
+  "{name.trim_suffix(".").trim_suffix("in-addr.arpa").trim_suffix("ip6.arpa")}bl.example"
+}
 
 pub fn query(name: Str, type_code: u16) -> List<u8> {
   var bytes: List<u8> = [0x12, 0x34, 1, 0, 0, 1, 0, 0, 0, 0, 0, 0]

@@ -1,9 +1,8 @@
 // These tests run the real main on a simulated network and clock.
-import addr
 import tasks
 import time
 import server/scenarios { checkpoint, run_command, send_sigterm, udp_connect_to, write_bytes }
-import ./client
+import ./client { name_of }
 
 with scenarios
 
@@ -32,11 +31,6 @@ fn send(datagram: [u8]) -> List<u8> { write_bytes("client", datagram, 1s).bytes(
 
 fn ask(name: Str, type_code: u16 = client.a) -> Text {
   client.summary(send(client.query(name, type_code)))
-}
-
-fn name_of(address: Str) -> Text {
-  name = (addr.parse(address) else panic("not an address")).reverse_dns_name()
-  "{name.trim_suffix(".").trim_suffix("in-addr.arpa").trim_suffix("ip6.arpa")}bl.example"
 }
 
 fn look_up(address: Str) -> Text { ask(name_of(address)) }

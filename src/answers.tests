@@ -1,0 +1,222 @@
+// Compares everything from the file's text to the reply's bytes with a slow model of the rules in
+// README.md. The model calls none of the server's code.
+import random
+import time
+import ./client
+import ./complaints { Day }
+import ./records
+
+// Each family has two adjacent networks of eight hosts, which are spread evenly through them.
+const hosts_per_network = 8
+const hosts_per_family = 16
+const host_count = 32
+
+const network_names: List<Text> = [
+  "192.0.2.0/24", "192.0.3.0/24", "2001:db8::/64", "2001:db8:0:1::/64",
+]
+
+const kind_names: List<Text> = ["spam", "spamtrap", "phishing", "malware"]
+const kind_weights: List<Int> = [400, 700, 1500, 2000]
+
+// A complaint. `kind` is an index in the two lists above.
+data Report { day: Int, kind: Int }
+
+// A block is the 2^`bits` hosts around one.
+type Exemption = single(host: Int) | block(host: Int, bits: Int) | all_ipv6
+
+// `histories` has the reports about each host.
+data Model { histories: List<List<Report>>, exemptions: List<Exemption> }
+
+fn Model.is_exempt(self, host: Int) -> Bool {
+  @exemptions.any(exemption => match exemption {
+    :single(other) => other == host
+    :block(other, bits) => other >> bits == host >> bits
+    :all_ipv6 => host >= hosts_per_family
+  })
+}
+
+fn Model.weight(self, host: Int, report: Report, day: Int) -> Int {
+  earlier = @histories[host].filter(other => 1 <= report.day - other.day <= 180)
+  lifetime = min(14 + 7 * Set.of(earlier.map(other => other.day)).size, 84)
+  age = day - report.day
+  if 0 <= age < lifetime { kind_weights[report.kind] * (lifetime - age) / lifetime } else { 0 }
+}
+
+fn Model.used(self, host: Int, day: Int) -> List<Report> {
+  @histories[host].filter(report => @weight(host, report, day) > 0)
+}
+
+fn Model.total(self, host: Int, reports: [Report], day: Int) -> Int {
+  reports.sum(report => @weight(host, report, day))
+}
+
+fn Model.is_offender(self, host: Int, day: Int) -> Bool {
+  not @is_exempt(host) and @total(host, @histories[host], day) >= 1000
+}
+
+fn Model.offenders_near(self, host: Int, day: Int) -> List<Int> {
+  List
+    .filled_by(hosts_per_network, index => host - host % hosts_per_network + index)
+    .filter(other => @is_offender(other, day))
+}
+
+fn Model.is_listed(self, host: Int, day: Int) -> Bool {
+  not @is_exempt(host) and (@is_offender(host, day) or @offenders_near(host, day).size >= 5)
+}
+
+fn Model.as_of(self, today: Int) -> Model {
+  histories = @histories.map(history => history.filter(report => report.day <= today))
+  Model { ..self, histories }
+}
+
+fn Model.expiry(self, host: Int, today: Int) -> Int {
+  so_far = @as_of(today)
+  var day = today
+  while so_far.is_listed(host, day) { day += 1 }
+  day
+}
+
+// Returns the A record and the explanation.
+fn Model.answer(self, host: Int, today: Int) -> (Text, Text) {
+  if not @is_listed(host, today) { return ("NXDOMAIN", "NXDOMAIN") }
+  offenders = @offenders_near(host, today)
+  var code = 10, text = ""
+  if offenders.has(host) {
+    used = @used(host, today)
+    weights =
+      List.filled_by(4, kind => @total(host, used.filter(report => report.kind == kind), today))
+    kind = weights.find_last_where(weight => weights.max() == weight) else panic("one is heaviest")
+    code = 2 + kind
+    text += "{kind_names[kind]}: {used.size.with_noun("complaint", "complaints")}"
+    text += " (weight {weights.sum()}, threshold 1000); "
+  }
+
+  if offenders.size >= 5 {
+    count = offenders.sum(offender => @used(offender, today).size)
+    text += "network {network_names[host / hosts_per_network]}: "
+    text += "{count} complaints about {offenders.size} listed addresses; "
+  }
+
+  ("127.0.0.{code}", "{text}expected to expire on {date(@expiry(host, today))}")
+}
+
+fn date(day: Int) -> time.Date { time.Date.from_day_number(Day(day)) }
+
+// A host is at `offset` 1 in its eighth of the network.
+fn address_text(host: Int, is_mapped: Bool, offset: Int = 1) -> Text {
+  (network, eighth) = (host % hosts_per_family / hosts_per_network, host % hosts_per_network)
+  if host >= hosts_per_family {
+    return "2001:db8:0:{network}:{(eighth << 13).hex(4)}::{offset}"
+  }
+
+  "{if is_mapped { "::ffff:" } else { "" }}192.0.{2 + network}.{(eighth << 5) + offset}"
+}
+
+fn Exemption.text(self, is_mapped: Bool) -> Text {
+  match self {
+    :single(host) => address_text(host, is_mapped)
+    :block(host, bits) => {
+      eighth_prefix = if host >= hosts_per_family { 67 } else if is_mapped { 96 + 27 } else { 27 }
+      "{address_text((host >> bits) << bits, is_mapped, offset: 0)}/{eighth_prefix - bits}"
+    }
+    :all_ipv6 => "::/0"
+  }
+}
+
+fn toss(edit rng: random.Rng) -> Bool { rng.below(2) == 0 }
+
+// The lines are in any order, and some are there twice, perhaps spelled another way.
+fn Model.file(self, edit rng: random.Rng) -> Text {
+  var lines = List<Text>()
+  for exemption in @exemptions { lines.push("exempt {exemption.text(toss(edit rng))}") }
+  for host, history in @histories {
+    for index, report in history {
+      for _ in 0..1 + rng.below(2) {
+        address = address_text(host, toss(edit rng))
+        lines.push(
+          "complaint {host}-{index} {date(report.day)} {address} {kind_names[report.kind]}"
+        )
+      }
+    }
+  }
+
+  rng.shuffle(edit lines)
+  lines.join("\n")
+}
+
+// Some networks are quiet and some are busy. The last host of each never has complaints.
+fn random_model(edit rng: random.Rng, today: Int) -> Model {
+  var histories = List.filled(host_count, List<Report>())
+  for first_host in 0..host_count by hosts_per_network {
+    for _ in 0..rng.below(120) {
+      span = [10, 100, 300][rng.below(3)]
+      report = Report { day: today + 2 - rng.below(span), kind: rng.below(4) }
+      histories[first_host + rng.below(hosts_per_network - 1)].push(report)
+    }
+  }
+
+  exemptions = List.filled_by(rng.below(5), _ => match rng.below(16) {
+    0 => Exemption.all_ipv6
+    1..=7 => :block(rng.below(host_count), rng.below(5))
+    else => :single(rng.below(host_count))
+  })
+
+  Model { histories, exemptions }
+}
+
+const first_day: Day = 20_000
+const zone: Zone = Zone.read("bl.example") else panic("not a zone")
+
+fn ask(list: Blocklist, address: Str, type_code: u16) -> Text {
+  query = client.query(client.name_of(address), type_code)
+  noon = Moment.from_seconds(list.day * 86_400 + 43_200)
+  client.summary(reply_to(query, zone, list, noon) else panic("no reply"))
+}
+
+test "every code and explanation agrees with the model" {
+  set_time_limit(120s)
+  var rng = random.new(1), codes_seen = Set<(Int, Text)>()
+  for _ in 0..400 {
+    model = random_model(edit rng, first_day)
+    loaded = Frozen.of(records.parse(model.file(edit rng)))
+    for today in [first_day, first_day + 1 + rng.below(40)] {
+      list = Blocklist(loaded, Day(today))
+      for host in 0..host_count {
+        address = address_text(host, toss(edit rng))
+        answer = (ask(list, address, client.a), ask(list, address, client.txt))
+        expect answer == model.answer(host, today)
+        codes_seen.add((host / hosts_per_network, answer.0))
+      }
+    }
+  }
+
+  // Every network had each of the five codes, and an unlisted host.
+  expect codes_seen.size == network_names.size * 6
+}
+
+// This takes the date from the server's own words, and not from the model.
+test "day by day, a listing lasts until the date that it gave, and never returns" (seed: u64) {
+  set_time_limit(120s)
+  var rng = random.new(seed)
+  model = random_model(edit rng, first_day).as_of(first_day)
+  loaded = Frozen.of(records.parse(model.file(edit rng)))
+  addresses = List.filled_by(host_count, host => address_text(host, toss(edit rng)))
+  first_list = Blocklist(loaded, first_day)
+  expiries = addresses.map(address => promised_expiry(first_list, address))
+  for day in first_day..=first_day + 84 {
+    list = Blocklist(loaded, Day(day))
+    for host, address in addresses {
+      expected: Day? = if expiries[host] is some(expiry) and day < expiry { expiry } else { none }
+      expect promised_expiry(list, address) == expected
+    }
+  }
+
+  expect expiries.all(expiry => (expiry else first_day) <= first_day + 84)
+}
+
+// Returns none if the address isn't listed.
+fn promised_expiry(list: Blocklist, address: Str) -> Day? {
+  text = ask(list, address, client.txt)
+  if text == "NXDOMAIN" { return none }
+  (time.Date.parse(text.last_bytes(10)) else panic("no date in {text}")).day_number()
+}
