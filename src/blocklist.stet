@@ -21,22 +21,46 @@ pub type Blocklist {
   outbreaks: Map<Net, Outbreak>,
 }
   claim are_offenders(@offenders, @records.value, @day)
+  claim has_all_offenders(@offenders, @records.value, @day)
   claim are_outbreaks(@outbreaks, @offenders)
+  claim has_all_outbreaks(@outbreaks, @offenders)
 
 spec fn history_of(address: Addr, records: Records) -> [Complaint] {
   records.complaints.values().filter(complaint => complaint.address == address)
 }
 
+spec fn is_offender(address: Addr, records: Records, day: Day) -> Bool {
+  address != :v4(0x7f00_0001)
+    and not records.exemptions.covers(address)
+    and offenses.weight_of(history_of(address, records), day, day) >= 1000
+}
+
 // Each offender is judged on all the complaints about it, and on no others.
 spec fn are_offenders(offenders: Map<Addr, Offense>, records: Records, day: Day) -> Bool {
   every address, offense in offenders {
-    not is_exempt(records, address)
+    is_offender(address, records, day)
       and offenses.is_supported(offense, history_of(address, records), day)
   }
 }
 
+spec fn has_all_offenders(offenders: Map<Addr, Offense>, records: Records, day: Day) -> Bool {
+  every address: Addr {
+    if is_offender(address, records, day) { offenders.has(address) }
+  }
+}
+
+spec fn offender_count(network: Net, offenders: Map<Addr, Offense>) -> Int {
+  offenders.entry_list().filter(member => network_of(member.key) == network).size
+}
+
 spec fn are_outbreaks(outbreaks: Map<Net, Outbreak>, offenders: Map<Addr, Offense>) -> Bool {
   every network, outbreak in outbreaks { is_outbreak(outbreak, network, offenders) }
+}
+
+spec fn has_all_outbreaks(outbreaks: Map<Net, Outbreak>, offenders: Map<Addr, Offense>) -> Bool {
+  every network: Net {
+    if offender_count(network, offenders) >= 5 { outbreaks.has(network) }
+  }
 }
 
 // A listed network has at least five separate offenders, and its counts are exactly theirs. It
@@ -52,6 +76,8 @@ spec fn is_outbreak(outbreak: Outbreak, network: Net, offenders: Map<Addr, Offen
 }
 
 pub fn Blocklist.new(records: Frozen<Records>, day: Day) -> Blocklist {
+  claim identical(result.records, records) and result.day == day
+
   offenders = find_offenders(records.value, day)
   outbreaks = find_outbreaks(offenders)
   Blocklist { records, day, offenders, outbreaks }
@@ -63,10 +89,17 @@ fn is_exempt(records: Records, address: Addr) -> Bool {
 
 fn find_offenders(records: Records, day: Day) -> Map<Addr, Offense> {
   claim are_offenders(result, records, day)
+  claim has_all_offenders(result, records, day)
 
   histories = records.complaints.values().group_by(complaint => complaint.address)
   var offenders = Map<Addr, Offense>()
   for address, history in histories {
+    invariant are_offenders(offenders, records, day)
+    invariant every other: Addr {
+      if is_offender(other, records, day) { offenders.has(other) or _rest.has(other) }
+    }
+
+    prove history == history_of(address, records)
     if is_exempt(records, address) { continue }
     if offenses.assess(history, day) is some(offense) { offenders[address] = offense }
   }
@@ -76,14 +109,21 @@ fn find_offenders(records: Records, day: Day) -> Map<Addr, Offense> {
 
 fn find_outbreaks(offenders: Map<Addr, Offense>) -> Map<Net, Outbreak> {
   claim are_outbreaks(result, offenders)
+  claim has_all_outbreaks(result, offenders)
 
   var outbreaks = Map<Net, Outbreak>()
-  for network, members in offenders.entry_list().group_by(member => network_of(member.key)) {
+  groups = offenders.entry_list().group_by(member => network_of(member.key))
+  for network, members in groups {
     invariant are_outbreaks(outbreaks, offenders)
+    invariant every other: Net {
+      if offender_count(other, offenders) >= 5 { outbreaks.has(other) or _rest.has(other) }
+    }
 
+    prove members == offenders.entry_list().filter(member => network_of(member.key) == network)
     if networks.assess(network, members.map(member => member.value)) is some(outbreak) {
       prove members.count(member => member.value.expiry >= outbreak.expiry) >= 5
       prove members.count(member => member.value.expiry > outbreak.expiry) < 5
+      prove outbreak.complaint_count == members.sum(member => member.value.complaint_count)
       prove is_outbreak(outbreak, network, offenders)
       outbreaks[network] = outbreak
     }
@@ -111,6 +151,17 @@ pub fn Blocklist.look_up(self, sender: Addr) -> Listing? {
   } by {
     lone_culprit_is_only_offender(self, culprit, network_of(sender.unmapped()))
   }
+
+  // Apart from exempt addresses, every offender is listed, and so is every neighbor of five.
+  spec plain = sender.unmapped()
+  spec is_ordinary =
+    not @records.exemptions.covers(sender) and plain is not :v4(0x7f00_0001 | 0x7f00_0002)
+  claim (result is some(:offender(_, _)))
+    == (is_ordinary and is_offender(plain, @records.value, @day))
+  claim (result is some(:offender(_, some(_)) | :neighbor(_)))
+    == (is_ordinary and offender_count(network_of(plain), @offenders) >= 5)
+  claim (result is some(:test_entry))
+    == (plain == :v4(0x7f00_0002) and not @records.exemptions.covers(sender))
 
   // The evidence is about this sender, and its own network.
   claim if result is some(:offender(offense, _)) {

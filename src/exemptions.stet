@@ -17,14 +17,15 @@ pub fn Exemptions.new() -> Exemptions {
 pub fn Exemptions.add(edit self, network: Net) {
   proved require addr.is_network_start(network.first, network.prefix_length)
   claim every address: Addr {
-    if network.contains(address) or (old self).covers(address) { @covers(address) }
+    @covers(address) == (network.contains(address) or (old self).covers(address))
   }
 
   plain = unmapped(network)
   prove every address: Addr {
-    if network.contains(address) { Net.new(address.unmapped(), plain.prefix_length) == plain }
+    network.contains(address) == (Net.new(address.unmapped(), plain.prefix_length) == plain)
   } by {
     masking_finds_network(network, plain, address)
+    masking_finds_no_more(network, plain, address)
   }
 
   _ = @prefix_lengths.push_unique(plain.prefix_length)
@@ -50,4 +51,16 @@ proof fn masking_finds_network(network: Net, plain: Net, address: Addr) {
   require addr.is_network_start(network.first, network.prefix_length)
   require plain == unmapped(network)
   claim if network.contains(address) { Net.new(address.unmapped(), plain.prefix_length) == plain }
+}
+
+proof fn masking_finds_no_more(network: Net, plain: Net, address: Addr) {
+  require addr.is_network_start(network.first, network.prefix_length)
+  require plain == unmapped(network)
+  claim if Net.new(address.unmapped(), plain.prefix_length) == plain { network.contains(address) }
+
+  if Net.new(address.unmapped(), plain.prefix_length) is some(found) and found == plain {
+    prove addr.shares_prefix(address.unmapped(), plain.prefix_length, plain.first)
+    prove addr.shares_prefix(plain.first, plain.prefix_length, address.unmapped())
+    prove addr.net_contains(network, address)
+  }
 }

@@ -13,6 +13,15 @@ pub fn network_of(address: Addr) -> Net {
   Net.new(address, if address is :v4(_) { 24 } else { 64 }) else panic("the prefix fits the family")
 }
 
+// A network is an IPv4 /24 or an IPv6 /64.
+pub proof fn neighbors_share_a_prefix(a: Addr, b: Addr) {
+  claim (network_of(a) == network_of(b)) == match (a, b) {
+    (:v4(x), :v4(y)) => x / 256 == y / 256
+    (:v6(x, _), :v6(y, _)) => x == y
+    else => false
+  }
+}
+
 // `offenses` has one item for each address in the network that's listed for its own complaints.
 pub fn assess(network: Net, offenses: [Offense]) -> Outbreak? {
   claim (result is not none) == (offenses.size >= 5)

@@ -29,7 +29,7 @@ spec fn share_of(complaint: Complaint, history: [Complaint], today: Day, day: In
   faded(complaint.category, day - complaint.day, lifetime_in(history, complaint.day))
 }
 
-spec fn weight_of(history: [Complaint], today: Day, day: Int) -> Int {
+pub spec fn weight_of(history: [Complaint], today: Day, day: Int) -> Int {
   history.sum(complaint => share_of(complaint, history, today, day))
 }
 
