@@ -1,4 +1,6 @@
 // Everything that's listed on one day, worked out in advance so that a lookup is quick.
+part blocklist_spec
+
 import addr { Addr, Net }
 import ./complaints { Complaint, Day }
 import ./networks { Outbreak, network_of }

@@ -78,7 +78,50 @@ pub proof fn repeats_never_lighten(
   claim share_of(complaint, history, today, day) >= share_of(complaint, [], today, day)
 }
 
-proof fn weight_needs_recent_complaint(history: [Complaint], today: Day, day: Int) {
+pub proof fn weight_needs_recent_complaint(history: [Complaint], today: Day, day: Int) {
   require weight_of(history, today, day) > 0
   claim history.any(complaint => complaint.day <= today and day < complaint.day + 84)
+}
+
+// Weight only falls, unless more complaints come.
+proof fn weight_fades(history: [Complaint], today: Day, day: Int, later: Int) {
+  require today <= day <= later
+  claim weight_of(history, today, later) <= weight_of(history, today, day)
+
+  prove every complaint in history {
+    share_of(complaint, history, today, later) <= share_of(complaint, history, today, day)
+  } by {
+    age_lightens(
+      complaint.category,
+      day - complaint.day,
+      later - complaint.day,
+      lifetime_in(history, complaint.day),
+    )
+  }
+}
+
+proof fn age_lightens(category: Category, age: Int, greater_age: Int, lifetime: Int) {
+  claim if 0 <= age <= greater_age {
+    faded(category, greater_age, lifetime) <= faded(category, age, lifetime)
+  }
+}
+
+// With no complaints dated in between, a later day's weight is the one that was foreseen.
+pub proof fn weight_is_foreseen(history: [Complaint], today: Day, later: Day) {
+  require today <= later, every complaint in history { not (today < complaint.day <= later) }
+  claim weight_of(history, later, later) == weight_of(history, today, later)
+  claim weight_of(history, today, later) <= weight_of(history, today, today)
+  claim every offense: Offense {
+    if is_supported(offense, history, today) {
+      (weight_of(history, today, later) >= 1000) == (later < offense.expiry)
+    }
+  } by {
+    if offense.expiry <= later { weight_fades(history, today, offense.expiry, later) }
+  }
+
+  prove every complaint in history {
+    share_of(complaint, history, later, later) == share_of(complaint, history, today, later)
+  }
+
+  weight_fades(history, today, today, later)
 }

@@ -1,0 +1,112 @@
+// The rules that compare one blocklist with another.
+part of blocklist
+
+// The first day on which neither reason for a listing is left.
+pub spec fn expiry_of(listing: Listing) -> Int? {
+  match listing {
+    :test_entry => none
+    :offender(offense, none) => offense.expiry
+    :offender(offense, some(outbreak)) => max(offense.expiry, outbreak.expiry)
+    :neighbor(outbreak) => outbreak.expiry
+  }
+}
+
+// `later` is made from the same file, in which no complaint is dated between the two days.
+spec fn has_same_evidence(list: Blocklist, later: Blocklist) -> Bool {
+  identical(later.records, list.records)
+    and list.day <= later.day
+    and every complaint in list.records.complaints.values() {
+      not (list.day < complaint.day <= later.day)
+    }
+}
+
+// A sender is listed on every day before its expiry, and on none from then on.
+pub proof fn listing_ends_at_expiry(list: Blocklist, later: Blocklist, sender: Addr) {
+  require has_same_evidence(list, later)
+  claim (later.look_up(sender) is not none)
+    == (list.look_up(sender) is some(listing)
+      and (expiry_of(listing) is not some(expiry) or later.day < expiry))
+
+  offender_lasts_until_expiry(list, later, sender.unmapped())
+  outbreak_lasts_until_expiry(list, later, network_of(sender.unmapped()))
+}
+
+proof fn offender_lasts_until_expiry(list: Blocklist, later: Blocklist, address: Addr) {
+  require has_same_evidence(list, later)
+  claim later.offenders.has(address)
+    == (list.offenders.get(address) is some(offense) and later.day < offense.expiry)
+
+  offenses.weight_is_foreseen(history_of(address, list.records.value), list.day, later.day)
+  prove later.offenders.has(address) == is_offender(address, later.records.value, later.day)
+  prove list.offenders.has(address) == is_offender(address, list.records.value, list.day)
+}
+
+proof fn outbreak_lasts_until_expiry(list: Blocklist, later: Blocklist, network: Net) {
+  require has_same_evidence(list, later)
+  claim later.outbreaks.has(network)
+    == (list.outbreaks.get(network) is some(outbreak) and later.day < outbreak.expiry)
+
+  prove every address: Addr {
+    later.offenders.has(address)
+      == (list.offenders.get(address) is some(offense) and later.day < offense.expiry)
+  } by {
+    offender_lasts_until_expiry(list, later, address)
+  }
+
+  members = list.offenders.entry_list().filter(member => network_of(member.key) == network)
+  lasting_members_are_left(list.offenders, later.offenders, network, later.day)
+  prove later.outbreaks.has(network) == (offender_count(network, later.offenders) >= 5)
+  if list.outbreaks.get(network) is some(outbreak) {
+    prove is_outbreak(outbreak, network, list.offenders)
+    prove (members.count(member => member.value.expiry > later.day) >= 5)
+      == (later.day < outbreak.expiry)
+  } else {
+    prove offender_count(network, list.offenders) < 5
+  }
+}
+
+proof fn lasting_members_are_left(
+  offenders: Map<Addr, Offense>,
+  left: Map<Addr, Offense>,
+  network: Net,
+  day: Int,
+) {
+  require every address: Addr {
+    left.has(address) == (offenders.get(address) is some(offense) and day < offense.expiry)
+  }
+
+  claim offender_count(network, left)
+    == offenders.entry_list()
+      .filter(member => network_of(member.key) == network)
+      .count(member => member.value.expiry > day)
+
+  lasting = offenders.entry_list()
+    .filter(member => network_of(member.key) == network)
+    .filter(member => member.value.expiry > day)
+  members = left.entry_list().filter(member => network_of(member.key) == network)
+  prove every member in lasting { members.any(other => other.key == member.key) }
+  prove every member in members { lasting.any(other => other.key == member.key) }
+  pigeonhole(lasting, member => member.key, members.map(member => member.key))
+  pigeonhole(members, member => member.key, lasting.map(member => member.key))
+}
+
+// Nobody but the test entry is listed for complaints that are 84 days old.
+pub proof fn old_complaints_list_nobody(list: Blocklist, sender: Addr) {
+  require every complaint in list.records.complaints.values() {
+    network_of(complaint.address) != network_of(sender.unmapped()) or complaint.day + 84 <= list.day
+  }
+
+  claim list.look_up(sender) is none | some(:test_entry)
+
+  prove every address, _ in list.offenders {
+    network_of(address) != network_of(sender.unmapped())
+  } by {
+    offenses.weight_needs_recent_complaint(
+      history_of(address, list.records.value),
+      list.day,
+      list.day,
+    )
+  }
+
+  prove offender_count(network_of(sender.unmapped()), list.offenders) == 0
+}
