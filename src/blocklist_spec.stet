@@ -110,3 +110,45 @@ pub proof fn old_complaints_list_nobody(list: Blocklist, sender: Addr) {
 
   prove offender_count(network_of(sender.unmapped()), list.offenders) == 0
 }
+
+// On every day that some of the complaints would list a sender, all of them together do. So a
+// repeat offender is never let off sooner than if its earlier complaints weren't there.
+pub proof fn repeat_offender_is_never_let_off_sooner(
+  first: Blocklist,
+  repeat: Blocklist,
+  is_kept: fn(Complaint) -> Bool,
+  sender: Addr,
+) {
+  require first.day == repeat.day, identical(first.records.exemptions, repeat.records.exemptions)
+  require first.records.complaints.values() == repeat.records.complaints.values().filter(is_kept)
+  claim if first.look_up(sender) is not none { repeat.look_up(sender) is not none }
+
+  prove every address, _ in first.offenders { repeat.offenders.has(address) } by {
+    filters_commute(repeat.records.complaints.values(), is_kept, address)
+    prove history_of(address, first.records.value)
+      == history_of(address, repeat.records.value).filter(is_kept)
+    offenses.fewer_never_weigh_more(history_of(address, repeat.records.value), is_kept, first.day)
+    prove is_offender(address, repeat.records.value, repeat.day)
+  }
+
+  more_offenders_count_more(first.offenders, repeat.offenders, network_of(sender.unmapped()))
+}
+
+proof fn more_offenders_count_more(
+  fewer: Map<Addr, Offense>,
+  more: Map<Addr, Offense>,
+  network: Net,
+) {
+  require every address, _ in fewer { more.has(address) }
+  claim offender_count(network, fewer) <= offender_count(network, more)
+
+  few = fewer.entry_list().filter(member => network_of(member.key) == network)
+  many = more.entry_list().filter(member => network_of(member.key) == network)
+  prove every member in few { many.any(other => other.key == member.key) }
+  pigeonhole(few, member => member.key, many.map(member => member.key))
+}
+
+proof fn filters_commute(all: [Complaint], is_kept: fn(Complaint) -> Bool, address: Addr) {
+  claim all.filter(is_kept).filter(complaint => complaint.address == address)
+    == all.filter(complaint => complaint.address == address).filter(is_kept)
+}

@@ -78,6 +78,43 @@ pub proof fn repeats_never_lighten(
   claim share_of(complaint, history, today, day) >= share_of(complaint, [], today, day)
 }
 
+// Leaving complaints out of a history, such as all the earlier ones, never adds to its weight.
+pub proof fn fewer_never_weigh_more(
+  history: [Complaint],
+  is_kept: fn(Complaint) -> Bool,
+  day: Day,
+) {
+  claim weight_of(history.filter(is_kept), day, day) <= weight_of(history, day, day)
+
+  kept = history.filter(is_kept)
+  prove every complaint in history {
+    0 <= share_of(complaint, kept, day, day) <= share_of(complaint, history, day, day)
+  } by {
+    fewer_never_last_longer(history, kept, complaint.day)
+    lifetime_adds_weight(
+      complaint.category,
+      day - complaint.day,
+      lifetime_in(kept, complaint.day),
+      lifetime_in(history, complaint.day),
+    )
+  }
+
+  prove kept.sum(complaint => share_of(complaint, kept, day, day))
+    <= history.sum(complaint => share_of(complaint, kept, day, day))
+}
+
+proof fn fewer_never_last_longer(history: [Complaint], kept: [Complaint], day: Int) {
+  require every complaint in kept { history.has(complaint) }
+  claim lifetime_in(kept, day) <= lifetime_in(history, day)
+
+  prove bad_days(kept, day - 180, day) <= bad_days(history, day - 180, day)
+}
+
+proof fn lifetime_adds_weight(category: Category, age: Int, lifetime: Int, longer: Int) {
+  require 14 <= lifetime <= longer <= 84
+  claim 0 <= faded(category, age, lifetime) <= faded(category, age, longer)
+}
+
 pub proof fn weight_needs_recent_complaint(history: [Complaint], today: Day, day: Int) {
   require weight_of(history, today, day) > 0
   claim history.any(complaint => complaint.day <= today and day < complaint.day + 84)
