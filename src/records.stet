@@ -1,5 +1,7 @@
 // The postmaster's file, and how it's read.
-import addr
+part records_spec
+
+import addr { Addr, Net }
 import time
 import ./complaints { Category, Complaint }
 import ./exemptions { Exemptions }
@@ -40,6 +42,9 @@ fn Records.add_complaint(edit self, id: Str, complaint: Complaint) fails Mistake
 }
 
 fn parse_complaint(date: Str, address: Str, category: Str) -> Complaint fails Mistake {
+  claim succeeds == (spelled_complaint(date, address, category) is not none)
+  claim if succeeds { result == spelled_complaint(date, address, category) }
+
   Complaint {
     day: (time.Date.parse(date) else fail :bad_date).day_number(),
     address: (addr.parse(address) else fail :bad_address).unmapped(),
@@ -49,17 +54,38 @@ fn parse_complaint(date: Str, address: Str, category: Str) -> Complaint fails Mi
 
 fn Records.add_line(edit self, line: Str) fails Mistake {
   // No line undoes an earlier one.
-  claim every address: addr.Addr {
+  claim every address: Addr {
     if (old @exemptions).covers(address) { @exemptions.covers(address) }
   }
 
   claim every id, complaint in old @complaints { @complaints.get(id) == complaint }
+
+  // A line adds just what it says.
+  claim if succeeds {
+    every address: Addr {
+      @exemptions.covers(address) == ((old @exemptions).covers(address) or exempts(line, address))
+    }
+  }
+
+  claim every id, complaint in @complaints {
+    (old @complaints).get(id) == complaint or reports(line, id, complaint)
+  }
+
+  claim if succeeds and complaint_on(line) is not none {
+    any id, complaint in @complaints { reports(line, id, complaint) }
+  }
+
+  claim succeeds
+    == (is_well_formed(line) and every id, earlier in old @complaints {
+      id != id_on(line) or complaint_on(line) is none or complaint_on(line) == earlier
+    })
 
   // An editor shows a new line after a lone CR, but a comment would run on past it.
   if line.trim().has('\r') { fail :bad_line_ending }
 
   words = line.words().list()
   comment_start = words.find_where(word => word.starts_with("#")) else words.size
+  prove words[..comment_start] == fields_of(line)
   match words[..comment_start] {
     [] => {}
     ["complaint", id, date, address, category] =>
@@ -70,8 +96,19 @@ fn Records.add_line(edit self, line: Str) fails Mistake {
 }
 
 pub fn parse(text: Str) -> Records fails BadLine {
+  claim succeeds == is_valid(lines_of(text))
+  claim if succeeds { has_exemptions_of(result, lines_of(text)) }
+  claim if succeeds { has_complaints_of(result, lines_of(text)) }
+
+  spec lines = lines_of(text)
   var records = Records {}, number = 0
   for line in text.trim_prefix("\u{feff}").split('\n') {
+    invariant 0 <= number <= lines.size and _rest.remaining() == lines[number..]
+    invariant is_valid(lines[..number])
+    invariant has_exemptions_of(records, lines[..number])
+    invariant has_complaints_of(records, lines[..number])
+
+    prove line == lines[number]
     number += 1
     records.add_line(line) catch mistake { fail BadLine { number, mistake } }
   }
