@@ -85,3 +85,53 @@ spec fn has_complaints_of(records: Records, lines: [List<u8>]) -> Bool {
       any line in lines { reports(line, id, complaint) }
     }
 }
+
+spec fn are_same(a: Records, b: Records) -> Bool {
+  a.complaints == b.complaints
+    and every address: Addr { a.exemptions.covers(address) == b.exemptions.covers(address) }
+}
+
+// It doesn't matter what order the lines are in, or how often each is there.
+pub proof fn repeated_lines_change_nothing(text: Str, other: Str) {
+  require every line in lines_of(text) { lines_of(other).has(line) }
+  require every line in lines_of(other) { lines_of(text).has(line) }
+  claim if parse(text) returns records { are_same(parse(other), records) }
+
+  same_lines_are_valid(lines_of(text), lines_of(other))
+  prove every a: Records, b: Records {
+    if has_complaints_of(a, lines_of(text)) and has_complaints_of(b, lines_of(other)) {
+      a.complaints == b.complaints
+    }
+  } by {
+    same_lines_give_same_complaints(a, b, lines_of(text), lines_of(other))
+    same_lines_give_same_complaints(b, a, lines_of(other), lines_of(text))
+  }
+}
+
+proof fn same_lines_are_valid(lines: [List<u8>], others: [List<u8>]) {
+  require every line in others { lines.has(line) }
+  claim if is_valid(lines) { is_valid(others) }
+}
+
+proof fn same_lines_give_same_complaints(
+  a: Records,
+  b: Records,
+  lines: [List<u8>],
+  others: [List<u8>],
+) {
+  require every line in lines { others.has(line) }
+  require has_complaints_of(a, lines), has_complaints_of(b, others)
+  claim every id, complaint in a.complaints { b.complaints.get(id) == complaint }
+}
+
+// A byte order mark is only allowed at the very start, so the second copy doesn't have one.
+pub proof fn loading_twice_changes_nothing(text: Str, twice: Str) {
+  require twice == text.bytes + ['\n'] + text.trim_prefix("\u{feff}").bytes
+  claim if parse(text) returns records { are_same(parse(twice), records) }
+
+  body = text.bytes.strip_prefix("\u{feff}") else text.bytes
+  prove (twice.bytes.strip_prefix("\u{feff}") else twice.bytes) == body + ['\n'] + body
+  parts_join(body, '\n', body)
+  prove lines_of(twice) == lines_of(text) + lines_of(text)
+  repeated_lines_change_nothing(text, twice)
+}
