@@ -28,8 +28,17 @@ fn is_host_label(label: Str) -> Bool {
     and label.bytes.all(byte => byte.is_letter() or byte.is_digit() or byte is '-' | '_')
 }
 
+spec fn Zone.is_suffix_of(self, name: [List<u8>]) -> Bool {
+  name.size >= @labels.size and every index, label in @labels {
+    name[name.size - @labels.size + index].equals_no_case_ascii(label)
+  }
+}
+
 // Returns how many of a name's labels come before the zone, or none if it's outside the zone.
 pub fn Zone.depth_of(self, name: [List<u8>]) -> Size? {
+  claim (result is not none) == (@is_suffix_of(name))
+  claim if result is some(depth) { depth == name.size - @labels.size }
+
   depth = try Size.of(name.size - @labels.size)
   for index, label in @labels {
     if not name[depth + index].equals_no_case_ascii(label) { return none }
@@ -38,18 +47,93 @@ pub fn Zone.depth_of(self, name: [List<u8>]) -> Size? {
   depth
 }
 
+// An address's name has its bytes from last to first, each as a decimal number for IPv4, or as two
+// hex digits for IPv6.
+pub spec fn is_name_of(address: Addr, labels: [List<u8>]) -> Bool {
+  opaque
+
+  claim if result { labels.size > 0 }
+
+  bytes = addr.bytes_of(address).reversed()
+  if address is :v4(_) { spell_octets(labels, bytes) } else { spell_nibbles(labels, bytes) }
+}
+
+spec fn spell_octets(labels: [List<u8>], bytes: [u8]) -> Bool {
+  labels.size == bytes.size and every at, byte in bytes { labels[at] == decimal(byte) }
+}
+
+spec fn spell_nibbles(labels: [List<u8>], bytes: [u8]) -> Bool {
+  labels.size == 2 * bytes.size and every at, byte in bytes {
+    spells_nibble(labels[2 * at], byte % 16) and spells_nibble(labels[2 * at + 1], byte / 16)
+  }
+}
+
+spec fn spells_nibble(label: [u8], value: Int) -> Bool {
+  label.size == 1 and digit_of(label[0]) == value
+}
+
 // Reads a reversed address: four decimal numbers, or 32 hex digits.
 pub fn address_of(labels: [List<u8>]) -> Addr? {
-  octets = labels.filter_map(label => octet_of(label))
-  if labels.size == 4 { return addr.from_bytes(octets.reversed()) }
-
-  if labels.size != ipv6_label_count { return none }
-  var bytes = List<u8>()
-  for pair in labels.chunks(2) {
-    bytes.push((try nibble_of(pair[1])) * 16 + (try nibble_of(pair[0])))
+  claim if result is some(address) { is_name_of(address, labels) }
+  claim every address: Addr {
+    if is_name_of(address, labels) { result == address }
+  } by {
+    prove addr.bytes_of(address).reversed().reversed() == addr.bytes_of(address)
+    if result is some(found) { bytes_identify(found, address) }
   }
 
+  bytes = try match labels.size {
+    4 => read_octets(labels)
+    zone.ipv6_label_count => read_nibbles(labels)
+    else => none
+  }
+
+  prove bytes.reversed().reversed() == bytes
   addr.from_bytes(bytes.reversed())
+}
+
+proof fn bytes_identify(a: Addr, b: Addr) {
+  claim if addr.bytes_of(a) == addr.bytes_of(b) { a == b }
+}
+
+fn read_octets(labels: [List<u8>]) -> List<u8>? {
+  claim if result is some(bytes) { spell_octets(labels, bytes) }
+  claim every bytes: List<u8> {
+    if spell_octets(labels, bytes) { result == bytes }
+  }
+
+  var octets = List<u8>()
+  for at, label in labels {
+    invariant spell_octets(labels[..at], octets)
+    invariant every bytes: List<u8> {
+      if spell_octets(labels, bytes) { octets == bytes[..at] }
+    }
+
+    octets.push(try octet_of(label))
+  }
+
+  octets
+}
+
+fn read_nibbles(labels: [List<u8>]) -> List<u8>? {
+  require labels.size == ipv6_label_count
+  claim if result is some(bytes) { spell_nibbles(labels, bytes) }
+  claim every bytes: List<u8> {
+    if spell_nibbles(labels, bytes) { result == bytes }
+  }
+
+  var pairs = List<u8>()
+  for at in 0..labels.size / 2 {
+    invariant pairs.size == at
+    invariant spell_nibbles(labels[..2 * at], pairs)
+    invariant every bytes: List<u8> {
+      if spell_nibbles(labels, bytes) { pairs == bytes[..at] }
+    }
+
+    pairs.push((try nibble_of(labels[2 * at + 1])) * 16 + (try nibble_of(labels[2 * at])))
+  }
+
+  pairs
 }
 
 // Whether more labels in front of these could make an address.
@@ -59,11 +143,20 @@ pub fn has_addresses_below(labels: [List<u8>]) -> Bool {
 }
 
 fn octet_of(label: [u8]) -> u8? {
+  claim every octet: u8 { (result == octet) == (label == decimal(octet)) } by {
+    one_decimal(label)
+    decimal_back(octet)
+  }
+
   if label.size > 1 and label[0] == '0' { return none }
   u8.of(try label.parse_digits(10))
 }
 
 fn nibble_of(label: [u8]) -> u8? {
+  claim every nibble: u8 {
+    (result == nibble) == (nibble < 16 and spells_nibble(label, nibble))
+  }
+
   [digit] = label else return none
   u8(try digit.to_digit(16))
 }
