@@ -1,5 +1,6 @@
 // Decides what the blocklist says to each DNS question.
-import ./blocklist { Blocklist }
+import addr { Addr }
+import ./blocklist { Blocklist, Listing }
 import ./complaints { seconds_per_day }
 import ./dns { Answer, Question, Record }
 import ./explanations
@@ -18,7 +19,49 @@ pub fn reply_to(datagram: [u8], zone: Zone, blocklist: Blocklist, now: Moment) -
   dns.reply_to(datagram, question => answer(question, zone, blocklist, now))
 }
 
+spec fn is_about(question: Question, address: Addr, zone: Zone) -> Bool {
+  question.class_code == 1
+    and zone.depth_of(question.labels) is some(depth)
+    and zones.is_name_of(address, question.labels[..depth])
+}
+
+// A listing has an A record, which is also the answer to ANY, and a TXT record.
+spec fn tells_of(answer: Answer, listing: Listing, type_code: u16) -> Bool {
+  answer.status is :ok and match type_code {
+    1 | 255 =>
+      answer.record is some(:a(value)) and value == 0x7f00_0000 + explanations.code(listing)
+    16 => answer.record is some(:txt(text)) and explanations.explains(text, listing)
+    else => answer.record is none
+  }
+}
+
 fn answer(question: Question, zone: Zone, blocklist: Blocklist, now: Moment) -> Answer {
+  // An exempt address has no record of any type.
+  claim every address: Addr {
+    if is_about(question, address, zone) and blocklist.records.exemptions.covers(address) {
+      result.record is none
+    }
+  }
+
+  // A question about an address gets that address's own listing, and no other question gets one.
+  claim every address: Addr {
+    if is_about(question, address, zone) {
+      if blocklist.look_up(address) is some(listing) {
+        tells_of(result, listing, question.type_code)
+      } else {
+        result.record is none
+      }
+    }
+  }
+
+  claim if result.record is some(:a(_) | :txt(_)) {
+    any address: Addr { is_about(question, address, zone) }
+  }
+
+  // No resolver may keep an answer into the next day.
+  claim result.ttl_seconds <= 300
+  claim (now.seconds() + result.ttl_seconds).floor_div(86_400) == now.seconds().floor_div(86_400)
+
   depth = zone.depth_of(question.labels) else return Answer { status: :refused }
   if question.class_code != dns.internet_class { return Answer { status: :refused } }
 

@@ -1,4 +1,5 @@
 // What a mail server is told about a listing.
+import addr
 import time
 import ./blocklist { Listing }
 import ./complaints { Day }
@@ -17,7 +18,58 @@ pub fn code(listing: Listing) -> u8 {
   }
 }
 
+spec fn offense_words(offense: Offense) -> [u8] {
+  opaque
+
+  offense.category.name.bytes
+    + ": "
+    + count_words(offense.complaint_count)
+    + " (weight "
+    + signed_decimal(offense.weight)
+    + ", threshold 1000)"
+}
+
+spec fn outbreak_words(outbreak: Outbreak) -> [u8] {
+  opaque
+
+  "network ".bytes
+    + addr.text_of(outbreak.network.first)
+    + "/"
+    + decimal(outbreak.network.prefix_length)
+    + ": "
+    + count_words(outbreak.complaint_count)
+    + " about "
+    + signed_decimal(outbreak.offender_count)
+    + " listed addresses"
+}
+
+spec fn count_words(count: Int) -> [u8] {
+  signed_decimal(count) + if count == 1 { " complaint" } else { " complaints" }
+}
+
+spec fn expiry_words(expiry: Int) -> [u8] {
+  opaque
+
+  "expected to expire on ".bytes + time.date_text(time.date_of_epoch_day(expiry))
+}
+
+// The text gives each of the listing's reasons with its own count, and then the listing's expiry.
+pub spec fn explains(text: [u8], listing: Listing) -> Bool {
+  expiry =
+    blocklist.expiry_of(listing) else return text == "test entry: 0 complaints; never expires"
+  own: [u8] = if listing is :offender(offense, _) { offense_words(offense) + "; " } else { [] }
+  shared_reason: [u8] = if listing is :offender(_, some(outbreak)) | :neighbor(outbreak) {
+    outbreak_words(outbreak) + "; "
+  } else {
+    []
+  }
+
+  text == own + shared_reason + expiry_words(expiry)
+}
+
 pub fn explain(listing: Listing) -> Text {
+  claim explains(result, listing)
+
   match listing {
     :test_entry => "test entry: 0 complaints; never expires"
     :offender(offense, none) => "{describe_offense(offense)}; {describe_expiry(offense.expiry)}"
@@ -30,20 +82,28 @@ pub fn explain(listing: Listing) -> Text {
 }
 
 fn describe_offense(offense: Offense) -> Text {
+  claim result == offense_words(offense)
+
   weights = "weight {offense.weight}, threshold {offenses.listing_weight}"
   "{offense.category.name}: {describe_count(offense.complaint_count)} ({weights})"
 }
 
 fn describe_outbreak(outbreak: Outbreak) -> Text {
+  claim result == outbreak_words(outbreak)
+
   count = describe_count(outbreak.complaint_count)
   "network {outbreak.network}: {count} about {outbreak.offender_count} listed addresses"
 }
 
 fn describe_count(count: Int) -> Text {
+  claim result == count_words(count)
+
   if count == 1 { "1 complaint" } else { "{count} complaints" }
 }
 
 fn describe_expiry(expiry: Int) -> Text {
+  claim result == expiry_words(expiry)
+
   day = Day.of(expiry) else panic("the clock is well before the year 10000")
   "expected to expire on {time.Date.from_day_number(day)}"
 }
