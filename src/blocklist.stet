@@ -79,8 +79,11 @@ spec fn is_outbreak(outbreak: Outbreak, network: Net, offenders: Map<Addr, Offen
 
 pub fn Blocklist.new(records: Frozen<Records>, day: Day) -> Blocklist {
   claim identical(result.records, records) and result.day == day
+  claim never panics
+  claim terminates
 
   offenders = find_offenders(records.value, day)
+  proof counts_are_in_range(offenders, records.value, day)
   outbreaks = find_outbreaks(offenders)
   Blocklist { records, day, offenders, outbreaks }
 }
@@ -110,6 +113,8 @@ fn find_offenders(records: Records, day: Day) -> Map<Addr, Offense> {
 }
 
 fn find_outbreaks(offenders: Map<Addr, Offense>) -> Map<Net, Outbreak> {
+  proved require are_counts_in_range(offenders)
+  claim never panics
   claim are_outbreaks(result, offenders)
   claim has_all_outbreaks(result, offenders)
 

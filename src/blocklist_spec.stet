@@ -152,3 +152,42 @@ proof fn filters_commute(all: [Complaint], is_kept: fn(Complaint) -> Bool, addre
   claim all.filter(is_kept).filter(complaint => complaint.address == address)
     == all.filter(complaint => complaint.address == address).filter(is_kept)
 }
+
+// A Map holds fewer than 2^32 complaints, and no two offenders share one.
+spec fn are_counts_in_range(offenders: Map<Addr, Offense>) -> Bool {
+  (every _, offense in offenders { offense.complaint_count >= 0 })
+    and offenders.entry_list().sum(member => member.value.complaint_count) < 1 << 32
+}
+
+proof fn counts_are_in_range(offenders: Map<Addr, Offense>, records: Records, day: Day) {
+  require are_offenders(offenders, records, day)
+  claim are_counts_in_range(offenders)
+
+  all = records.complaints.values()
+  prove all.size < 1 << 32
+  prove every member in offenders.entry_list() {
+    0 <= member.value.complaint_count <= all.count(complaint => complaint.address == member.key)
+  }
+
+  histories_are_apart(offenders.entry_list(), all)
+}
+
+proof fn histories_are_apart(members: [MapEntry<Addr, Offense>], all: [Complaint]) {
+  require members.all_distinct(member => member.key)
+  require every member in members {
+    member.value.complaint_count <= all.count(complaint => complaint.address == member.key)
+  }
+
+  claim members.sum(member => member.value.complaint_count)
+    <= all.count(complaint => members.any(member => member.key == complaint.address))
+  decreases members.size
+
+  if members.last() is some(last) {
+    others = members[..members.size - 1]
+    histories_are_apart(others, all)
+    prove not others.any(member => member.key == last.key)
+    prove all.count(complaint => members.any(member => member.key == complaint.address))
+      == all.count(complaint => others.any(member => member.key == complaint.address))
+        + all.count(complaint => complaint.address == last.key)
+  }
+}

@@ -40,6 +40,9 @@ pub fn Exemptions.covers(self, address: Addr) -> Bool {
 
 // Returns the IPv4 network that a network such as ::ffff:192.0.2.0/120 stands for.
 fn unmapped(network: Net) -> Net {
+  proved require addr.is_network_start(network.first, network.prefix_length)
+  claim never panics
+
   first = network.first.unmapped()
   if first == network.first { return network }
   Net.new(first, network.prefix_length - mapped_prefix_length)

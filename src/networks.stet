@@ -24,6 +24,9 @@ pub proof fn neighbors_share_a_prefix(a: Addr, b: Addr) {
 
 // `offenses` has one item for each address in the network that's listed for its own complaints.
 pub fn assess(network: Net, offenses: [Offense]) -> Outbreak? {
+  proved require every offense in offenses { offense.complaint_count >= 0 }
+  proved require offenses.sum(offense => offense.complaint_count) < 1 << 32
+  claim never panics
   claim (result is not none) == (offenses.size >= 5)
   claim if result is some(outbreak) {
     outbreak.network == network

@@ -73,13 +73,19 @@ fn strikes_in_force(history: [Complaint], today: Day) -> List<Strike> {
 // The weight falls in a straight line, to nothing at the end of the lifetime.
 fn Strike.weight_on(self, day: Int) -> Int {
   claim result == faded(@category, day - @day, @lifetime)
+  claim 0 <= result <= 2000
   claim never panics
 
   end = @day + @lifetime
   if @day <= day < end { Int(@category.weight) * (end - day) / @lifetime } else { 0 }
 }
 
-fn total_weight(strikes: [Strike], day: Int) -> Int { strikes.sum(strike => strike.weight_on(day)) }
+fn total_weight(strikes: [Strike], day: Int) -> Int {
+  claim 0 <= result <= 2000 * strikes.size
+  claim never panics
+
+  strikes.sum(strike => strike.weight_on(day))
+}
 
 // A tie goes to the more serious category.
 fn heaviest_category(strikes: [Strike], today: Day) -> Category {
@@ -98,12 +104,20 @@ pub fn assess(history: [Complaint], today: Day) -> Offense? {
     history.any(complaint => complaint.day <= today and offense.expiry <= complaint.day + 84)
   }
 
+  claim never panics
+  claim terminates
+
   used = strikes_in_force(history, today)
   weight = total_weight(used, today)
   if weight < listing_weight { return none }
 
   var expiry = today + 1
-  while total_weight(used, expiry) >= listing_weight { expiry += 1 }
+  while total_weight(used, expiry) >= listing_weight {
+    decreases today + max_lifetime - expiry
+
+    proof weight_needs_recent_complaint(history, today, expiry)
+    expiry += 1
+  }
 
   proof weight_needs_recent_complaint(history, today, expiry - 1)
   Offense { category: heaviest_category(used, today), complaint_count: used.size, weight, expiry }

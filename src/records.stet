@@ -99,6 +99,8 @@ pub fn parse(text: Str) -> Records fails BadLine {
   claim succeeds == is_valid(lines_of(text))
   claim if succeeds { has_exemptions_of(result, lines_of(text)) }
   claim if succeeds { has_complaints_of(result, lines_of(text)) }
+  claim never panics
+  claim terminates
 
   spec lines = lines_of(text)
   var records = Records {}, number = 0
