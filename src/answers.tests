@@ -3,7 +3,7 @@
 import random
 import time
 import ./client
-import ./complaints { Day }
+import ./complaints { Day, Today }
 import ./records
 
 // Each family has two adjacent networks of eight hosts, which are spread evenly through them.
@@ -164,7 +164,7 @@ fn random_model(edit rng: random.Rng, today: Int) -> Model {
   Model { histories, exemptions }
 }
 
-const first_day: Day = 20_000
+const first_day: Today = 20_000
 const zone: Zone = Zone.read("bl.example") else panic("not a zone")
 
 fn ask(list: Blocklist, address: Str, type_code: u16) -> Text {
@@ -180,7 +180,7 @@ test "every code and explanation agrees with the model" {
     model = random_model(edit rng, first_day)
     loaded = Frozen.of(records.parse(model.file(edit rng)))
     for today in [first_day, first_day + 1 + rng.below(40)] {
-      list = Blocklist(loaded, Day(today))
+      list = Blocklist(loaded, Today(today))
       for host in 0..host_count {
         address = address_text(host, toss(edit rng))
         answer = (ask(list, address, client.a), ask(list, address, client.txt))
@@ -204,7 +204,7 @@ test "day by day, a listing lasts until the date that it gave, and never returns
   first_list = Blocklist(loaded, first_day)
   expiries = addresses.map(address => promised_expiry(first_list, address))
   for day in first_day..=first_day + 84 {
-    list = Blocklist(loaded, Day(day))
+    list = Blocklist(loaded, Today(day))
     for host, address in addresses {
       expected: Day? = if expiries[host] is some(expiry) and day < expiry { expiry } else { none }
       expect promised_expiry(list, address) == expected

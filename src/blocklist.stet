@@ -2,7 +2,7 @@
 part blocklist_spec
 
 import addr { Addr, Net }
-import ./complaints { Complaint, Day }
+import ./complaints { Complaint, Day, Today }
 import ./networks { Outbreak, network_of }
 import ./offenses { Offense }
 import ./records { Records }
@@ -18,7 +18,7 @@ pub type Listing =
 
 pub type Blocklist {
   pub readonly records: Frozen<Records>,
-  pub readonly day: Day,
+  pub readonly day: Today,
   offenders: Map<Addr, Offense>,
   outbreaks: Map<Net, Outbreak>,
 }
@@ -77,7 +77,7 @@ spec fn is_outbreak(outbreak: Outbreak, network: Net, offenders: Map<Addr, Offen
     and members.count(member => member.value.expiry > outbreak.expiry) < 5
 }
 
-pub fn Blocklist.new(records: Frozen<Records>, day: Day) -> Blocklist {
+pub fn Blocklist.new(records: Frozen<Records>, day: Today) -> Blocklist {
   claim identical(result.records, records) and result.day == day
   claim never panics
   claim terminates
@@ -177,6 +177,10 @@ pub fn Blocklist.look_up(self, sender: Addr) -> Listing? {
 
   claim if result is some(:offender(_, some(found)) | :neighbor(found)) {
     is_outbreak(found, network_of(sender.unmapped()), @offenders)
+  }
+
+  claim if result is some(listing) { is_in_range(listing) } by {
+    evidence_is_in_range(self, sender.unmapped())
   }
 
   address = sender.unmapped()

@@ -191,3 +191,45 @@ proof fn histories_are_apart(members: [MapEntry<Addr, Offense>], all: [Complaint
         + all.count(complaint => complaint.address == last.key)
   }
 }
+
+// These limits keep an explanation short enough for a datagram.
+pub spec fn is_in_range(listing: Listing) -> Bool {
+  (listing is not :offender(offense, _) or is_offense_in_range(offense))
+    and (listing is not :offender(_, some(outbreak)) | :neighbor(outbreak)
+      or is_outbreak_in_range(outbreak))
+}
+
+pub spec fn is_offense_in_range(offense: Offense) -> Bool {
+  0 <= offense.complaint_count < 1 << 32
+    and 0 <= offense.weight < 2000 << 32
+    and Day.of(offense.expiry) is not none
+}
+
+pub spec fn is_outbreak_in_range(outbreak: Outbreak) -> Bool {
+  0 <= outbreak.complaint_count < 1 << 32
+    and 0 <= outbreak.offender_count < 1 << 32
+    and Day.of(outbreak.expiry) is not none
+}
+
+proof fn evidence_is_in_range(list: Blocklist, address: Addr) {
+  claim if list.offenders.get(address) is some(offense) { is_offense_in_range(offense) }
+  claim if list.outbreaks.get(network_of(address)) is some(outbreak) {
+    is_outbreak_in_range(outbreak)
+  }
+
+  prove list.records.complaints.values().size < 1 << 32
+  prove every offender, offense in list.offenders { is_offense_in_range(offense) } by {
+    offenses.offense_is_bounded(offense, history_of(offender, list.records.value), list.day)
+  }
+
+  counts_are_in_range(list.offenders, list.records.value, list.day)
+  if list.outbreaks.get(network_of(address)) is some(outbreak) {
+    members =
+      list.offenders.entry_list().filter(member => network_of(member.key) == network_of(address))
+    prove is_outbreak(outbreak, network_of(address), list.offenders)
+    prove every member in members { is_offense_in_range(member.value) }
+    prove 0 <= outbreak.complaint_count < 1 << 32
+    prove members.any(member => member.value.expiry >= outbreak.expiry)
+    prove members.any(member => member.value.expiry <= outbreak.expiry)
+  }
+}

@@ -4,6 +4,7 @@ import cursor { Cursor }
 
 pub const max_name_size = 255  // on the wire, with each label's length and the final zero
 pub const max_label_size = 63
+pub const max_text_size = 217  // what's left of 512 bytes, after the longest question and EDNS
 pub const internet_class: u16 = 1
 
 const header_size = 12

@@ -3,6 +3,7 @@ import addr
 import time
 import ./blocklist { Listing }
 import ./complaints { Day }
+import ./dns
 import ./networks { Outbreak }
 import ./offenses { Offense }
 
@@ -68,7 +69,10 @@ pub spec fn explains(text: [u8], listing: Listing) -> Bool {
 }
 
 pub fn explain(listing: Listing) -> Text {
+  proved require blocklist.is_in_range(listing)
   claim explains(result, listing)
+  claim result.size <= dns.max_text_size
+  claim never panics
 
   match listing {
     :test_entry => "test entry: 0 complaints; never expires"
@@ -83,6 +87,7 @@ pub fn explain(listing: Listing) -> Text {
 
 fn describe_offense(offense: Offense) -> Text {
   claim result == offense_words(offense)
+  claim if blocklist.is_offense_in_range(offense) { result.size <= 70 }
 
   weights = "weight {offense.weight}, threshold {offenses.listing_weight}"
   "{offense.category.name}: {describe_count(offense.complaint_count)} ({weights})"
@@ -90,6 +95,9 @@ fn describe_offense(offense: Offense) -> Text {
 
 fn describe_outbreak(outbreak: Outbreak) -> Text {
   claim result == outbreak_words(outbreak)
+  claim if blocklist.is_outbreak_in_range(outbreak) { result.size <= 108 } by {
+    address_is_short(outbreak.network.first)
+  }
 
   count = describe_count(outbreak.complaint_count)
   "network {outbreak.network}: {count} about {outbreak.offender_count} listed addresses"
@@ -103,7 +111,22 @@ fn describe_count(count: Int) -> Text {
 
 fn describe_expiry(expiry: Int) -> Text {
   claim result == expiry_words(expiry)
+  claim result.size == 32
 
   day = Day.of(expiry) else panic("the clock is well before the year 10000")
   "expected to expire on {time.Date.from_day_number(day)}"
+}
+
+proof fn address_is_short(address: addr.Addr) {
+  claim addr.text_of(address).size <= 39
+
+  if address is :v6(high, low) {
+    groups = addr.groups(high, low)
+    prove every group in groups { 0 <= group <= 0xffff }
+    prove every from in 0..=8 {
+      every to in from..=8 {
+        ip_joined(groups, from, to).size <= max(5 * (to - from) - 1, 0)
+      }
+    }
+  }
 }

@@ -1,7 +1,7 @@
 // The blocklist that the server's tasks share.
 import serving
 import ./blocklist { Blocklist }
-import ./complaints { Day }
+import ./complaints { Today }
 
 pub shared port Live = Current { get, replace }
 
@@ -12,7 +12,7 @@ pub fn Current.replace(edit self, take blocklist: Frozen<Blocklist>) { @blocklis
 
 // The first lookup on a new date works out that day's listings, so no answer is ever a day old.
 // This mustn't wait between `get` and `replace`, or it could undo a reload.
-pub fn blocklist_on(today: Day) -> Frozen<Blocklist> {
+pub fn blocklist_on(today: Today) -> Frozen<Blocklist> {
   claim result.day == today
 
   latest = Live.get()

@@ -162,3 +162,14 @@ pub proof fn weight_is_foreseen(history: [Complaint], today: Day, later: Day) {
 
   weight_fades(history, today, today, later)
 }
+
+pub proof fn offense_is_bounded(offense: Offense, history: [Complaint], today: Day) {
+  require is_supported(offense, history, today)
+  claim 0 <= offense.complaint_count <= history.size
+  claim 0 <= offense.weight <= 2000 * history.size
+  claim today < offense.expiry <= today + 84
+
+  prove every complaint in history { share_of(complaint, history, today, today) <= 2000 }
+
+  weight_needs_recent_complaint(history, today, offense.expiry - 1)
+}
