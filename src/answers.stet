@@ -16,6 +16,10 @@ fn ttl_seconds_at(now: Moment) -> u32 {
 
 // Returns the reply to a datagram, or none if it should get no reply.
 pub fn reply_to(datagram: [u8], zone: Zone, blocklist: Blocklist, now: Moment) -> List<u8>? {
+  claim never panics
+  claim terminates
+  claim if result is some(reply) { reply.size <= 512 }
+
   dns.reply_to(datagram, question => answer(question, zone, blocklist, now))
 }
 
@@ -57,6 +61,10 @@ fn answer(question: Question, zone: Zone, blocklist: Blocklist, now: Moment) -> 
   claim if result.record is some(:a(_) | :txt(_)) {
     any address: Addr { is_about(question, address, zone) }
   }
+
+  claim dns.fits(result, question)
+  claim never panics
+  claim terminates
 
   // No resolver may keep an answer into the next day.
   claim result.ttl_seconds <= 300

@@ -1,5 +1,7 @@
 // The part of the DNS wire format (RFC 1035) that a blocklist needs: one question in, and at most
 // one record out.
+part dns_spec
+
 import cursor { Cursor }
 
 pub const max_name_size = 255  // on the wire, with each label's length and the final zero
@@ -58,6 +60,12 @@ data Query { question: Question, edns_version: u8? }
 
 // Returns the reply to a datagram, or none if it should get no reply.
 pub fn reply_to(datagram: [u8], answer: fn(Question) -> Answer) -> List<u8>? {
+  proved require every question: Question {
+    if answer(question) returns given { fits(given, question) }
+  }
+
+  claim if result is some(reply) { reply.size <= 512 }
+
   if datagram.size < header_size { return none }
   header = Header { id: try datagram.be16(0), flags: try datagram.be16(2) }
 
@@ -82,6 +90,8 @@ type Malformed {}
 
 // `bytes` begins with the header's four counts.
 fn read_query(bytes: [u8]) -> Query {
+  claim if succeeds { is_name(result.question.labels) }
+
   var input = cursor.new(bytes)
   counts = (input.be16(), input.be16(), input.be16(), input.be16())
   (1, 0, 0, additional_count) = counts else fail Malformed {}
@@ -105,17 +115,26 @@ fn read_edns_version(edit input: Cursor) -> u8 {
 
 // A question has no earlier name to point to, so a compression pointer is malformed.
 fn read_name(edit input: Cursor) -> List<List<u8>> {
-  var labels = List<List<u8>>(), name_size = 1
+  claim if succeeds { is_name(result) }
+
+  var labels = List<List<u8>>(), total_size = 1
   loop {
+    invariant total_size == name_size(labels) and is_name(labels)
+
     size = Int(input.u8())
     if size == 0 { return labels }
-    name_size += 1 + size
-    if size > max_label_size or name_size > max_name_size { fail Malformed {} }
+    total_size += 1 + size
+    if size > max_label_size or total_size > max_name_size { fail Malformed {} }
     labels.push(input.bytes(size))
   }
 }
 
 fn encode(header: Header, query: Query?, answer: Answer) -> List<u8> {
+  proved require query is not some(Query { question, .. })
+    or (is_name(question.labels) and fits(answer, question))
+  claim result.size <= 512
+  claim never panics
+
   echoed_flags = header.flags & (opcode_mask | recursion_desired_flag)
   authority_flag: u16 = if answer.status.is_authoritative { authoritative_flag } else { 0 }
   var out = List<u8>()
@@ -127,14 +146,27 @@ fn encode(header: Header, query: Query?, answer: Answer) -> List<u8> {
   out.put_be16(count_of(query?.edns_version))
 
   asked = query?.question else return out
-  for label in asked.labels { put_string(edit out, label) }
-  out.push(0)
-  out.put_be16(asked.type_code)
-  out.put_be16(asked.class_code)
+  put_question(edit out, asked)
   if answer.record is some(record) { put_record(edit out, asked, record, answer.ttl_seconds) }
   if answer.authority is some(record) { put_record(edit out, asked, record, answer.ttl_seconds) }
   if query?.edns_version is not none { put_edns(edit out, answer.status) }
   out
+}
+
+fn put_question(edit out: List<u8>, question: Question) {
+  proved require is_name(question.labels)
+  claim out.size == old out.size + name_size(question.labels) + 4
+  claim never panics
+
+  for at, label in question.labels {
+    invariant out.size == old out.size + name_size(question.labels[..at]) - 1
+
+    put_string(edit out, label)
+  }
+
+  out.push(0)
+  out.put_be16(question.type_code)
+  out.put_be16(question.class_code)
 }
 
 fn put_edns(edit out: List<u8>, status: Status) {
@@ -156,10 +188,18 @@ fn put_string(edit out: List<u8>, bytes: [u8]) {
 
 // Refers to the question's name, without its first `depth` labels.
 fn name_pointer(question: Question, depth: Size) -> u16 {
+  proved require is_name(question.labels), depth <= question.labels.size
+  claim never panics
+
+  prove name_size(question.labels[..depth]) <= name_size(question.labels)
   pointer_flag | u16(header_size + question.labels[..depth].sum(label => 1 + label.size))
 }
 
 fn put_record(edit out: List<u8>, question: Question, record: Record, ttl_seconds: u32) {
+  proved require is_name(question.labels), record_fits(record, question)
+  claim out.size <= old out.size + 13 + max_text_size
+  claim never panics
+
   owner = name_pointer(question, if record is :soa(depth) { depth } else { 0 })
   var body = List<u8>()
   record_type: RecordType = match record {

@@ -22,6 +22,9 @@ const max_datagram_size = 4096
 const max_file_size = 128 << 20
 const reload_interval = 2s
 
+// Every datagram that's sent is a reply of at most 512 bytes.
+claim before Udp.reply(_, _, bytes) { bytes.size <= 512 }
+
 // Answers DNS blocklist lookups over UDP.
 data Options is cli.Cli {
   listen: net.Address,  // where lookups arrive
@@ -75,6 +78,9 @@ fn handle_datagram(socket: net.Socket, zone: Zone, datagram: Datagram) {
 
 // Returns true if it was canceled, and false if the socket failed.
 fn serve(socket: net.Socket, zone: Zone) -> Bool {
+  // Only a clock that's thousands of years out can cause a panic.
+  claim never panics except [complaints.day_of]
+
   tasks.workers<Datagram>(
     limits: tasks.request_limits,
     () => next_datagram(socket),
