@@ -90,7 +90,10 @@ type Malformed {}
 
 // `bytes` begins with the header's four counts.
 fn read_query(bytes: [u8]) -> Query {
-  claim if succeeds { is_name(result.question.labels) }
+  claim if succeeds { holds(bytes, result.question, result.edns_version) }
+  claim every query: Query {
+    if holds(bytes, query.question, query.edns_version) { succeeds and result == query }
+  }
 
   var input = cursor.new(bytes)
   counts = (input.be16(), input.be16(), input.be16(), input.be16())
@@ -105,6 +108,10 @@ fn read_query(bytes: [u8]) -> Query {
 }
 
 fn read_edns_version(edit input: Cursor) -> u8 {
+  claim every version: u8 {
+    is_edns(old input.rest, version) == (succeeds and result == version)
+  }
+
   if input.u8() != 0 or input.be16() != edns_type_code { fail Malformed {} }
   _ = input.bytes(3)  // a status, and the sender's size limit, which every reply is within
   version = input.u8()
@@ -115,11 +122,23 @@ fn read_edns_version(edit input: Cursor) -> u8 {
 
 // A question has no earlier name to point to, so a compression pointer is malformed.
 fn read_name(edit input: Cursor) -> List<List<u8>> {
-  claim if succeeds { is_name(result) }
+  claim succeeds == (labels_at(old input.rest) is some(found) and is_name(found))
+  claim if succeeds { labels_at(old input.rest) == result }
+  claim if succeeds {
+    name_size(result) <= (old input.rest).size
+      and input.rest == (old input.rest)[name_size(result)..]
+  }
 
   var labels = List<List<u8>>(), total_size = 1
   loop {
     invariant total_size == name_size(labels) and is_name(labels)
+    invariant total_size - 1 <= (old input.rest).size
+      and input.rest == (old input.rest)[total_size - 1..]
+    invariant if labels_at(input.rest) is some(rest) {
+      labels_at(old input.rest) == labels + rest
+    } else {
+      labels_at(old input.rest) is none
+    }
 
     size = Int(input.u8())
     if size == 0 { return labels }

@@ -25,3 +25,48 @@ spec fn record_fits(record: Record, question: Question) -> Bool {
     :soa(depth) => depth <= question.labels.size
   }
 }
+
+// The labels of the name that `bytes` begins with.
+spec fn labels_at(bytes: [u8]) -> List<List<u8>>? {
+  decreases bytes.size
+
+  size = bytes.first() else return none
+  if size == 0 { return some([]) }
+  if size >= bytes.size { return none }
+  rest = labels_at(bytes[1 + size..]) else return none
+  [bytes[1..1 + size]] + rest
+}
+
+// `bytes` begins with an EDNS record of this version.
+spec fn is_edns(bytes: [u8], version: u8) -> Bool {
+  bytes.size >= 11
+    and bytes[0] == 0
+    and bytes.be16(1) == 41
+    and bytes[6] == version
+    and bytes.be16(9) is some(options_size)
+    and 11 + options_size <= bytes.size
+}
+
+// `bytes` is a message from its counts on, and holds just this question, and perhaps EDNS.
+spec fn holds(bytes: [u8], question: Question, edns_version: u8?) -> Bool {
+  end = 8 + name_size(question.labels)
+  bytes.size >= end + 4
+    and bytes.be16(0) == 1
+    and bytes.be16(2) == 0
+    and bytes.be16(4) == 0
+    and bytes.be16(6) == Int(edns_version is not none)
+    and labels_at(bytes[8..]) == question.labels
+    and is_name(question.labels)
+    and bytes.be16(end) == question.type_code
+    and bytes.be16(end + 2) == question.class_code
+    and (edns_version is not some(version) or is_edns(bytes[end + 4..], version))
+}
+
+// The datagram is an ordinary query that asks this question.
+pub spec fn asks(datagram: [u8], question: Question) -> Bool {
+  opaque
+
+  datagram.size >= 12
+    and datagram[2] < 8
+    and (holds(datagram[4..], question, none) or holds(datagram[4..], question, 0))
+}
