@@ -20,7 +20,40 @@ pub fn reply_to(datagram: [u8], zone: Zone, blocklist: Blocklist, now: Moment) -
   claim terminates
   claim if result is some(reply) { reply.size <= 512 }
 
-  dns.reply_to(datagram, question => answer(question, zone, blocklist, now))
+  // The reply to a query about an exempt address has no answer in it.
+  claim every question: Question, address: Addr {
+    if dns.asks(datagram, question)
+        and is_about(question, address, zone)
+        and blocklist.records.exemptions.covers(address) {
+      result is some(reply) and dns.gives_nothing(reply)
+    }
+  }
+
+  // The reply to a query about any address has that address's code or explanation, if it's listed.
+  claim every question: Question, address: Addr {
+    if dns.asks(datagram, question) and is_about(question, address, zone) {
+      result is some(reply)
+        and if blocklist.look_up(address) is some(listing) and question.type_code is 1 | 16 | 255 {
+          any record: Record {
+            dns.gives(reply, question, record) and tells_of(record, listing, question.type_code)
+          }
+        } else {
+          dns.gives_nothing(reply)
+        }
+    }
+  }
+
+  // A datagram that isn't a query never gets a record.
+  claim if result is some(reply) {
+    dns.gives_nothing(reply) or any question: Question { dns.asks(datagram, question) }
+  }
+
+  match dns.read_request(datagram) {
+    :ignored => none
+    :rejected(reply) => reply
+    :accepted(header, query) =>
+      dns.encode(header, query, answer(query.question, zone, blocklist, now))
+  }
 }
 
 spec fn is_about(question: Question, address: Addr, zone: Zone) -> Bool {
@@ -30,12 +63,11 @@ spec fn is_about(question: Question, address: Addr, zone: Zone) -> Bool {
 }
 
 // A listing has an A record, which is also the answer to ANY, and a TXT record.
-spec fn tells_of(answer: Answer, listing: Listing, type_code: u16) -> Bool {
-  answer.status is :ok and match type_code {
-    1 | 255 =>
-      answer.record is some(:a(value)) and value == 0x7f00_0000 + explanations.code(listing)
-    16 => answer.record is some(:txt(text)) and explanations.explains(text, listing)
-    else => answer.record is none
+spec fn tells_of(record: Record, listing: Listing, type_code: u16) -> Bool {
+  match record {
+    :a(value) => type_code is 1 | 255 and value == 0x7f00_0000 + explanations.code(listing)
+    :txt(text) => type_code == 16 and explanations.explains(text, listing)
+    :soa(_) => false
   }
 }
 
@@ -50,8 +82,10 @@ fn answer(question: Question, zone: Zone, blocklist: Blocklist, now: Moment) -> 
   // A question about an address gets that address's own listing, and no other question gets one.
   claim every address: Addr {
     if is_about(question, address, zone) {
-      if blocklist.look_up(address) is some(listing) {
-        tells_of(result, listing, question.type_code)
+      if blocklist.look_up(address) is some(listing) and question.type_code is 1 | 16 | 255 {
+        result.status is :ok
+          and result.record is some(record)
+          and tells_of(record, listing, question.type_code)
       } else {
         result.record is none
       }

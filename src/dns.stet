@@ -55,35 +55,45 @@ pub data Answer {
   ttl_seconds: u32 = 0,
 }
 
-data Header { id: u16, flags: u16 }
-data Query { question: Question, edns_version: u8? }
+pub data Header { id: u16, flags: u16 }
+pub data Query { question: Question, edns_version: u8? }
 
-// Returns the reply to a datagram, or none if it should get no reply.
-pub fn reply_to(datagram: [u8], answer: fn(Question) -> Answer) -> List<u8>? {
-  proved require every question: Question {
-    if answer(question) returns given { fits(given, question) }
+pub type Request = ignored | rejected(reply: List<u8>) | accepted(Header, Query)
+
+pub fn read_request(datagram: [u8]) -> Request {
+  // Every query is accepted, with its own question, and nothing else is.
+  claim if result is :accepted(_, query) {
+    asks(datagram, query.question) and is_name(query.question.labels)
   }
 
-  claim if result is some(reply) { reply.size <= 512 }
+  claim every question: Question {
+    if asks(datagram, question) { result is :accepted(_, query) and query.question == question }
+  }
 
-  if datagram.size < header_size { return none }
-  header = Header { id: try datagram.be16(0), flags: try datagram.be16(2) }
+  claim if result is :rejected(reply) { reply.size <= 512 and gives_nothing(reply) }
+
+  header = read_header(datagram) else return :ignored
 
   // Two servers that replied to each other's replies would never stop.
-  if (header.flags & response_flag) != 0 { return none }
+  if (header.flags & response_flag) != 0 { return :ignored }
   if (header.flags & opcode_mask) != 0 {
-    return encode(header, none, Answer { status: :not_implemented })
+    return :rejected(encode(header, none, Answer { status: :not_implemented }))
   }
 
   query = read_query(datagram[4..]) catch _ {
-    return encode(header, none, Answer { status: :malformed })
+    return :rejected(encode(header, none, Answer { status: :malformed }))
   }
 
   if query.edns_version is some(1..=255) {
-    return encode(header, query, Answer { status: :bad_version })
+    return :rejected(encode(header, query, Answer { status: :bad_version }))
   }
 
-  encode(header, query, answer(query.question))
+  :accepted(header, query)
+}
+
+fn read_header(datagram: [u8]) -> Header? {
+  if datagram.size < header_size { return none }
+  Header { id: try datagram.be16(0), flags: try datagram.be16(2) }
 }
 
 type Malformed {}
@@ -148,10 +158,12 @@ fn read_name(edit input: Cursor) -> List<List<u8>> {
   }
 }
 
-fn encode(header: Header, query: Query?, answer: Answer) -> List<u8> {
+pub fn encode(header: Header, query: Query?, answer: Answer) -> List<u8> {
   proved require query is not some(Query { question, .. })
     or (is_name(question.labels) and fits(answer, question))
   claim result.size <= 512
+  claim if answer.record is none { gives_nothing(result) }
+  claim if query is some(Query { question, .. }) { carries(result, question, answer) }
   claim never panics
 
   echoed_flags = header.flags & (opcode_mask | recursion_desired_flag)
@@ -167,17 +179,29 @@ fn encode(header: Header, query: Query?, answer: Answer) -> List<u8> {
   asked = query?.question else return out
   put_question(edit out, asked)
   if answer.record is some(record) { put_record(edit out, asked, record, answer.ttl_seconds) }
+  spec answered = out
   if answer.authority is some(record) { put_record(edit out, asked, record, answer.ttl_seconds) }
   if query?.edns_version is not none { put_edns(edit out, answer.status) }
+  prove out.starts_with(answered)
+  prove out.size >= 12 and out.be16(4) == 1 and out.be16(6) == Int(answer.record is not none)
+  prove if answer.status is :ok { out[3] == 0 }
+  prove if answer.record is some(record) { spells(out, 16 + name_size(asked.labels), record) } by {
+    if answer.record is some(record) {
+      record_stays(answered, out, 16 + name_size(asked.labels), record)
+    }
+  }
+
   out
 }
 
 fn put_question(edit out: List<u8>, question: Question) {
   proved require is_name(question.labels)
+  claim out.starts_with(old out)
   claim out.size == old out.size + name_size(question.labels) + 4
   claim never panics
 
   for at, label in question.labels {
+    invariant out.starts_with(old out)
     invariant out.size == old out.size + name_size(question.labels[..at]) - 1
 
     put_string(edit out, label)
@@ -216,6 +240,7 @@ fn name_pointer(question: Question, depth: Size) -> u16 {
 
 fn put_record(edit out: List<u8>, question: Question, record: Record, ttl_seconds: u32) {
   proved require is_name(question.labels), record_fits(record, question)
+  claim out.starts_with(old out) and spells(out, old out.size, record)
   claim out.size <= old out.size + 13 + max_text_size
   claim never panics
 

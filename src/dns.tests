@@ -1,6 +1,12 @@
 import ./client
 
-fn reply_with(answer: Answer, datagram: [u8]) -> List<u8>? { reply_to(datagram, _ => answer) }
+fn reply_with(answer: Answer, datagram: [u8]) -> List<u8>? {
+  match read_request(datagram) {
+    :ignored => none
+    :rejected(bytes) => bytes
+    :accepted(header, query) => encode(header, query, answer)
+  }
+}
 
 fn reply(datagram: [u8]) -> List<u8>? {
   reply_with(Answer { status: :ok, record: :a(0x7f00_0002), ttl_seconds: 300 }, datagram)

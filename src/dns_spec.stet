@@ -70,3 +70,52 @@ pub spec fn asks(datagram: [u8], question: Question) -> Bool {
     and datagram[2] < 8
     and (holds(datagram[4..], question, none) or holds(datagram[4..], question, 0))
 }
+
+// The data of the record at `at`, if it's of this type and is about the question's name.
+spec fn data_at(bytes: [u8], at: Int, type_code: Int) -> [u8]? {
+  size = bytes.be16(at + 10) else return none
+  if at < 0 or at + 12 + size > bytes.size { return none }
+  if bytes.be16(at) != 0xc00c or bytes.be16(at + 2) != type_code or bytes.be16(at + 4) != 1 {
+    return none
+  }
+
+  bytes[at + 12..at + 12 + size]
+}
+
+spec fn spells(bytes: [u8], at: Int, record: Record) -> Bool {
+  match record {
+    :a(address) =>
+      data_at(bytes, at, 1) is some(body) and body.size == 4 and body.be32(0) == address
+    :txt(text) => data_at(bytes, at, 16) is some(body)
+      and body.size > 0
+      and body[0] == text.size
+      and body[1..] == text
+    :soa(_) => true
+  }
+}
+
+// The reply reports no error, and its one answer is this record. An SOA's fields are left out.
+pub spec fn gives(reply: [u8], question: Question, record: Record) -> Bool {
+  opaque
+
+  reply.size >= 12
+    and reply[3] == 0
+    and reply.be16(4) == 1
+    and reply.be16(6) == 1
+    and spells(reply, 16 + name_size(question.labels), record)
+}
+
+pub spec fn gives_nothing(reply: [u8]) -> Bool { reply.be16(6) == 0 }
+
+pub spec fn carries(reply: [u8], question: Question, answer: Answer) -> Bool {
+  if answer.record is some(record) {
+    answer.status is not :ok or gives(reply, question, record)
+  } else {
+    gives_nothing(reply)
+  }
+}
+
+proof fn record_stays(bytes: [u8], longer: [u8], at: Int, record: Record) {
+  require longer.starts_with(bytes), spells(bytes, at, record)
+  claim spells(longer, at, record)
+}

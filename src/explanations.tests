@@ -12,8 +12,8 @@ test "the longest explanation, of the longest name, fits in a plain DNS datagram
       Outbreak { network, offender_count: count, complaint_count: count, expiry: 30_000 },
     )
   )
-  query = client.with_edns(client.query("x.".repeat(126) + "x", client.txt))
-  reply =
-    dns.reply_to(query, _ => dns.Answer { status: :ok, record: :txt(text) }) else panic("no reply")
+  datagram = client.with_edns(client.query("x.".repeat(126) + "x", client.txt))
+  :accepted(header, query) = dns.read_request(datagram) else panic("it wasn't accepted")
+  reply = dns.encode(header, query, dns.Answer { status: :ok, record: :txt(text) })
   expect reply.size <= 512 and client.summary(reply) == text
 }
