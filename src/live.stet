@@ -15,6 +15,12 @@ pub fn Current.replace(edit self, take blocklist: Frozen<Blocklist>) { @blocklis
 pub fn blocklist_on(today: Today) -> Frozen<Blocklist> {
   claim result.day == today
 
+  // A new date keeps the records that were loaded.
+  claim any Live.get() returned current { identical(result.records, current.records) }
+  claim before Live.replace(next) {
+    last Live.get returned current and identical(next.records, current.records)
+  }
+
   latest = Live.get()
   if latest.day == today { return latest }
   fresh = serving.without_cpu_limit(() => Frozen.of(Blocklist(latest.records, today)))

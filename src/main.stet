@@ -2,6 +2,7 @@
 //
 // Answers mail servers' DNS blocklist lookups over UDP, and takes up changes to the file.
 
+import addr { Addr }
 import cli
 import cores
 import error
@@ -13,7 +14,7 @@ import system
 import tasks
 import ./answers
 import ./blocklist { Blocklist }
-import ./complaints
+import ./complaints { Today }
 import ./live { Live }
 import ./records
 import ./zone { Zone }
@@ -32,13 +33,28 @@ data Options is cli.Cli {
   records: cli.File,    // the file of complaints and exemptions
 }
 
+fn blocklist_in(text: Str, today: Today) -> Blocklist {
+  claim never panics
+  claim terminates
+  claim if succeeds { identical(result.records.value, records.parse(text)) }
+
+  // No address that an `exempt` line covers is listed, whatever the other lines say.
+  claim if succeeds {
+    every line in records.lines_of(text) {
+      every sender: Addr {
+        if records.exempts(line, sender) { result.look_up(sender) is none }
+      }
+    }
+  }
+
+  Blocklist(Frozen.of(records.parse(text)), today)
+}
+
 // A large file takes seconds to work through, so that's done on another thread.
 fn load(file: Path) -> Frozen<Blocklist> {
   text = io.read_text(file, max_file_size)
   today = complaints.day_of(Clock.now())
-  loaded = cores.compute(
-    () => Frozen.of(Blocklist(Frozen.of(records.parse(text)), today))
-  ) catch bad_line {
+  loaded = cores.compute(() => Frozen.of(blocklist_in(text, today))) catch bad_line {
     reason = system.unquoted_line(bad_line.mistake.message)
     fail settings.invalid("--records", "line {bad_line.number}: {reason}")
   }
@@ -70,6 +86,19 @@ fn next_datagram(socket: net.Socket) -> tasks.Next<Datagram> {
 }
 
 fn handle_datagram(socket: net.Socket, zone: Zone, datagram: Datagram) {
+  // What's sent is the reply to this datagram, from the list for the date on the clock.
+  claim before Udp.reply(_, receiver, bytes) {
+    receiver == datagram.sender and any answers.reply_to(asked, _, _, _) returned reply {
+      asked == datagram.bytes and reply == bytes
+    }
+  }
+
+  claim before answers.reply_to(_, _, list, moment) {
+    list.day == moment.seconds().floor_div(86_400)
+      and last Clock.now returned time
+      and time == moment
+  }
+
   now = Clock.now()
   blocklist = live.blocklist_on(complaints.day_of(now))
   reply = answers.reply_to(datagram.bytes, zone, blocklist.value, now) else return

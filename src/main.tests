@@ -73,6 +73,11 @@ test "other domains and classes are refused" {
 test "the server outlasts junk, and stops cleanly when it's told to" {
   with_server("", () => {
     expect send([1, 2, 3]).is_empty()
+    var padded = client.query("2.0.0.127.bl.example", client.a)
+    padded.grow_to(4096, 0)
+    expect client.summary(send(padded)) == "127.0.0.2"
+    padded.push(0)
+    expect send(padded).is_empty()
     expect look_up("127.0.0.2") == "127.0.0.2"
     since = checkpoint()
     send_sigterm()

@@ -1,7 +1,7 @@
 // What a file's text means, stated plainly for the claims in records.stet.
 part of records
 
-spec fn lines_of(text: [u8]) -> List<List<u8>> {
+pub spec fn lines_of(text: [u8]) -> List<List<u8>> {
   (text.strip_prefix("\u{feff}") else text).parts('\n')
 }
 
@@ -39,7 +39,7 @@ spec fn spelled_complaint(date: [u8], address: [u8], category: [u8]) -> Complain
   Complaint { day: day.day_number(), address: sender.unmapped(), category: kind }
 }
 
-spec fn exempts(line: [u8], address: Addr) -> Bool {
+pub spec fn exempts(line: [u8], address: Addr) -> Bool {
   exemption_on(line) is some(network) and network.contains(address)
 }
 
