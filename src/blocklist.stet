@@ -200,7 +200,6 @@ proof fn lone_culprit_is_only_offender(list: Blocklist, culprit: Addr, network: 
   prove every address, _ in list.offenders { address == culprit or network_of(address) != network }
 
   members = list.offenders.entry_list().filter(member => network_of(member.key) == network)
-  prove members.all_distinct(member => member.key)
   prove every member in members { member.key == culprit }
   prove if members.size > 1 { members[0].key == members[1].key }
   prove members.size <= 1

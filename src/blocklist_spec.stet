@@ -1,4 +1,4 @@
-// The rules that compare one blocklist with another.
+// The rules that compare one blocklist with another, and the limits on a listing's numbers.
 part of blocklist
 
 // The first day on which neither reason for a listing is left.
@@ -37,8 +37,6 @@ proof fn offender_lasts_until_expiry(list: Blocklist, later: Blocklist, address:
     == (list.offenders.get(address) is some(offense) and later.day < offense.expiry)
 
   offenses.weight_is_foreseen(history_of(address, list.records.value), list.day, later.day)
-  prove later.offenders.has(address) == is_offender(address, later.records.value, later.day)
-  prove list.offenders.has(address) == is_offender(address, list.records.value, list.day)
 }
 
 proof fn outbreak_lasts_until_expiry(list: Blocklist, later: Blocklist, network: Net) {
@@ -125,10 +123,7 @@ pub proof fn repeat_offender_is_never_let_off_sooner(
 
   prove every address, _ in first.offenders { repeat.offenders.has(address) } by {
     filters_commute(repeat.records.complaints.values(), is_kept, address)
-    prove history_of(address, first.records.value)
-      == history_of(address, repeat.records.value).filter(is_kept)
     offenses.fewer_never_weigh_more(history_of(address, repeat.records.value), is_kept, first.day)
-    prove is_offender(address, repeat.records.value, repeat.day)
   }
 
   more_offenders_count_more(first.offenders, repeat.offenders, network_of(sender.unmapped()))
@@ -164,10 +159,6 @@ proof fn counts_are_in_range(offenders: Map<Addr, Offense>, records: Records, da
   claim are_counts_in_range(offenders)
 
   all = records.complaints.values()
-  prove all.size < 1 << 32
-  prove every member in offenders.entry_list() {
-    0 <= member.value.complaint_count <= all.count(complaint => complaint.address == member.key)
-  }
 
   histories_are_apart(offenders.entry_list(), all)
 }
@@ -185,10 +176,6 @@ proof fn histories_are_apart(members: [MapEntry<Addr, Offense>], all: [Complaint
   if members.last() is some(last) {
     others = members[..members.size - 1]
     histories_are_apart(others, all)
-    prove not others.any(member => member.key == last.key)
-    prove all.count(complaint => members.any(member => member.key == complaint.address))
-      == all.count(complaint => others.any(member => member.key == complaint.address))
-        + all.count(complaint => complaint.address == last.key)
   }
 }
 

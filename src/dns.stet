@@ -142,8 +142,6 @@ fn read_name(edit input: Cursor) -> List<List<u8>> {
   var labels = List<List<u8>>(), total_size = 1
   loop {
     invariant total_size == name_size(labels) and is_name(labels)
-    invariant total_size - 1 <= (old input.rest).size
-      and input.rest == (old input.rest)[total_size - 1..]
     invariant if labels_at(input.rest) is some(rest) {
       labels_at(old input.rest) == labels + rest
     } else {
@@ -179,17 +177,10 @@ pub fn encode(header: Header, query: Query?, answer: Answer) -> List<u8> {
   asked = query?.question else return out
   put_question(edit out, asked)
   if answer.record is some(record) { put_record(edit out, asked, record, answer.ttl_seconds) }
-  spec answered = out
   if answer.authority is some(record) { put_record(edit out, asked, record, answer.ttl_seconds) }
   if query?.edns_version is not none { put_edns(edit out, answer.status) }
-  prove out.starts_with(answered)
-  prove out.size >= 12 and out.be16(4) == 1 and out.be16(6) == Int(answer.record is not none)
   prove if answer.status is :ok { out[3] == 0 }
-  prove if answer.record is some(record) { spells(out, 16 + name_size(asked.labels), record) } by {
-    if answer.record is some(record) {
-      record_stays(answered, out, 16 + name_size(asked.labels), record)
-    }
-  }
+  prove if answer.record is some(record) { spells(out, 16 + name_size(asked.labels), record) }
 
   out
 }
@@ -200,12 +191,7 @@ fn put_question(edit out: List<u8>, question: Question) {
   claim out.size == old out.size + name_size(question.labels) + 4
   claim never panics
 
-  for at, label in question.labels {
-    invariant out.starts_with(old out)
-    invariant out.size == old out.size + name_size(question.labels[..at]) - 1
-
-    put_string(edit out, label)
-  }
+  for label in question.labels { put_string(edit out, label) }
 
   out.push(0)
   out.put_be16(question.type_code)
@@ -234,7 +220,6 @@ fn name_pointer(question: Question, depth: Size) -> u16 {
   proved require is_name(question.labels), depth <= question.labels.size
   claim never panics
 
-  prove name_size(question.labels[..depth]) <= name_size(question.labels)
   pointer_flag | u16(header_size + question.labels[..depth].sum(label => 1 + label.size))
 }
 

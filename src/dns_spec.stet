@@ -114,8 +114,3 @@ pub spec fn carries(reply: [u8], question: Question, answer: Answer) -> Bool {
     gives_nothing(reply)
   }
 }
-
-proof fn record_stays(bytes: [u8], longer: [u8], at: Int, record: Record) {
-  require longer.starts_with(bytes), spells(bytes, at, record)
-  claim spells(longer, at, record)
-}

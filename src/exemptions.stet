@@ -56,6 +56,7 @@ proof fn masking_finds_network(network: Net, plain: Net, address: Addr) {
   claim if network.contains(address) { Net.new(address.unmapped(), plain.prefix_length) == plain }
 }
 
+// That never finds a network that the address is outside.
 proof fn masking_finds_no_more(network: Net, plain: Net, address: Addr) {
   require addr.is_network_start(network.first, network.prefix_length)
   require plain == unmapped(network)

@@ -122,7 +122,6 @@ proof fn address_is_short(address: addr.Addr) {
 
   if address is :v6(high, low) {
     groups = addr.groups(high, low)
-    prove every group in groups { 0 <= group <= 0xffff }
     prove every from in 0..=8 {
       every to in from..=8 {
         ip_joined(groups, from, to).size <= max(5 * (to - from) - 1, 0)

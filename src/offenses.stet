@@ -119,6 +119,5 @@ pub fn assess(history: [Complaint], today: Day) -> Offense? {
     expiry += 1
   }
 
-  proof weight_needs_recent_complaint(history, today, expiry - 1)
   Offense { category: heaviest_category(used, today), complaint_count: used.size, weight, expiry }
 }

@@ -98,16 +98,11 @@ pub proof fn fewer_never_weigh_more(
       lifetime_in(history, complaint.day),
     )
   }
-
-  prove kept.sum(complaint => share_of(complaint, kept, day, day))
-    <= history.sum(complaint => share_of(complaint, kept, day, day))
 }
 
 proof fn fewer_never_last_longer(history: [Complaint], kept: [Complaint], day: Int) {
   require every complaint in kept { history.has(complaint) }
   claim lifetime_in(kept, day) <= lifetime_in(history, day)
-
-  prove bad_days(kept, day - 180, day) <= bad_days(history, day - 180, day)
 }
 
 proof fn lifetime_adds_weight(category: Category, age: Int, lifetime: Int, longer: Int) {
@@ -124,23 +119,6 @@ pub proof fn weight_needs_recent_complaint(history: [Complaint], today: Day, day
 proof fn weight_fades(history: [Complaint], today: Day, day: Int, later: Int) {
   require today <= day <= later
   claim weight_of(history, today, later) <= weight_of(history, today, day)
-
-  prove every complaint in history {
-    share_of(complaint, history, today, later) <= share_of(complaint, history, today, day)
-  } by {
-    age_lightens(
-      complaint.category,
-      day - complaint.day,
-      later - complaint.day,
-      lifetime_in(history, complaint.day),
-    )
-  }
-}
-
-proof fn age_lightens(category: Category, age: Int, greater_age: Int, lifetime: Int) {
-  claim if 0 <= age <= greater_age {
-    faded(category, greater_age, lifetime) <= faded(category, age, lifetime)
-  }
 }
 
 // With no complaints dated in between, a later day's weight is the one that was foreseen.
@@ -155,12 +133,6 @@ pub proof fn weight_is_foreseen(history: [Complaint], today: Day, later: Day) {
   } by {
     if offense.expiry <= later { weight_fades(history, today, offense.expiry, later) }
   }
-
-  prove every complaint in history {
-    share_of(complaint, history, later, later) == share_of(complaint, history, today, later)
-  }
-
-  weight_fades(history, today, today, later)
 }
 
 pub proof fn offense_is_bounded(offense: Offense, history: [Complaint], today: Day) {
@@ -170,6 +142,4 @@ pub proof fn offense_is_bounded(offense: Offense, history: [Complaint], today: D
   claim today < offense.expiry <= today + 84
 
   prove every complaint in history { share_of(complaint, history, today, today) <= 2000 }
-
-  weight_needs_recent_complaint(history, today, offense.expiry - 1)
 }

@@ -97,20 +97,13 @@ pub proof fn repeated_lines_change_nothing(text: Str, other: Str) {
   require every line in lines_of(other) { lines_of(text).has(line) }
   claim if parse(text) returns records { are_same(parse(other), records) }
 
-  same_lines_are_valid(lines_of(text), lines_of(other))
   prove every a: Records, b: Records {
     if has_complaints_of(a, lines_of(text)) and has_complaints_of(b, lines_of(other)) {
       a.complaints == b.complaints
     }
   } by {
     same_lines_give_same_complaints(a, b, lines_of(text), lines_of(other))
-    same_lines_give_same_complaints(b, a, lines_of(other), lines_of(text))
   }
-}
-
-proof fn same_lines_are_valid(lines: [List<u8>], others: [List<u8>]) {
-  require every line in others { lines.has(line) }
-  claim if is_valid(lines) { is_valid(others) }
 }
 
 proof fn same_lines_give_same_complaints(

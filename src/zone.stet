@@ -36,7 +36,7 @@ spec fn Zone.is_suffix_of(self, name: [List<u8>]) -> Bool {
 
 // Returns how many of a name's labels come before the zone, or none if it's outside the zone.
 pub fn Zone.depth_of(self, name: [List<u8>]) -> Size? {
-  claim (result is not none) == (@is_suffix_of(name))
+  claim (result is not none) == @is_suffix_of(name)
   claim if result is some(depth) { depth == name.size - @labels.size }
 
   depth = try Size.of(name.size - @labels.size)
@@ -79,7 +79,6 @@ pub fn address_of(labels: [List<u8>]) -> Addr? {
     if is_name_of(address, labels) { result == address }
   } by {
     prove addr.bytes_of(address).reversed().reversed() == addr.bytes_of(address)
-    if result is some(found) { bytes_identify(found, address) }
   }
 
   bytes = try match labels.size {
@@ -88,12 +87,7 @@ pub fn address_of(labels: [List<u8>]) -> Addr? {
     else => none
   }
 
-  prove bytes.reversed().reversed() == bytes
   addr.from_bytes(bytes.reversed())
-}
-
-proof fn bytes_identify(a: Addr, b: Addr) {
-  claim if addr.bytes_of(a) == addr.bytes_of(b) { a == b }
 }
 
 fn read_octets(labels: [List<u8>]) -> List<u8>? {
@@ -103,15 +97,7 @@ fn read_octets(labels: [List<u8>]) -> List<u8>? {
   }
 
   var octets = List<u8>()
-  for at, label in labels {
-    invariant spell_octets(labels[..at], octets)
-    invariant every bytes: List<u8> {
-      if spell_octets(labels, bytes) { octets == bytes[..at] }
-    }
-
-    octets.push(try octet_of(label))
-  }
-
+  for label in labels { octets.push(try octet_of(label)) }
   octets
 }
 
@@ -124,12 +110,6 @@ fn read_nibbles(labels: [List<u8>]) -> List<u8>? {
 
   var pairs = List<u8>()
   for at in 0..labels.size / 2 {
-    invariant pairs.size == at
-    invariant spell_nibbles(labels[..2 * at], pairs)
-    invariant every bytes: List<u8> {
-      if spell_nibbles(labels, bytes) { pairs == bytes[..at] }
-    }
-
     pairs.push((try nibble_of(labels[2 * at + 1])) * 16 + (try nibble_of(labels[2 * at])))
   }
 
@@ -143,10 +123,7 @@ pub fn has_addresses_below(labels: [List<u8>]) -> Bool {
 }
 
 fn octet_of(label: [u8]) -> u8? {
-  claim every octet: u8 { (result == octet) == (label == decimal(octet)) } by {
-    one_decimal(label)
-    decimal_back(octet)
-  }
+  claim every octet: u8 { (result == octet) == (label == decimal(octet)) } by { one_decimal(label) }
 
   if label.size > 1 and label[0] == '0' { return none }
   u8.of(try label.parse_digits(10))
