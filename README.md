@@ -43,21 +43,28 @@ Keep the port behind a resolver or a firewall. It has no rate limit, and a UDP s
 
 ## What's proved, and what's tested
 
-Proved, about the listing that a lookup finds:
-- An address that a loaded exemption covers is never listed, even in a listed network. No later line undoes an exemption.
-- If all the complaints in a network are about one address, no other address in it is listed, apart from the test entry 127.0.0.2. A listed network has at least 5 separate offenders, none of them exempt.
-- Adding a complaint whose id is already loaded changes nothing.
-- An offender's complaints weigh at least 1000, and its count is exactly the number that add to that weight. A network's count is the sum of its offenders' counts.
-- An offender's own expiry is the first day on which its complaints so far weigh too little, at most 84 days after the last of them. A network's is the first day on which fewer than 5 of its offenders are left.
-- A repeat offender's complaint never weighs less than a first offender's.
+The proofs run from the file's text to the bytes of a reply. These are the rules in NOTES.md, by number:
+
+1. **Exemptions.** An address that an `exempt` line covers is never listed, even in a listed network. The reply to a query about it has no answer, of any type.
+2. **Neighbors.** If all the complaints in a network are about one address, no other address in it is listed, apart from the test entry 127.0.0.2.
+3. **Loading twice.** The loaded complaints and exemptions are just those on the file's lines. Repeating the whole file, or repeating or reordering its lines, gives the same records.
+4. **Counts.** A TXT record gives the exact number of complaints that add to an offender's weight. For a network, it gives the number of offenders and the sum of their counts.
+5. **Expiry.** With the same records, an address is listed on every day before the date in its TXT record, and on none from then on. That stops at the date of any complaint that's still in the future, which is new evidence. Complaints that are 84 days old list nobody.
+6. **Repeat offenders.** On any day that some of a file's complaints would list an address, all of them together do. So earlier complaints never get it let off sooner.
+7. **Bad input.** Every datagram is answered or ignored, and every file's text is loaded or refused, with no panic and no endless loop. Every reply fits in 512 bytes. Text is refused just when it has a malformed line or a reused id. A new date keeps the loaded records.
+
+It's also proved that nobody is left out. Apart from exempt addresses, 127.0.0.1 and the test entry, an address is listed just when its complaints weigh 1000 or more, or those of 5 addresses in its /24 or /64 do. The reply to a well-formed A or TXT query about a listed address has its record, from the list for the date on the clock.
+
+The proofs assume that the clock is before the year 9999, which is checked each time that it's read. They don't cover running out of memory or time.
 
 Only tested:
-- Reading the file's text, DNS messages and names, and reloading.
-- That every address and network that should be listed is, how wide a network is, and choosing the category.
-- Wording the explanation, which for an offender in a listed network gives the later of the two expiries.
+- Reading the file from the disk, reloading it, and keeping the last good one. This is the part of rule 7 that says a bad file doesn't empty the list.
+- Starting and stopping, reading the options, and that every reply is sent.
+- Choosing an offender's category, and each category's code and weight. The proofs take the weights from the same table as the code does.
+- The rest of a reply: its id, its copy of the question, its SOA and EDNS records, and which error or empty answer it gives. The TTL is proved to end by midnight, but writing it into the reply is only tested.
 
-Codes and explanations are also compared with a slow model of the rules above. test/run.py runs the built server on the largest file, with many clients and damaged queries.
+Replies are also compared with a slow model of the rules above, over IPv4, IPv6, mapped addresses, four networks, exempt networks and later days. test/run.py runs the built server on the largest file, with many clients and damaged queries.
 
 ## Size
 
-The file may be up to 128 MiB, which is about 3 million complaints. That takes about 2 seconds to load, and about 1.5 GB of memory during a reload. Lookups go on during a reload. The first one after midnight UTC works out the day's listings, and others wait for it, which at that size takes just over a second.
+The file may be up to 128 MiB, which is about 3 million complaints. That takes about 2 seconds to load, and about 1.5 GB of memory during a reload. Lookups go on during a reload. The first one after midnight UTC works out the day's listings, and others wait for it, which at that size takes just over a second. A file that's made to be slow, with an exemption of every IPv6 prefix length and a /64 for each complaint, takes about 5 seconds.
