@@ -289,3 +289,19 @@ test "lookups that race with a reload and a new date see one whole file, and don
     expect look_up("192.0.2.6") == "NXDOMAIN"
   })
 }
+
+// Each address is tried against 128 prefix lengths, which is more work than a server usually allows
+// for one request.
+test "a file that's slow to work through is still served after midnight" {
+  set_time_limit(300s)
+  var file = ""
+  for length in 1..=128 { file += "exempt 8000::/{length}\n" }
+  for id in 0..1_500_000 {
+    file += "complaint {id} 2027-01-06 2001:{id / 1000}:{id % 1000}::1 malware\n"
+  }
+
+  with_server(file, () => {
+    set_clock("2027-01-07T00:00:00Z")
+    expect explain("2001:0:1::1").starts_with("malware: 1 complaint (weight 1857,")
+  })
+}
