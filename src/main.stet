@@ -110,6 +110,10 @@ fn serve(socket: net.Socket, zone: Zone) -> Bool {
   // Only a clock that's thousands of years out can cause a panic.
   claim never panics except [complaints.day_of]
 
+  // A lookup may have to work through the whole file, for a new date. If a limit stopped that one,
+  // it would stop every later one too. Only `tasks` can put work under a limit.
+  claim never uses tasks
+
   tasks.workers<Datagram>(
     limits: tasks.request_limits,
     () => next_datagram(socket),
