@@ -67,4 +67,4 @@ Replies are also compared with a slow model of the rules above, over IPv4, IPv6,
 
 ## Size
 
-The file may be up to 128 MiB, which is about 3 million complaints. That takes about 2 seconds to load, and about 1.5 GB of memory during a reload. Lookups go on during a reload. The first one after midnight UTC works out the day's listings, and others wait for it, which at that size takes just over a second. A file that's made to be slow, with an exemption of every IPv6 prefix length and a /64 for each complaint, takes about 5 seconds.
+The file may be up to 128 MiB, which is about 3 million complaints. That takes about 2 seconds to load, and about 1.5 GB of memory during a reload. Lookups go on during a reload. The first one after midnight UTC works out the day's listings, which at that size takes about 2 seconds. Other lookups wait for it, and so does a request to stop. A file that's made to be slow, with a million exemptions, every IPv6 prefix length and a /64 for each complaint, takes about 20 seconds, both to load and at midnight.

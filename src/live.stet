@@ -1,5 +1,4 @@
 // The blocklist that the server's tasks share.
-import serving
 import ./blocklist { Blocklist }
 import ./complaints { Today }
 
@@ -23,7 +22,7 @@ pub fn blocklist_on(today: Today) -> Frozen<Blocklist> {
 
   latest = Live.get()
   if latest.day == today { return latest }
-  fresh = serving.without_cpu_limit(() => Frozen.of(Blocklist(latest.records, today)))
+  fresh = Frozen.of(Blocklist(latest.records, today))
   Live.replace(fresh)
   fresh
 }

@@ -74,22 +74,11 @@ fn follow_file_until_stopped(file: Path) {
   )
 }
 
-data Datagram { sender: net.Peer, bytes: List<u8> }
-
-fn next_datagram(socket: net.Socket) -> tasks.Next<Datagram> {
-  var bytes = List<u8>()
-  match Udp.receive(socket, edit bytes, max_datagram_size) {
-    :ok(_, sender) => :ok(Datagram { sender, bytes })
-    :refused | :timed_out => :not_yet
-    :closed | :canceled | :malformed => :done
-  }
-}
-
-fn handle_datagram(socket: net.Socket, zone: Zone, datagram: Datagram) {
+fn handle_datagram(socket: net.Socket, zone: Zone, sender: net.Peer, datagram: [u8]) {
   // What's sent is the reply to this datagram, from the list for the date on the clock.
   claim before Udp.reply(_, receiver, bytes) {
-    receiver == datagram.sender and any answers.reply_to(asked, _, _, _) returned reply {
-      asked == datagram.bytes and reply == bytes
+    receiver == sender and any answers.reply_to(asked, _, _, _) returned reply {
+      asked == datagram and reply == bytes
     }
   }
 
@@ -101,8 +90,8 @@ fn handle_datagram(socket: net.Socket, zone: Zone, datagram: Datagram) {
 
   now = Clock.now()
   blocklist = live.blocklist_on(complaints.day_of(now))
-  reply = answers.reply_to(datagram.bytes, zone, blocklist.value, now) else return
-  _ = Udp.reply(socket, datagram.sender, reply)  // A client that hears nothing asks again.
+  reply = answers.reply_to(datagram, zone, blocklist.value, now) else return
+  _ = Udp.reply(socket, sender, reply)  // A client that hears nothing asks again.
 }
 
 // Returns true if it was canceled, and false if the socket failed.
@@ -114,12 +103,15 @@ fn serve(socket: net.Socket, zone: Zone) -> Bool {
   // it would stop every later one too. Only `tasks` can put work under a limit.
   claim never uses tasks
 
-  tasks.workers<Datagram>(
-    limits: tasks.request_limits,
-    () => next_datagram(socket),
-    datagram => handle_datagram(socket, zone, datagram),
-  )
-  tasks.is_canceled()
+  loop {
+    var datagram = List<u8>()
+    match Udp.receive(socket, edit datagram, max_datagram_size) {
+      :ok(_, sender) => handle_datagram(socket, zone, sender, datagram)
+      :refused | :timed_out => {}
+      :canceled => return true
+      :closed | :malformed => return false
+    }
+  }
 }
 
 // The exit code is 2 for a bad option or file, and 1 for any other failure.
