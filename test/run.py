@@ -1,5 +1,5 @@
 #!/usr/bin/env python3
-"""Runs the built server on real sockets, with the largest file, damaged queries and a reload."""
+"""Runs the built server on real sockets, with the largest file, damaged queries and reloads."""
 import datetime
 import ipaddress
 import itertools
@@ -79,28 +79,53 @@ def check_damaged_queries(port, vandal):
         assert explain(port, "127.0.0.2").startswith("test entry")
 
 
-def check_reload(server, port):
+def read_port(server):
+    line = server.stdout.readline()
+    assert line, f"the server ended with {server.wait()}"
+    return int(line.rpartition(":")[2])
+
+
+def announce_exemption(server):
     with open("records.new", "w") as file:
         file.write(f"complaint a {TODAY} 192.0.2.1 malware\nexempt 192.0.2.1\n")
     os.replace("records.new", "records.txt")
     server.send_signal(signal.SIGHUP)
+
+
+def wait_for_exemption(port):
     deadline = time.monotonic() + 90
     while explain(port, "192.0.2.1") is not None:
         assert time.monotonic() < deadline, "the new file wasn't taken up"
         time.sleep(0.1)
 
 
+def check_reload_during_startup():
+    """The first file is a pipe, which holds the server in its first load until it's closed."""
+    os.mkfifo("records.txt")
+    server = subprocess.Popen(COMMAND, stdout=subprocess.PIPE, text=True)
+    try:
+        with open("records.txt", "w") as pipe:
+            print(f"complaint a {TODAY} 192.0.2.1 malware", file=pipe, flush=True)
+            announce_exemption(server)
+        wait_for_exemption(read_port(server))
+    finally:
+        server.kill()
+
+
 def main():
+    check_reload_during_startup()
+
     count = write_largest_file()
     server = subprocess.Popen(COMMAND, stdout=subprocess.PIPE, text=True)
     try:
-        port = int(server.stdout.readline().rpartition(":")[2])
+        port = read_port(server)
         check_many_clients(port, count)
 
         # This stays open, so that no later client gets its port and the replies meant for it.
         with socket.socket(type=socket.SOCK_DGRAM) as vandal:
             check_damaged_queries(port, vandal)
-            check_reload(server, port)
+            announce_exemption(server)
+            wait_for_exemption(port)
         server.terminate()
         assert server.wait(30) == 0
     finally:
