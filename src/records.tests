@@ -13,6 +13,12 @@ test "a complaint that's loaded twice is kept once, however its address is spell
   expect parse("{line}\n{again}").complaints.values() == [complaint]
 }
 
+test "files from a Windows editor can be joined, though each begins with a byte order mark" {
+  marked = "\u{feff}{line}\r\n"
+  joined = parse(marked + marked + "\u{feff}# ours\r\n\u{feff}exempt 192.0.2.1\r\n")
+  expect joined.complaints.values() == [complaint] and joined.exemptions.covers(complaint.address)
+}
+
 test "complaints that differ only in their ids are separate" {
   expect parse("{line}\n{line.replace("#1", "#2")}").complaints.values() == [complaint, complaint]
 }
