@@ -117,9 +117,9 @@ proof fn same_lines_give_same_complaints(
   claim every id, complaint in a.complaints { b.complaints.get(id) == complaint }
 }
 
-// A byte order mark is only allowed at the very start, so the second copy doesn't have one.
+// Any file that loads can be followed by an exact copy of itself.
 pub proof fn loading_twice_changes_nothing(text: Str, twice: Str) {
-  require twice == text.bytes + ['\n'] + text.trim_prefix("\u{feff}").bytes
+  require twice == text.bytes + ['\n'] + text.bytes
   claim if parse(text) returns records { are_same(parse(twice), records) }
 
   body = text.bytes.strip_prefix("\u{feff}") else text.bytes
