@@ -18,6 +18,7 @@
 - An id is any word, and its case matters. Giving one id to two different complaints is a mistake in the file.
 - A comment begins at a word that starts with `#`.
 - A line ends with LF or CR LF. A CR in the middle of one is a mistake in the file.
+- Any line may begin with a byte order mark, so files from a Windows editor can be joined.
 - An exempt network can't have bits set after its prefix, as 192.0.2.1/24 does.
 - A file that goes missing or becomes empty isn't taken up. To clear the list, leave a comment in it.
 - An IPv4 address and its mapped form, such as ::ffff:192.0.2.1, are one address. A wider IPv6 exemption, such as ::/0, covers no IPv4 address.

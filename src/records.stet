@@ -104,12 +104,14 @@ pub fn parse(text: Str) -> Records fails BadLine {
 
   spec lines = lines_of(text)
   var records = Records {}, number = 0
-  for line in text.trim_prefix("\u{feff}").split('\n') {
-    invariant 0 <= number <= lines.size and _rest.remaining() == lines[number..]
+  for part in text.split('\n') {
+    invariant 0 <= number <= lines.size and _rest.remaining() == text.bytes.parts('\n')[number..]
     invariant is_valid(lines[..number])
     invariant has_exemptions_of(records, lines[..number])
     invariant has_complaints_of(records, lines[..number])
 
+    // Files that have been joined may each begin with a byte order mark.
+    line = part.trim_prefix("\u{feff}")
     prove line == lines[number]
     number += 1
     records.add_line(line) catch mistake { fail BadLine { number, mistake } }
