@@ -10,8 +10,8 @@ pub fn Current.get(self) -> Frozen<Blocklist> { @blocklist }
 pub fn Current.replace(edit self, take blocklist: Frozen<Blocklist>) { @blocklist = blocklist }
 
 // The first lookup on a new date works out that day's listings, so no answer is ever a day old.
-// This mustn't wait between `get` and `replace`, or it could undo a reload.
-pub fn blocklist_on(today: Today) -> Frozen<Blocklist> {
+// A wait between `get` and `replace` could undo a reload, and `uses Live` rules one out.
+pub fn blocklist_on(today: Today) -> Frozen<Blocklist> uses Live {
   claim result.day == today
 
   // A new date keeps the records that were loaded.

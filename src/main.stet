@@ -23,8 +23,15 @@ const max_datagram_size = 4096
 const max_file_size = 128 << 20
 const reload_interval = 2s
 
-// Every datagram that's sent is a reply of at most 512 bytes.
+// Every datagram that's sent is a reply of at most 512 bytes, and only `handle_datagram` sends any.
 claim before Udp.reply(_, _, bytes) { bytes.size <= 512 }
+
+claim never uses network except [
+  net.listen_udp,
+  net.LocalPort.of_socket,
+  Udp.receive,
+  handle_datagram,
+]
 
 // Answers DNS blocklist lookups over UDP.
 data Options is cli.Cli {
@@ -87,6 +94,13 @@ fn handle_datagram(socket: net.Socket, zone: Zone, sender: net.Peer, datagram: [
       and last Clock.now returned time
       and time == moment
   }
+
+  // That list is the one in use, and there's no other way to send.
+  claim before answers.reply_to(_, served, list, _) {
+    served == zone and last live.blocklist_on returned current and identical(list, current.value)
+  }
+
+  claim never uses network except [Udp.reply]
 
   now = Clock.now()
   blocklist = live.blocklist_on(complaints.day_of(now))
