@@ -1,9 +1,11 @@
 # Notes
 
 ## Open questions
-- **Are the numbers right for your mail?** SPEC.md gives no weights, lifetimes or thresholds. Those in README.md are a first guess, and haven't been tried on real complaints.
+- **Are the numbers right for your mail?** SPEC.md gives no weights, lifetimes or thresholds. Those in README.md are a first guess, and haven't been tried on real complaints. With them, a repeat offender who's only just over the threshold may be listed no longer than a first offender: a `spam` and a `spamtrap` complaint list an address for 2 days, with or without one earlier bad day.
 - **What makes two complaints the same?** Here it's an id that the postmaster gives each one. The same report under two ids counts twice.
-- **Should a complaint dated in the future be an error?** Here it's accepted, and plays no part in a listing or its expiry until its date. So a mistyped year goes unnoticed.
+- **Should a complaint dated in the future be an error?** Here it's accepted, and plays no part in a listing or its expiry until its date. So a mistyped year goes unnoticed, and an explanation can give too early a date: with `malware` complaints dated January 6 and 7, it says January 14 on the 6th, and January 18 from the 7th. The file could be refused instead, which would also hold up its exemptions, or the expiry could allow for such complaints.
+- **Do IPv4 senders reach your mail servers through NAT64?** Here 64:ff9b::192.0.2.1 is an ordinary IPv6 address. So `exempt 192.0.2.1` doesn't cover it, and five unrelated offenders list 64:ff9b::/64, which is every such sender. It could be read as the IPv4 address, as ::ffff:192.0.2.1 is.
+- **Will the file change every few seconds?** Here a load is thrown away if the file changes meanwhile, since it may have been half written. So a file that's replaced more often than it takes to load is never taken up, and nor are its new exemptions. Each finished load could be used instead, if the file is only ever replaced by renaming.
 
 ## Rules that must always hold
 1. An exempt address is never listed, even inside a listed network.

@@ -21,7 +21,7 @@ Point a resolver's stub zone, or any DNS client, at that port. `7.2.0.192.bl.exa
 
 An address that isn't listed has no records.
 
-The server takes up a changed file within a few seconds, or on SIGHUP. **Replace the file by renaming a new one over it,** since a half-written one could lack some exemptions. If any line is malformed, the server logs it and keeps the last good file, or at startup exits with 2.
+The server takes up a changed file within a few seconds, or on SIGHUP. **Replace the file by renaming a new one over it,** since a half-written one could lack some exemptions. If any line is malformed, the server logs it and keeps the last good file, or at startup exits with 2. It also logs and keeps the last good file if the new one changes while it's loading, so leave more time between changes than a load takes (see Size).
 
 Keep the port behind a resolver or a firewall. It has no rate limit, and a UDP sender can be forged.
 
@@ -53,17 +53,17 @@ The proofs run from the file's text to the bytes of a reply. These are the rules
 6. **Repeat offenders.** On any day that some of a file's complaints would list an address, all of them together do. So earlier complaints never get it let off sooner.
 7. **Bad input.** Every datagram is answered or ignored, and every file's text is loaded or refused, with no panic and no endless loop. Every reply fits in 512 bytes. Text is refused just when it has a malformed line or a reused id. A new date keeps the loaded records.
 
-It's also proved that nobody is left out. Apart from exempt addresses, 127.0.0.1 and the test entry, an address is listed just when its complaints weigh 1000 or more, or those of 5 addresses in its /24 or /64 do. The reply to a well-formed A or TXT query about a listed address has its record, from the list for the date on the clock.
+It's also proved that nobody is left out. Apart from exempt addresses, 127.0.0.1 and the test entry, an address is listed just when its complaints weigh 1000 or more, or those of 5 addresses in its /24 or /64 do. The reply to a well-formed A or TXT query about a listed address has its record, from the list that's in use, worked out for the date on the clock. The server sends nothing but replies to the datagrams that it gets.
 
 The proofs assume that the clock is before the year 9999, which is checked each time that it's read. They don't cover running out of memory or time.
 
 Only tested:
-- Reading the file from the disk, reloading it, and keeping the last good one. This is the part of rule 7 that says a bad file doesn't empty the list.
+- Reading the file from the disk, putting its list in use, reloading it, and keeping the last good one. This is the part of rule 7 that says a bad file doesn't empty the list.
 - Starting and stopping, reading the options, and that every reply is sent.
 - Choosing an offender's category, and each category's code and weight. The proofs take the weights from the same table as the code does.
 - The rest of a reply: its id, its copy of the question, its SOA and EDNS records, and which error or empty answer it gives. The TTL is proved to end by midnight, but writing it into the reply is only tested.
 
-Replies are also compared with a slow model of the rules above, over IPv4, IPv6, mapped addresses, four networks, exempt networks and later days. test/run.py runs the built server on the largest file, with many clients and damaged queries.
+Replies are also compared with a slow model of the rules above, over IPv4, IPv6, mapped addresses, four networks, exempt networks and later days. test/run.py runs the built server on the largest file, with many clients and damaged queries, and signals it while it starts.
 
 ## Size
 
