@@ -107,6 +107,8 @@ pub fn parse(text: Str) -> Records fails BadLine {
   for part in text.split('\n') {
     invariant 0 <= number <= lines.size and _rest.remaining() == text.bytes.parts('\n')[number..]
     invariant is_valid(lines[..number])
+
+    // The records have just what the lines so far say.
     invariant has_exemptions_of(records, lines[..number])
     invariant has_complaints_of(records, lines[..number])
 

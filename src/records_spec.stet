@@ -122,7 +122,7 @@ pub proof fn loading_twice_changes_nothing(text: Str, twice: Str) {
   require twice == text.bytes + ['\n'] + text.bytes
   claim if parse(text) returns records { are_same(parse(twice), records) }
 
-  parts_join(text.bytes, '\n', text.bytes)
   prove lines_of(twice) == lines_of(text) + lines_of(text)
+
   repeated_lines_change_nothing(text, twice)
 }
