@@ -228,6 +228,114 @@ test "an offender's expiry allows for a network listing that outlasts its own" {
   })
 }
 
+fn forms_of(ipv4: Str) -> List<Text> { [ipv4, "::ffff:{ipv4}", "64:ff9b::{ipv4}"] }
+
+// Expects the same A and TXT records for all three forms of an IPv4 address.
+fn expect_listed(ipv4: Str, code: Str, explanation: Str) {
+  for address in forms_of(ipv4) {
+    expect look_up(address) == code and explain(address) == explanation
+  }
+}
+
+fn expect_unlisted(ipv4: Str) {
+  for address in forms_of(ipv4) {
+    // The name of four single digits is also the start of IPv6 names.
+    outcome = if address.size == "8.8.8.8".size { "NODATA" } else { "NXDOMAIN" }
+    expect look_up(address) == outcome and explain(address) == outcome
+  }
+}
+
+fn malware_from(addresses: [Text]) -> Text {
+  addresses.map(address => "complaint {address} 2027-01-06 {address} malware\n").join("")
+}
+
+const one_fresh_malware =
+  "malware: 1 complaint (weight 2000, threshold 1000); expected to expire on 2027-01-14"
+
+test "five unrelated senders behind NAT64 get nobody else listed" {
+  senders = ["198.51.100.1", "203.0.113.9", "10.1.1.1", "10.2.2.2", "10.3.3.3"]
+  with_server("exempt 192.0.2.1\n" + malware_from(senders.map(ipv4 => "64:ff9b::{ipv4}")), () => {
+    expect_unlisted("8.8.8.8")
+    expect_unlisted("192.0.2.1")
+    expect_listed("198.51.100.1", "127.0.0.5", one_fresh_malware)
+  })
+}
+
+test "an address's three forms share one history, in which an id counts once" {
+  file = """
+    complaint a 2027-01-06 192.0.2.7 spam
+    complaint b 2027-01-06 ::ffff:192.0.2.7 spam
+    complaint c 2027-01-06 64:ff9b::c000:207 spam
+    complaint a 2027-01-06 64:ff9b::192.0.2.7 spam
+    """
+  with_server(file, () => {
+    expect_listed(
+      "192.0.2.7",
+      "127.0.0.2",
+      "spam: 3 complaints (weight 1200, threshold 1000); expected to expire on 2027-01-09",
+    )
+  })
+}
+
+// 192.0.2.1 is here in two forms.
+const four_offenders =
+  neighbors("192.0.2.", 3) + malware_from(["64:ff9b::192.0.2.1", "64:ff9b::192.0.2.4"])
+
+const five_offenders = four_offenders + malware_from(["64:ff9b::192.0.2.5"])
+
+const five_offenders_reason =
+  "network 192.0.2.0/24: 6 complaints about 5 listed addresses; expected to expire on 2027-01-14"
+
+test "a sender behind NAT64 counts once, against its IPv4 network" {
+  with_server(four_offenders, () => {
+    expect_unlisted("192.0.2.99")
+    scenarios.reload_config([("records.txt", five_offenders)])
+    scenarios.wait(100ms)
+    expect_listed("192.0.2.99", "127.0.0.10", five_offenders_reason)
+  })
+}
+
+test "an exempt network inside the NAT64 prefix is the matching IPv4 network" {
+  with_server(five_offenders + "exempt 64:ff9b::192.0.2.96/124", () => {
+    expect_unlisted("192.0.2.99")
+    expect_listed("192.0.2.112", "127.0.0.10", five_offenders_reason)
+  })
+}
+
+test "exempting the whole NAT64 prefix exempts all of IPv4, and no other address" {
+  with_server(five_offenders + malware_from(["64:ff9b::1:0:1"]) + "exempt 64:ff9b::/96", () => {
+    for ipv4 in ["192.0.2.1", "192.0.2.99", "127.0.0.2"] { expect_unlisted(ipv4) }
+    expect look_up("64:ff9b::1:0:1") == "127.0.0.5"
+  })
+}
+
+test "an exempt network that's wider than the NAT64 prefix covers no IPv4 address" {
+  exemption = "exempt {each("64:ff9b::/95", "64:ff9b::/64", "::/0")}"
+  with_server(five_offenders + malware_from(["64:ff9b::1:0:1"]) + exemption, () => {
+    expect_listed("192.0.2.99", "127.0.0.10", five_offenders_reason)
+    expect look_up("64:ff9b::1:0:1") == "NXDOMAIN"
+  })
+}
+
+test "every other prefix is ordinary IPv6, even if it has an IPv4 address in it" {
+  others = malware_from(["64:ff9b:1::192.0.2.7", "2002:c000:207::", "::192.0.2.7"])
+  with_server(neighbors("64:ff9b::1:0:", 5) + others, () => {
+    expect look_up("64:ff9b::2:0:0") == "127.0.0.10"
+    expect explain("64:ff9b::2:0:0")
+      == "network 64:ff9b::/64: 5 complaints about 5 listed addresses; expected to expire on 2027-01-14"
+    expect look_up("64:ff9b:1::192.0.2.7") == "127.0.0.5"
+    expect_unlisted("8.8.8.8")
+    expect_unlisted("192.0.2.7")
+  })
+}
+
+test "the two test addresses are the same behind NAT64" {
+  with_server(malware_from(["64:ff9b::127.0.0.1"]), () => {
+    expect_unlisted("127.0.0.1")
+    expect_listed("127.0.0.2", "127.0.0.2", "test entry: 0 complaints; never expires")
+  })
+}
+
 test "changes to the file are taken up, and reading it again adds nothing" {
   with_server(one_of_each, () => {
     scenarios.reload_config([("records.txt", "{one_of_each}\nexempt 192.0.2.4")])
