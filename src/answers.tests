@@ -6,13 +6,15 @@ import ./client
 import ./complaints { Day, Today }
 import ./records
 
-// Each family has two adjacent networks of eight hosts, which are spread evenly through them.
+// There are three pairs of adjacent networks, of which the first is IPv4 and the last surrounds the
+// NAT64 prefix. Each network has eight hosts, which are spread evenly through it.
 const hosts_per_network = 8
-const hosts_per_family = 16
-const host_count = 32
+const ipv4_host_count = 16
+const host_count = 48
 
 const network_names: List<Text> = [
-  "192.0.2.0/24", "192.0.3.0/24", "2001:db8::/64", "2001:db8:0:1::/64",
+  "192.0.2.0/24", "192.0.3.0/24", "2001:db8::/64", "2001:db8:0:1::/64", "64:ff9b::/64",
+  "64:ff9b:0:1::/64",
 ]
 
 const kind_names: List<Text> = ["spam", "spamtrap", "phishing", "malware"]
@@ -22,7 +24,7 @@ const kind_weights: List<Int> = [400, 700, 1500, 2000]
 data Report { day: Int, kind: Int }
 
 // A block is the 2^`bits` hosts around one.
-type Exemption = single(host: Int) | block(host: Int, bits: Int) | all_ipv6
+type Exemption = single(host: Int) | block(host: Int, bits: Int) | all_ipv4 | all_ipv6
 
 // `histories` has the reports about each host.
 data Model { histories: List<List<Report>>, exemptions: List<Exemption> }
@@ -31,7 +33,8 @@ fn Model.is_exempt(self, host: Int) -> Bool {
   @exemptions.any(exemption => match exemption {
     :single(other) => other == host
     :block(other, bits) => other >> bits == host >> bits
-    :all_ipv6 => host >= hosts_per_family
+    :all_ipv4 => host < ipv4_host_count
+    :all_ipv6 => host >= ipv4_host_count
   })
 }
 
@@ -102,37 +105,46 @@ fn Model.answer(self, host: Int, today: Int) -> (Text, Text) {
 
 fn date(day: Int) -> time.Date { time.Date.from_day_number(Day(day)) }
 
-// A host is at `offset` 1 in its eighth of the network.
-fn address_text(host: Int, is_mapped: Bool, offset: Int = 1) -> Text {
-  (network, eighth) = (host % hosts_per_family / hosts_per_network, host % hosts_per_network)
-  if host >= hosts_per_family {
-    return "2001:db8:0:{network}:{(eighth << 13).hex(4)}::{offset}"
-  }
-
-  "{if is_mapped { "::ffff:" } else { "" }}192.0.{2 + network}.{(eighth << 5) + offset}"
+// How an IPv4 address is written. `extra_bits` is what that adds to a network's prefix length.
+table Form | prefix: Str | extra_bits: Int {
+  plain    | ""          | 0
+  mapped   | "::ffff:"   | 96
+  nat64    | "64:ff9b::" | 96
 }
 
-fn Exemption.text(self, is_mapped: Bool) -> Text {
+fn random_form(edit rng: random.Rng) -> Form { Form.all[rng.below(Form.all.size)] }
+
+// A host is at `offset` 1 in its eighth of the network. So the first in 64:ff9b::/64 is the address
+// just after the NAT64 prefix.
+fn address_text(host: Int, form: Form, offset: Int = 1) -> Text {
+  (network, eighth) = (host / hosts_per_network, host % hosts_per_network)
+  match network {
+    0 | 1 => "{form.prefix}192.0.{2 + network}.{(eighth << 5) + offset}"
+    2 | 3 => "2001:db8:0:{network - 2}:{(eighth << 13).hex(4)}::{offset}"
+    else => "64:ff9b:0:{network - 4}:{(eighth << 13).hex(4)}:{offset}::"
+  }
+}
+
+fn Exemption.text(self, form: Form) -> Text {
   match self {
-    :single(host) => address_text(host, is_mapped)
+    :single(host) => address_text(host, form)
     :block(host, bits) => {
-      eighth_prefix = if host >= hosts_per_family { 67 } else if is_mapped { 96 + 27 } else { 27 }
-      "{address_text((host >> bits) << bits, is_mapped, offset: 0)}/{eighth_prefix - bits}"
+      eighth_prefix = if host < ipv4_host_count { form.extra_bits + 27 } else { 67 }
+      "{address_text((host >> bits) << bits, form, offset: 0)}/{eighth_prefix - bits}"
     }
+    :all_ipv4 => "{form.prefix}0.0.0.0/{form.extra_bits}"
     :all_ipv6 => "::/0"
   }
 }
 
-fn toss(edit rng: random.Rng) -> Bool { rng.below(2) == 0 }
-
 // The lines are in any order, and some are there twice, perhaps spelled another way.
 fn Model.file(self, edit rng: random.Rng) -> Text {
   var lines = List<Text>()
-  for exemption in @exemptions { lines.push("exempt {exemption.text(toss(edit rng))}") }
+  for exemption in @exemptions { lines.push("exempt {exemption.text(random_form(edit rng))}") }
   for host, history in @histories {
     for index, report in history {
       for _ in 0..1 + rng.below(2) {
-        address = address_text(host, toss(edit rng))
+        address = address_text(host, random_form(edit rng))
         lines.push(
           "complaint {host}-{index} {date(report.day)} {address} {kind_names[report.kind]}"
         )
@@ -157,7 +169,8 @@ fn random_model(edit rng: random.Rng, today: Int) -> Model {
 
   exemptions = List.filled_by(rng.below(5), _ => match rng.below(16) {
     0 => Exemption.all_ipv6
-    1..=7 => :block(rng.below(host_count), rng.below(5))
+    1 => :all_ipv4
+    2..=8 => :block(rng.below(host_count), rng.below(5))
     else => :single(rng.below(host_count))
   })
 
@@ -182,7 +195,7 @@ test "every code and explanation agrees with the model" {
     for today in [first_day, first_day + 1 + rng.below(40)] {
       list = Blocklist(loaded, Today(today))
       for host in 0..host_count {
-        address = address_text(host, toss(edit rng))
+        address = address_text(host, random_form(edit rng))
         answer = (ask(list, address, client.a), ask(list, address, client.txt))
         expect answer == model.answer(host, today)
         codes_seen.add((host / hosts_per_network, answer.0))
@@ -200,7 +213,7 @@ test "day by day, a listing lasts until the date that it gave, and never returns
   var rng = random.new(seed)
   model = random_model(edit rng, first_day).as_of(first_day)
   loaded = Frozen.of(records.parse(model.file(edit rng)))
-  addresses = List.filled_by(host_count, host => address_text(host, toss(edit rng)))
+  addresses = List.filled_by(host_count, host => address_text(host, random_form(edit rng)))
   first_list = Blocklist(loaded, first_day)
   expiries = addresses.map(address => promised_expiry(first_list, address))
   for day in first_day..=first_day + 84 {

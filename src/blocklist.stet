@@ -3,6 +3,7 @@ part blocklist_spec
 
 import addr { Addr, Net }
 import ./complaints { Complaint, Day, Today }
+import ./forms { canonical }
 import ./networks { Outbreak, network_of }
 import ./offenses { Offense }
 import ./records { Records }
@@ -151,16 +152,16 @@ pub fn Blocklist.look_up(self, sender: Addr) -> Listing? {
 
   // If every complaint in the sender's network is about one other address, it isn't listed.
   claim every culprit: Addr {
-    if culprit != sender.unmapped()
-        and is_only_accused(culprit, network_of(sender.unmapped()), @records.value) {
-      result is none or sender.unmapped() == always_listed
+    if culprit != canonical(sender)
+        and is_only_accused(culprit, network_of(canonical(sender)), @records.value) {
+      result is none or canonical(sender) == always_listed
     }
   } by {
-    lone_culprit_is_only_offender(self, culprit, network_of(sender.unmapped()))
+    lone_culprit_is_only_offender(self, culprit, network_of(canonical(sender)))
   }
 
   // Apart from exempt addresses, every offender is listed, and so is every neighbor of five.
-  spec plain = sender.unmapped()
+  spec plain = canonical(sender)
   spec is_ordinary =
     not @records.exemptions.covers(sender) and plain is not :v4(0x7f00_0001 | 0x7f00_0002)
   claim (result is some(:offender(_, _)))
@@ -172,18 +173,18 @@ pub fn Blocklist.look_up(self, sender: Addr) -> Listing? {
 
   // The evidence is about this sender, and its own network.
   claim if result is some(:offender(offense, _)) {
-    offenses.is_supported(offense, history_of(sender.unmapped(), @records.value), @day)
+    offenses.is_supported(offense, history_of(canonical(sender), @records.value), @day)
   }
 
   claim if result is some(:offender(_, some(found)) | :neighbor(found)) {
-    is_outbreak(found, network_of(sender.unmapped()), @offenders)
+    is_outbreak(found, network_of(canonical(sender)), @offenders)
   }
 
   claim if result is some(listing) { is_in_range(listing) } by {
-    evidence_is_in_range(self, sender.unmapped())
+    evidence_is_in_range(self, canonical(sender))
   }
 
-  address = sender.unmapped()
+  address = canonical(sender)
   if is_exempt(@records.value, address) { return none }
   if address == always_listed { return :test_entry }
 

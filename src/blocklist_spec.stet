@@ -11,6 +11,12 @@ pub spec fn expiry_of(listing: Listing) -> Int? {
   }
 }
 
+// Every form of an IPv4 address has the same listing, or none.
+pub proof fn forms_share_a_listing(list: Blocklist, ipv4: u32, form: Addr) {
+  require forms.is_form_of(form, ipv4)
+  claim list.look_up(form) == list.look_up(:v4(ipv4))
+}
+
 // `later` is made from the same file, in which no complaint is dated between the two days.
 spec fn has_same_evidence(list: Blocklist, later: Blocklist) -> Bool {
   identical(later.records, list.records)
@@ -27,8 +33,8 @@ pub proof fn listing_ends_at_expiry(list: Blocklist, later: Blocklist, sender: A
     == (list.look_up(sender) is some(listing)
       and (expiry_of(listing) is not some(expiry) or later.day < expiry))
 
-  offender_lasts_until_expiry(list, later, sender.unmapped())
-  outbreak_lasts_until_expiry(list, later, network_of(sender.unmapped()))
+  offender_lasts_until_expiry(list, later, canonical(sender))
+  outbreak_lasts_until_expiry(list, later, network_of(canonical(sender)))
 }
 
 proof fn offender_lasts_until_expiry(list: Blocklist, later: Blocklist, address: Addr) {
@@ -91,13 +97,13 @@ proof fn lasting_members_are_left(
 // Nobody but the test entry is listed for complaints that are 84 days old.
 pub proof fn old_complaints_list_nobody(list: Blocklist, sender: Addr) {
   require every complaint in list.records.complaints.values() {
-    network_of(complaint.address) != network_of(sender.unmapped()) or complaint.day + 84 <= list.day
+    network_of(complaint.address) != network_of(canonical(sender)) or complaint.day + 84 <= list.day
   }
 
   claim list.look_up(sender) is none | some(:test_entry)
 
   prove every address, _ in list.offenders {
-    network_of(address) != network_of(sender.unmapped())
+    network_of(address) != network_of(canonical(sender))
   } by {
     offenses.weight_needs_recent_complaint(
       history_of(address, list.records.value),
@@ -106,7 +112,7 @@ pub proof fn old_complaints_list_nobody(list: Blocklist, sender: Addr) {
     )
   }
 
-  prove offender_count(network_of(sender.unmapped()), list.offenders) == 0
+  prove offender_count(network_of(canonical(sender)), list.offenders) == 0
 }
 
 // On every day that some of the complaints would list a sender, all of them together do. So a
@@ -126,7 +132,7 @@ pub proof fn repeat_offender_is_never_let_off_sooner(
     offenses.fewer_never_weigh_more(history_of(address, repeat.records.value), is_kept, first.day)
   }
 
-  more_offenders_count_more(first.offenders, repeat.offenders, network_of(sender.unmapped()))
+  more_offenders_count_more(first.offenders, repeat.offenders, network_of(canonical(sender)))
 }
 
 proof fn more_offenders_count_more(

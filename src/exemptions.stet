@@ -1,5 +1,6 @@
 // The addresses and networks that must never be listed.
 import addr { Addr, Net }
+import ./forms { canonical, includes }
 
 // An IPv4 address is the last 32 bits of its IPv6 form, ::ffff:192.0.2.1.
 const mapped_prefix_length = 96
@@ -17,12 +18,12 @@ pub fn Exemptions.new() -> Exemptions {
 pub fn Exemptions.add(edit self, network: Net) {
   proved require addr.is_network_start(network.first, network.prefix_length)
   claim every address: Addr {
-    @covers(address) == (network.contains(address) or (old self).covers(address))
+    @covers(address) == (includes(network, address) or (old self).covers(address))
   }
 
   plain = unmapped(network)
   prove every address: Addr {
-    network.contains(address) == (Net.new(address.unmapped(), plain.prefix_length) == plain)
+    includes(network, address) == (Net.new(canonical(address), plain.prefix_length) == plain)
   } by {
     masking_finds_network(network, plain, address)
     masking_finds_no_more(network, plain, address)
@@ -34,7 +35,7 @@ pub fn Exemptions.add(edit self, network: Net) {
 
 pub fn Exemptions.covers(self, address: Addr) -> Bool {
   @prefix_lengths.any(length => {
-    Net.new(address.unmapped(), length) is some(network) and @networks.has(network)
+    Net.new(canonical(address), length) is some(network) and @networks.has(network)
   })
 }
 
@@ -53,18 +54,18 @@ fn unmapped(network: Net) -> Net {
 proof fn masking_finds_network(network: Net, plain: Net, address: Addr) {
   require addr.is_network_start(network.first, network.prefix_length)
   require plain == unmapped(network)
-  claim if network.contains(address) { Net.new(address.unmapped(), plain.prefix_length) == plain }
+  claim if includes(network, address) { Net.new(canonical(address), plain.prefix_length) == plain }
 }
 
 // That never finds a network that the address is outside.
 proof fn masking_finds_no_more(network: Net, plain: Net, address: Addr) {
   require addr.is_network_start(network.first, network.prefix_length)
   require plain == unmapped(network)
-  claim if Net.new(address.unmapped(), plain.prefix_length) == plain { network.contains(address) }
+  claim if Net.new(canonical(address), plain.prefix_length) == plain { includes(network, address) }
 
-  if Net.new(address.unmapped(), plain.prefix_length) is some(found) and found == plain {
-    prove addr.shares_prefix(address.unmapped(), plain.prefix_length, plain.first)
-    prove addr.shares_prefix(plain.first, plain.prefix_length, address.unmapped())
+  if Net.new(canonical(address), plain.prefix_length) is some(found) and found == plain {
+    prove addr.shares_prefix(canonical(address), plain.prefix_length, plain.first)
+    prove addr.shares_prefix(plain.first, plain.prefix_length, canonical(address))
     prove addr.net_contains(network, address)
   }
 }

@@ -5,6 +5,7 @@ import addr { Addr, Net }
 import time
 import ./complaints { Category, Complaint }
 import ./exemptions { Exemptions }
+import ./forms
 
 // Complaints are kept by their ids, so none can be there twice.
 pub type Records {
@@ -47,7 +48,7 @@ fn parse_complaint(date: Str, address: Str, category: Str) -> Complaint fails Mi
 
   Complaint {
     day: (time.Date.parse(date) else fail :bad_date).day_number(),
-    address: (addr.parse(address) else fail :bad_address).unmapped(),
+    address: forms.canonical(addr.parse(address) else fail :bad_address),
     category: Category.from_name(category) else fail :bad_category,
   }
 }

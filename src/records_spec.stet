@@ -36,11 +36,11 @@ spec fn spelled_complaint(date: [u8], address: [u8], category: [u8]) -> Complain
   day = time.parsed_date(date) else return none
   sender = addr.parse_spec(address) else return none
   kind = Category.all.first_where(each => each.name == category) else return none
-  Complaint { day: day.day_number(), address: sender.unmapped(), category: kind }
+  Complaint { day: day.day_number(), address: forms.canonical(sender), category: kind }
 }
 
 pub spec fn exempts(line: [u8], address: Addr) -> Bool {
-  exemption_on(line) is some(network) and network.contains(address)
+  exemption_on(line) is some(network) and forms.includes(network, address)
 }
 
 spec fn reports(line: [u8], id: [u8], complaint: Complaint) -> Bool {
