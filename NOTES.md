@@ -4,13 +4,12 @@
 - **Are the numbers right for your mail?** SPEC.md gives no weights, lifetimes or thresholds. Those in README.md are a first guess, and haven't been tried on real complaints. With them, a repeat offender who's only just over the threshold may be listed no longer than a first offender: a `spam` and a `spamtrap` complaint list an address for 2 days, with or without one earlier bad day.
 - **What makes two complaints the same?** Here it's an id that the postmaster gives each one. The same report under two ids counts twice.
 - **Should a complaint dated in the future be an error?** Here it's accepted, and plays no part in a listing or its expiry until its date. So a mistyped year goes unnoticed, and an explanation can give too early a date: with `malware` complaints dated January 6 and 7, it says January 14 on the 6th, and January 18 from the 7th. The file could be refused instead, which would also hold up its exemptions, or the expiry could allow for such complaints.
-- **Do IPv4 senders reach your mail servers through NAT64?** Here 64:ff9b::192.0.2.1 is an ordinary IPv6 address. So `exempt 192.0.2.1` doesn't cover it, and five unrelated offenders list 64:ff9b::/64, which is every such sender. It could be read as the IPv4 address, as ::ffff:192.0.2.1 is.
 - **Will the file change every few seconds?** Here a load is thrown away if the file changes meanwhile, since it may have been half written. So a file that's replaced more often than it takes to load is never taken up, and nor are its new exemptions. Each finished load could be used instead, if the file is only ever replaced by renaming.
 
 ## Rules that must always hold
-1. An exempt address is never listed, even inside a listed network.
-2. One address alone can never get its neighbors listed.
-3. A complaint that's loaded twice counts once.
+1. An exempt address is never listed, even inside a listed network. For an IPv4 address, that holds in all three forms: plain, mapped and NAT64.
+2. One address alone can never get its neighbors listed, even if it's written in several forms.
+3. A complaint that's loaded twice counts once, even if its address is written in another form.
 4. The explanation gives the exact number of complaints used.
 5. A listing ends on the day that its explanation gives, unless the evidence changes. Nobody stays listed forever for old complaints.
 6. A repeat offender is never let off sooner than a first offender with the same complaints.
@@ -23,8 +22,7 @@
 - Any line may begin with a byte order mark, so files from a Windows editor can be joined.
 - An exempt network can't have bits set after its prefix, as 192.0.2.1/24 does.
 - A file that goes missing or becomes empty isn't taken up. To clear the list, leave a comment in it.
-- An IPv4 address and its mapped form, such as ::ffff:192.0.2.1, are one address. A wider IPv6 exemption, such as ::/0, covers no IPv4 address.
-- 127.0.0.1 is never listed. 127.0.0.2 is always listed as a test entry, unless it's exempt.
+- 127.0.0.1 is never listed. 127.0.0.2 is always listed as a test entry, unless it's exempt. Both hold in all three forms.
 - Each complaint's weight is rounded down. A tie between categories goes to the more serious one.
 - A complaint that has run out isn't counted in an explanation, though it can still make later ones last longer. After 264 days it has no effect, and can be deleted.
 - A network's explanation leaves out complaints about addresses that aren't listed on their own.

@@ -41,6 +41,14 @@ Keep the port behind a resolver or a firewall. It has no rate limit, and a UDP s
 - **A network** (an IPv4 /24 or an IPv6 /64) is listed while at least 5 separate addresses in it are listed for their own complaints.
 - **An exempt address** is never listed, and doesn't count against its network.
 
+### IPv4 senders on IPv6
+
+192.0.2.1, the mapped ::ffff:192.0.2.1 and NAT64's 64:ff9b::192.0.2.1 are three forms of one address, in complaints, exemptions and lookups. They share one history and get the same A and TXT records, and their network is the IPv4 /24.
+
+An exempt network inside ::ffff:0:0/96 or 64:ff9b::/96 is the matching IPv4 network. So **`exempt 64:ff9b::/96` exempts all of IPv4,** in every form, including the test entry 127.0.0.2. A wider network, such as 64:ff9b::/64 or ::/0, covers no IPv4 address in any form.
+
+**Every other prefix is ordinary IPv6,** including 64:ff9b:1::/48 and a translator's own. Behind one of those, an IPv4 exemption doesn't apply, and five unrelated offenders in one /64 list every sender in it.
+
 ## What's proved, and what's tested
 
 The proofs run from the file's text to the bytes of a reply. These are the rules in NOTES.md, by number:

@@ -1,9 +1,6 @@
 // The addresses and networks that must never be listed.
 import addr { Addr, Net }
-import ./forms { canonical, includes }
-
-// An IPv4 address is the last 32 bits of its IPv6 form, ::ffff:192.0.2.1.
-const mapped_prefix_length = 96
+import ./forms { canonical, canonical_network, includes }
 
 // A search tries each prefix length that's in use, however many networks there are.
 pub type Exemptions { networks: Set<Net>, prefix_lengths: List<Int> }
@@ -21,12 +18,13 @@ pub fn Exemptions.add(edit self, network: Net) {
     @covers(address) == (includes(network, address) or (old self).covers(address))
   }
 
-  plain = unmapped(network)
+  plain = canonical_network(network)
   prove every address: Addr {
     includes(network, address) == (Net.new(canonical(address), plain.prefix_length) == plain)
   } by {
-    masking_finds_network(network, plain, address)
-    masking_finds_no_more(network, plain, address)
+    forms.canonical_forms_compare_exactly(network, address)
+    masking_finds_network(plain, canonical(address))
+    masking_finds_no_more(plain, canonical(address))
   }
 
   _ = @prefix_lengths.push_unique(plain.prefix_length)
@@ -39,33 +37,19 @@ pub fn Exemptions.covers(self, address: Addr) -> Bool {
   })
 }
 
-// Returns the IPv4 network that a network such as ::ffff:192.0.2.0/120 stands for.
-fn unmapped(network: Net) -> Net {
-  proved require addr.is_network_start(network.first, network.prefix_length)
-  claim never panics
-
-  first = network.first.unmapped()
-  if first == network.first { return network }
-  Net.new(first, network.prefix_length - mapped_prefix_length)
-    else panic("a network has no bits set after its prefix")
-}
-
 // `covers` finds a network by clearing an address's last bits.
-proof fn masking_finds_network(network: Net, plain: Net, address: Addr) {
+proof fn masking_finds_network(network: Net, address: Addr) {
   require addr.is_network_start(network.first, network.prefix_length)
-  require plain == unmapped(network)
-  claim if includes(network, address) { Net.new(canonical(address), plain.prefix_length) == plain }
+  claim if network.contains_exact(address) { Net.new(address, network.prefix_length) == network }
 }
 
 // That never finds a network that the address is outside.
-proof fn masking_finds_no_more(network: Net, plain: Net, address: Addr) {
+proof fn masking_finds_no_more(network: Net, address: Addr) {
   require addr.is_network_start(network.first, network.prefix_length)
-  require plain == unmapped(network)
-  claim if Net.new(canonical(address), plain.prefix_length) == plain { includes(network, address) }
+  claim if Net.new(address, network.prefix_length) == network { network.contains_exact(address) }
 
-  if Net.new(canonical(address), plain.prefix_length) is some(found) and found == plain {
-    prove addr.shares_prefix(canonical(address), plain.prefix_length, plain.first)
-    prove addr.shares_prefix(plain.first, plain.prefix_length, canonical(address))
-    prove addr.net_contains(network, address)
+  if Net.new(address, network.prefix_length) is some(found) and found == network {
+    prove addr.shares_prefix(address, network.prefix_length, network.first)
+    prove addr.shares_prefix(network.first, network.prefix_length, address)
   }
 }
