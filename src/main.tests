@@ -350,6 +350,58 @@ test "changes to the file are taken up, and reading it again adds nothing" {
   })
 }
 
+// Like `with_server`, but the clock is right from the start, and `scenario` is given that point.
+fn with_server_started_at(timestamp: Str, contents: Str, scenario: fn(scenarios.Checkpoint)) {
+  scenarios.run(main, autostart: false, files: [("records.txt", contents)], () => {
+    set_clock(timestamp)
+    start = checkpoint()
+    scenarios.start(arguments.words().map(word => copy word))
+    udp_connect_to("client", 8090)
+    scenario(start)
+  })
+}
+
+fn warnings_since(since: scenarios.Checkpoint) -> List<Text> {
+  since.log_lines().filter(line => line.contains("future"))
+}
+
+const noon = "2027-01-06T12:00:00Z"
+const dated_today = "complaint a 2027-01-06 192.0.2.7 malware\n"
+const mistyped_year = dated_today + """
+  complaint b 2027-01-07 192.0.2.7 malware
+  complaint c 2072-01-06 192.0.2.8 malware
+  complaint c 2072-01-06 192.0.2.8 malware
+  """
+const mistyped_year_warning = "future-dated complaints: 2; the latest is 2072-01-06, on line 3"
+
+test "complaints dated in the future are reported once at startup, and wait for their dates" {
+  with_server_started_at(noon, mistyped_year, start => {
+    expect warnings_since(start) == [mistyped_year_warning]
+    expect explain("192.0.2.7") == one_fresh_malware and look_up("192.0.2.8") == "NXDOMAIN"
+    scenarios.wait(10s)
+    set_clock("2027-01-07T00:00:00Z")
+    expect explain("192.0.2.7")
+      == "malware: 2 complaints (weight 3857, threshold 1000); expected to expire on 2027-01-18"
+    scenarios.wait(10s)
+    expect warnings_since(start) == [mistyped_year_warning]
+  })
+}
+
+test "complaints dated in the future are reported on a reload, if the file is taken up" {
+  with_server_started_at(noon, mistyped_year, _ => {
+    since = checkpoint()
+    scenarios.write_file("records.txt", dated_today)
+    scenarios.wait(5s)
+    expect since.was_logged("reload: done")
+    scenarios.write_file("records.txt", "{mistyped_year}\nexempt everyone")
+    scenarios.wait(5s)
+    expect since.was_logged("line 5: expected an address") and warnings_since(since).is_empty()
+    scenarios.write_file("records.txt", mistyped_year)
+    scenarios.wait(10s)
+    expect warnings_since(since) == [mistyped_year_warning]
+  })
+}
+
 type Mishap = mistyped | carriage_returns | not_utf8 | emptied | removed
 
 test "the last good file stays in use, and keeps aging, until a bad one is mended" {
