@@ -402,6 +402,97 @@ test "complaints dated in the future are reported on a reload, if the file is ta
   })
 }
 
+// A complaint's id fixes its date, so that a file may repeat one but has no conflicts.
+const dates_by_id: List<Text> = [
+  "2026-12-31", "2027-01-06", "2027-01-07", "2027-01-07", "2027-01-08", "2072-01-06", "2072-01-06",
+  "9999-12-31",
+]
+
+type ComplaintId = Int where 0 <= it < 8
+type FormIndex = Int where 0 <= it < 3
+type Line = complaint(id: ComplaintId, form: FormIndex) | exemption | comment | blank
+
+type Event =
+  | written(lines: List<Line>, has_sighup: Bool)
+  | written_again  // with the same text
+  | spoiled
+  | sighup
+  | new_day
+  | nothing
+
+fn file_of(lines: [Line]) -> Text {
+  lines
+      .map(line => match line {
+        :complaint(id, form) =>
+          "complaint {id} {dates_by_id[id]} {forms_of("192.0.2.7")[form]} spam"
+        :exemption => "exempt 192.0.2.7"
+        :comment => "# complaint old 2099-01-01 192.0.2.7 spam"
+        :blank => ""
+      })
+      .join("\n")
+    + "\n"
+}
+
+// What taking up a file should log, from the ticket's words.
+fn warnings_for(lines: [Line], today: time.Date) -> List<Text> {
+  var ids = Set<Int>(), latest = "", latest_line = 0
+  for index, line in lines {
+    if line is :complaint(id, _) and dates_by_id[id] > "{today}" {
+      ids.add(id)
+      if dates_by_id[id] > latest {
+        latest = dates_by_id[id]
+        latest_line = index + 1
+      }
+    }
+  }
+
+  if ids.is_empty() { return [] }
+  ["future-dated complaints: {ids.size}; the latest is {latest}, on line {latest_line}"]
+}
+
+// The first event comes just after the start, before the server has checked its file.
+test "whatever happens, each file that's taken up has its future dates reported once" (
+  first_lines: List<Line>,
+  events: List<Event>,
+) {
+  set_time_limit(120s)
+  with_server_started_at(noon, file_of(first_lines), start => {
+    var lines = copy first_lines, is_spoiled = false
+    var today = time.Date.parse("2027-01-06") else panic("not a date")
+    var expected = warnings_for(lines, today)
+    expect warnings_since(start) == expected
+    for event in events {
+      match event {
+        :written(next, has_sighup) => {
+          lines = next
+          if has_sighup {
+            scenarios.reload_config([("records.txt", file_of(lines))])
+          } else {
+            scenarios.write_file("records.txt", file_of(lines))
+          }
+        }
+        :written_again => scenarios.write_file("records.txt", file_of(lines))
+        :spoiled => scenarios.write_file("records.txt", file_of(lines) + "exempt everyone")
+        :sighup => scenarios.reload_config([])
+        :new_day => {
+          today = today.plus_days(1) else panic("the year is 2027")
+          set_clock("{today}T00:00:00Z")
+        }
+        :nothing => {}
+      }
+
+      if event is :written(_, _) | :written_again | :spoiled { is_spoiled = event is :spoiled }
+      if event is not :new_day | :nothing and not is_spoiled {
+        expected += warnings_for(lines, today)
+      }
+
+      scenarios.wait(5s)
+      expect look_up("127.0.0.2") == "127.0.0.2"
+      expect warnings_since(start) == expected
+    }
+  })
+}
+
 type Mishap = mistyped | carriage_returns | not_utf8 | emptied | removed
 
 test "the last good file stays in use, and keeps aging, until a bad one is mended" {
