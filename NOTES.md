@@ -3,7 +3,6 @@
 ## Open questions
 - **Are the numbers right for your mail?** SPEC.md gives no weights, lifetimes or thresholds. Those in README.md are a first guess, and haven't been tried on real complaints. With them, a repeat offender who's only just over the threshold may be listed no longer than a first offender: a `spam` and a `spamtrap` complaint list an address for 2 days, with or without one earlier bad day.
 - **What makes two complaints the same?** Here it's an id that the postmaster gives each one. The same report under two ids counts twice.
-- **Should a complaint dated in the future be an error?** Here it's accepted, and plays no part in a listing or its expiry until its date. So a mistyped year goes unnoticed, and an explanation can give too early a date: with `malware` complaints dated January 6 and 7, it says January 14 on the 6th, and January 18 from the 7th. The file could be refused instead, which would also hold up its exemptions, or the expiry could allow for such complaints.
 - **Will the file change every few seconds?** Here a load is thrown away if the file changes meanwhile, since it may have been half written. So a file that's replaced more often than it takes to load is never taken up, and nor are its new exemptions. Each finished load could be used instead, if the file is only ever replaced by renaming.
 
 ## Rules that must always hold
@@ -20,6 +19,7 @@
 - A comment begins at a word that starts with `#`.
 - A line ends with LF or CR LF. A CR in the middle of one is a mistake in the file.
 - Any line may begin with a byte order mark, so files from a Windows editor can be joined.
+- SIGHUP, or writing the file again, is a reload even if the text is the same, so it repeats any warning of future dates. The server's own second reading of an untouched file, just after it starts, doesn't. Nor is there a warning if the server can't listen.
 - An exempt network can't have bits set after its prefix, as 192.0.2.1/24 does.
 - A file that goes missing or becomes empty isn't taken up. To clear the list, leave a comment in it.
 - 127.0.0.1 is never listed. 127.0.0.2 is always listed as a test entry, unless it's exempt. Both hold in all three forms.

@@ -41,6 +41,16 @@ Keep the port behind a resolver or a firewall. It has no rate limit, and a UDP s
 - **A network** (an IPv4 /24 or an IPv6 /64) is listed while at least 5 separate addresses in it are listed for their own complaints.
 - **An exempt address** is never listed, and doesn't count against its network.
 
+### Complaints dated in the future
+
+A file with such complaints still loads. Each plays no part in a listing or its expiry until its date, so **an expiry can move later** when that date comes. With `malware` complaints dated January 6 and 7, the TXT record says January 14 on the 6th, and January 19 from the 7th.
+
+The date may be a typing mistake. So each time that the server takes up such a file, at startup or on a reload, it writes one line on standard error:
+
+    future-dated complaints: 2; the latest is 2072-01-06, on line 3
+
+That counts the separate complaints dated after the day of the load, in UTC, including those about exempt addresses. The line is the first that has a complaint of the latest date.
+
 ### IPv4 senders on IPv6
 
 192.0.2.1, the mapped ::ffff:192.0.2.1 and NAT64's 64:ff9b::192.0.2.1 are three forms of one address, in complaints, exemptions and lookups. They share one history and get the same A and TXT records, and their network is the IPv4 /24.

@@ -12,6 +12,8 @@ import serving
 import settings
 import system
 import tasks
+import time
+import xxh
 import ./answers
 import ./blocklist { Blocklist }
 import ./complaints { Today }
@@ -57,11 +59,18 @@ fn blocklist_in(text: Str, today: Today) -> Blocklist {
   Blocklist(Frozen.of(records.parse(text)), today)
 }
 
+// What tells one reading of the file from another. A Stat misses an edit that keeps the size and
+// the time, and a checksum misses a file that's replaced by a copy.
+data Version { stat: io.Stat?, checksum: u64 }
+
 // A large file takes seconds to work through, so that's done on another thread.
-fn load(file: Path) -> Frozen<Blocklist> {
+fn load(file: Path) -> (Frozen<Blocklist>, Version) {
   text = io.read_text(file, max_file_size)
+  stat = io.stat(file)
   today = complaints.day_of(Clock.now())
-  loaded = cores.compute(() => Frozen.of(blocklist_in(text, today))) catch bad_line {
+  loaded = cores.compute(() => {
+    (Frozen.of(blocklist_in(text, today)), Version { stat, checksum: xxh.xxh64(text) })
+  }) catch bad_line {
     reason = system.unquoted_line(bad_line.mistake.message)
     fail settings.invalid("--records", "line {bad_line.number}: {reason}")
   }
@@ -69,13 +78,32 @@ fn load(file: Path) -> Frozen<Blocklist> {
   loaded else fail error.other("the server is stopping")
 }
 
-fn follow_file_until_stopped(file: Path) {
+// Call this as a file is taken up, and not in `load`, whose work may be thrown away.
+fn warn_of_future_dates(list: Blocklist) {
+  future = list.records.future_dated(list.day) else return
+  date = time.Date.from_day_number(future.latest.day)
+  Log.line(
+    "future-dated complaints: {future.count}; the latest is {date}, on line {future.latest.line_number}"
+  )
+}
+
+fn follow_file_until_stopped(file: Path, version_at_startup: Version) {
+  // The first check reads the file again even if it hasn't changed, which doesn't count as a
+  // reload.
+  var awaiting_check: Version? = version_at_startup
   tasks.cancel_when(
     () => settings.on_reload(
       [file],
       reload_interval,
-      _ => load(file),
-      loaded => Live.replace(loaded),
+      is_sighup => {
+        known = awaiting_check.take()
+        (list, version) = load(file)
+        (list, is_sighup or version != known)
+      },
+      ((list, is_reload)) => {
+        Live.replace(list)
+        if is_reload { warn_of_future_dates(list.value) }
+      },
     ),
     () => { _ = Signal.wait_for_term() },
   )
@@ -137,17 +165,18 @@ fn main() -> u8 {
   }
 
   path = file.path()
-  blocklist = load(path) catch e { return io.report(2, "blocklist: {e}") }
+  (blocklist, version) = load(path) catch e { return io.report(2, "blocklist: {e}") }
   _serving = serving.begin()
   socket = net.listen_udp(listen.host, listen.port) catch e {
     return io.report(1, "blocklist: {e}")
   }
 
   port = net.LocalPort.of_socket(socket) else panic("an open UDP socket has a port")
+  warn_of_future_dates(blocklist.value)
   Console.line("listening on {listen.line_with_port(port)}")
   with Live = live.Current { blocklist } {
     was_told_to_stop =
-      tasks.cancel_when(() => serve(socket, zone), () => follow_file_until_stopped(path))
+      tasks.cancel_when(() => serve(socket, zone), () => follow_file_until_stopped(path, version))
     if was_told_to_stop { 0 } else { io.report(1, "blocklist: the socket failed") }
   }
 }

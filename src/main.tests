@@ -381,7 +381,7 @@ test "complaints dated in the future are reported once at startup, and wait for 
     scenarios.wait(10s)
     set_clock("2027-01-07T00:00:00Z")
     expect explain("192.0.2.7")
-      == "malware: 2 complaints (weight 3857, threshold 1000); expected to expire on 2027-01-18"
+      == "malware: 2 complaints (weight 3857, threshold 1000); expected to expire on 2027-01-19"
     scenarios.wait(10s)
     expect warnings_since(start) == [mistyped_year_warning]
   })
@@ -399,6 +399,20 @@ test "complaints dated in the future are reported on a reload, if the file is ta
     scenarios.write_file("records.txt", mistyped_year)
     scenarios.wait(10s)
     expect warnings_since(since) == [mistyped_year_warning]
+  })
+}
+
+test "the server's first check of its file doesn't report it again, even after midnight" {
+  with_server_started_at("2027-01-06T23:59:59Z", mistyped_year, start => {
+    scenarios.wait(10s)
+    expect warnings_since(start) == [mistyped_year_warning]
+  })
+}
+
+test "a server that can't listen has taken up no file, and reports no dates" {
+  with_server_started_at(noon, mistyped_year, _ => {
+    result = run_command(arguments)
+    expect result.exit_code == 1 and not result.stderr.contains("future")
   })
 }
 

@@ -3,7 +3,7 @@ part records_spec
 
 import addr { Addr, Net }
 import time
-import ./complaints { Category, Complaint }
+import ./complaints { Category, Complaint, Day }
 import ./exemptions { Exemptions }
 import ./forms
 
@@ -11,6 +11,26 @@ import ./forms
 pub type Records {
   pub readonly complaints: Map<Text, Complaint> = Map(),
   pub readonly exemptions: Exemptions = Exemptions(),
+  latest: Latest? = none,
+}
+  claim every _, complaint in @complaints {
+    @latest is some(latest) and complaint.day <= latest.day
+  }
+
+// The latest date that any complaint has, and the first line with a complaint of that date.
+pub data Latest { day: Day, line_number: Int }
+
+pub data FutureDated { count: Int, latest: Latest }
+
+// Returns none if no complaint is dated after `today`.
+pub fn Records.future_dated(self, today: Day) -> FutureDated? {
+  claim if result is some(future) {
+    future.count == @complaints.values().count(complaint => complaint.day > today)
+  }
+
+  latest = try @latest
+  if latest.day <= today { return none }
+  FutureDated { count: @complaints.count((_, complaint) => complaint.day > today), latest }
 }
 
 pub table Mistake | message: Str {
@@ -25,7 +45,7 @@ pub table Mistake | message: Str {
 
 pub data BadLine { number: Int, mistake: Mistake }
 
-fn Records.add_complaint(edit self, id: Str, complaint: Complaint) fails Mistake {
+fn Records.add_complaint(edit self, id: Str, complaint: Complaint, line_number: Int) fails Mistake {
   // A complaint that's loaded again changes nothing, and a new one changes no other.
   claim if (old @complaints).has(id) { identical(self, old self) }
   claim if succeeds { @complaints.get(id) == complaint }
@@ -39,6 +59,9 @@ fn Records.add_complaint(edit self, id: Str, complaint: Complaint) fails Mistake
     if earlier != complaint { fail :reused_id }
   } else {
     @complaints[id] = complaint
+    if @latest is not some(latest) or latest.day < complaint.day {
+      @latest = Latest { day: complaint.day, line_number }
+    }
   }
 }
 
@@ -53,7 +76,7 @@ fn parse_complaint(date: Str, address: Str, category: Str) -> Complaint fails Mi
   }
 }
 
-fn Records.add_line(edit self, line: Str) fails Mistake {
+fn Records.add_line(edit self, line: Str, number: Int) fails Mistake {
   // No line undoes an earlier one.
   claim every address: Addr {
     if (old @exemptions).covers(address) { @exemptions.covers(address) }
@@ -76,6 +99,16 @@ fn Records.add_line(edit self, line: Str) fails Mistake {
     any id, complaint in @complaints { reports(line, id, complaint) }
   }
 
+  claim if succeeds {
+    @latest
+      == if complaint_on(line) is some(complaint)
+          and (old @latest is not some(latest) or latest.day < complaint.day) {
+            Latest { day: complaint.day, line_number: number }
+          } else {
+            old @latest
+          }
+  }
+
   claim succeeds
     == (is_well_formed(line) and every id, earlier in old @complaints {
       id != id_on(line) or complaint_on(line) is none or complaint_on(line) == earlier
@@ -90,7 +123,7 @@ fn Records.add_line(edit self, line: Str) fails Mistake {
   match words[..comment_start] {
     [] => {}
     ["complaint", id, date, address, category] =>
-      @add_complaint(id, parse_complaint(date, address, category))
+      @add_complaint(id, parse_complaint(date, address, category), number)
     ["exempt", network] => @exemptions.add(addr.parse_net(network) else fail :bad_network)
     else => fail :unknown_line
   }
@@ -100,6 +133,7 @@ pub fn parse(text: Str) -> Records fails BadLine {
   claim succeeds == is_valid(lines_of(text))
   claim if succeeds { has_exemptions_of(result, lines_of(text)) }
   claim if succeeds { has_complaints_of(result, lines_of(text)) }
+  claim if succeeds { is_latest_of(result.latest, lines_of(text)) }
   claim never panics
   claim terminates
 
@@ -112,12 +146,13 @@ pub fn parse(text: Str) -> Records fails BadLine {
     // The records have just what the lines so far say.
     invariant has_exemptions_of(records, lines[..number])
     invariant has_complaints_of(records, lines[..number])
+    invariant is_latest_of(records.latest, lines[..number])
 
     // Files that have been joined may each begin with a byte order mark.
     line = part.trim_prefix("\u{feff}")
     prove line == lines[number]
     number += 1
-    records.add_line(line) catch mistake { fail BadLine { number, mistake } }
+    records.add_line(line, number) catch mistake { fail BadLine { number, mistake } }
   }
 
   records

@@ -86,6 +86,35 @@ spec fn has_complaints_of(records: Records, lines: [List<u8>]) -> Bool {
     }
 }
 
+spec fn is_dated_after(line: [u8], day: Int) -> Bool {
+  complaint_on(line) is some(complaint) and complaint.day > day
+}
+
+// Its line has a complaint of its date. No line has a later date, and no earlier line has that one.
+spec fn is_latest_of(found: Latest?, lines: [List<u8>]) -> Bool {
+  latest = found else return every line in lines { complaint_on(line) is none }
+  1 <= latest.line_number <= lines.size
+    and complaint_on(lines[latest.line_number - 1])?.day == latest.day
+    and every at, line in lines {
+      not is_dated_after(
+        line,
+        if at + 1 < latest.line_number { latest.day - 1 } else { latest.day },
+      )
+    }
+}
+
+// No complaint that's dated in the future goes unnoticed, and no other file raises an alarm.
+pub proof fn future_dates_are_noticed(text: Str, today: Day) {
+  claim if parse(text) returns records {
+    (records.future_dated(today) is not none)
+      == any line in lines_of(text) { is_dated_after(line, today) }
+  }
+
+  claim if parse(text) returns records and records.future_dated(today) is some(future) {
+    is_latest_of(future.latest, lines_of(text))
+  }
+}
+
 spec fn are_same(a: Records, b: Records) -> Bool {
   a.complaints == b.complaints
     and every address: Addr { a.exemptions.covers(address) == b.exemptions.covers(address) }
