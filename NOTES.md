@@ -13,6 +13,7 @@
 5. A listing ends on the day that its explanation gives, unless the evidence changes. Nobody stays listed forever for old complaints.
 6. A repeat offender is never let off sooner than a first offender with the same complaints.
 7. No datagram, and no malformed file, stops a running server or empties its list.
+8. A complaint dated in the future changes no answer before its date.
 
 ## Other rules
 - An id is any word, and its case matters. Giving one id to two different complaints is a mistake in the file.

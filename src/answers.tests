@@ -207,6 +207,21 @@ test "every code and explanation agrees with the model" {
   expect codes_seen.size == network_names.size * 6
 }
 
+test "complaints dated in the future change no answer, not even a category" (seed: u64) {
+  set_time_limit(120s)
+  var rng = random.new(seed)
+  model = random_model(edit rng, first_day)
+  today = Today(first_day - rng.below(10))
+  all = Blocklist(Frozen.of(records.parse(model.file(edit rng))), today)
+  known = Blocklist(Frozen.of(records.parse(model.as_of(today).file(edit rng))), today)
+  for host in 0..host_count {
+    address = address_text(host, random_form(edit rng))
+    for type_code in [client.a, client.txt] {
+      expect ask(all, address, type_code) == ask(known, address, type_code)
+    }
+  }
+}
+
 // This takes the date from the server's own words, and not from the model.
 test "day by day, a listing lasts until the date that it gave, and never returns" (seed: u64) {
   set_time_limit(120s)

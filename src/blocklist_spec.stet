@@ -149,6 +149,113 @@ proof fn more_offenders_count_more(
   pigeonhole(few, member => member.key, many.map(member => member.key))
 }
 
+spec fn without_category(offense: Offense) -> (Int, Int, Int) {
+  (offense.complaint_count, offense.weight, offense.expiry)
+}
+
+spec fn differ_at_most_in_category(a: Listing?, b: Listing?) -> Bool {
+  match (a, b) {
+    (some(:offender(one, its_network)), some(:offender(other, network))) =>
+      without_category(one) == without_category(other) and its_network == network
+    else => a == b
+  }
+}
+
+// Taking out the complaints that are dated in the future changes no listing, count, weight or
+// expiry.
+pub proof fn future_complaints_change_nothing(known: Blocklist, all: Blocklist, sender: Addr) {
+  require is_known_part_of(known, all)
+  claim differ_at_most_in_category(known.look_up(sender), all.look_up(sender))
+
+  prove every address: Addr { have_same_offense(known.offenders, all.offenders, address) } by {
+    future_complaints_change_no_offense(known, all, address)
+  }
+
+  network = network_of(canonical(sender))
+  same_offenders_make_same_outbreak(known, all, network)
+}
+
+spec fn is_known_part_of(known: Blocklist, all: Blocklist) -> Bool {
+  known.day == all.day
+    and identical(known.records.exemptions, all.records.exemptions)
+    and known.records.complaints.values()
+      == all.records.complaints.values().filter(complaint => complaint.day <= all.day)
+}
+
+spec fn have_same_offense(a: Map<Addr, Offense>, b: Map<Addr, Offense>, address: Addr) -> Bool {
+  a.has(address) == b.has(address)
+    and (a.get(address) is not some(one)
+      or b.get(address) is not some(other)
+      or without_category(one) == without_category(other))
+}
+
+proof fn future_complaints_change_no_offense(known: Blocklist, all: Blocklist, address: Addr) {
+  require is_known_part_of(known, all)
+  claim have_same_offense(known.offenders, all.offenders, address)
+
+  filters_commute(all.records.complaints.values(), complaint => complaint.day <= all.day, address)
+  offenses.future_complaints_are_ignored(
+    history_of(address, all.records.value),
+    history_of(address, known.records.value),
+    all.day,
+  )
+}
+
+proof fn same_offenders_make_same_outbreak(a: Blocklist, b: Blocklist, network: Net) {
+  require every address: Addr { have_same_offense(a.offenders, b.offenders, address) }
+  claim a.outbreaks.get(network) == b.outbreaks.get(network)
+
+  ours = a.offenders.entry_list().filter(member => network_of(member.key) == network)
+  theirs = b.offenders.entry_list().filter(member => network_of(member.key) == network)
+  prove every member in ours {
+    theirs.any(
+      other => other.key == member.key
+        and without_category(other.value) == without_category(member.value)
+    )
+  }
+
+  more_offenders_count_more(a.offenders, b.offenders, network)
+  more_offenders_count_more(b.offenders, a.offenders, network)
+  same_members_add_up_the_same(ours, theirs, offense => offense.complaint_count)
+  if a.outbreaks.get(network) is some(one) and b.outbreaks.get(network) is some(other) {
+    prove is_outbreak(one, network, a.offenders) and is_outbreak(other, network, b.offenders)
+    day = min(one.expiry, other.expiry)
+    same_members_add_up_the_same(ours, theirs, offense => Int(offense.expiry > day))
+    prove ours.count(member => member.value.expiry > day)
+      == theirs.count(member => member.value.expiry > day)
+    five_members_outlast(ours, one.expiry, day)
+    five_members_outlast(theirs, other.expiry, day)
+    prove one.expiry == other.expiry
+  }
+}
+
+proof fn five_members_outlast(members: [MapEntry<Addr, Offense>], expiry: Int, day: Int) {
+  require members.count(member => member.value.expiry >= expiry) >= 5
+  require members.count(member => member.value.expiry > expiry) < 5
+  claim (members.count(member => member.value.expiry > day) >= 5) == (day < expiry)
+}
+
+proof fn same_members_add_up_the_same(
+  ours: [MapEntry<Addr, Offense>],
+  theirs: [MapEntry<Addr, Offense>],
+  f: fn(Offense) -> Int,
+) {
+  require ours.size == theirs.size, ours.all_distinct(member => member.key)
+  require every member in ours {
+    theirs.any(other => other.key == member.key and f(other.value) == f(member.value))
+  }
+
+  claim ours.sum(member => f(member.value)) == theirs.sum(member => f(member.value))
+  decreases ours.size
+
+  if ours.last() is some(last)
+      and theirs.find_where(other => other.key == last.key and f(other.value) == f(last.value))
+        is some(at) {
+    same_members_add_up_the_same(ours[..ours.size - 1], theirs.without(at), f)
+    sum_without(theirs, at, member => f(member.value))
+  }
+}
+
 proof fn filters_commute(all: [Complaint], is_kept: fn(Complaint) -> Bool, address: Addr) {
   claim all.filter(is_kept).filter(complaint => complaint.address == address)
     == all.filter(complaint => complaint.address == address).filter(is_kept)

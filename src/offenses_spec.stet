@@ -135,6 +135,55 @@ pub proof fn weight_is_foreseen(history: [Complaint], today: Day, later: Day) {
   }
 }
 
+// Complaints that are dated after today change nothing about an offense.
+pub proof fn future_complaints_are_ignored(history: [Complaint], known: [Complaint], today: Day) {
+  require known == history.filter(complaint => complaint.day <= today)
+  claim weight_of(known, today, today) == weight_of(history, today, today)
+  claim every a: Offense, b: Offense {
+    if is_supported(a, known, today) and is_supported(b, history, today) {
+      a == Offense { ..b, category: a.category }
+    }
+  }
+
+  prove every day: Int {
+    weight_of(known, today, day) == weight_of(history, today, day)
+  } by {
+    future_complaints_add_no_weight(history, known, today, day)
+  }
+
+  future_complaints_add_no_weight(history, known, today, today)
+}
+
+proof fn future_complaints_add_no_weight(
+  history: [Complaint],
+  known: [Complaint],
+  today: Day,
+  day: Int,
+) {
+  require known == history.filter(complaint => complaint.day <= today)
+  claim weight_of(known, today, day) == weight_of(history, today, day)
+  claim known.count(complaint => share_of(complaint, known, today, day) > 0)
+    == history.count(complaint => share_of(complaint, history, today, day) > 0)
+
+  prove every complaint in history {
+    share_of(complaint, known, today, day) == share_of(complaint, history, today, day)
+  } by {
+    if complaint.day <= today {
+      lifetime_needs_only_the_past(history, known, today, complaint.day)
+    }
+  }
+}
+
+proof fn lifetime_needs_only_the_past(
+  history: [Complaint],
+  known: [Complaint],
+  today: Day,
+  day: Int,
+) {
+  require known == history.filter(complaint => complaint.day <= today), day <= today
+  claim lifetime_in(known, day) == lifetime_in(history, day)
+}
+
 pub proof fn offense_is_bounded(offense: Offense, history: [Complaint], today: Day) {
   require is_supported(offense, history, today)
   claim 0 <= offense.complaint_count <= history.size
