@@ -88,6 +88,11 @@ fn warn_of_future_dates(list: Blocklist) {
 }
 
 fn follow_file_until_stopped(file: Path, version_at_startup: Version) {
+  // A load that fails or is thrown away gets no warning.
+  claim before warn_of_future_dates(list) {
+    last Live.replace(taken_up) returned _ and identical(list, taken_up.value)
+  }
+
   // The first check reads the file again even if it hasn't changed, which doesn't count as a
   // reload.
   var awaiting_check: Version? = version_at_startup

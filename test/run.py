@@ -16,12 +16,13 @@ MAX_FILE_SIZE = 128 << 20
 TODAY = datetime.datetime.now(datetime.timezone.utc).date()
 COMMAND = [os.environ["PROGRAM"], "--listen", "127.0.0.1:0", "--zone", "bl.example",
            "--records", "records.txt"]
+MISTYPED = "complaint typo 9027-01-06 64:ff9b::192.0.2.1 malware\n"
 
 
 def write_largest_file():
     """Gives a third of the complaints to one address, a third to one network, and scatters the
-    rest. Returns how many each third has."""
-    size = 0
+    rest. One more, after them all, is dated in the future. Returns how many each third has."""
+    size = len(MISTYPED)
     with open("records.txt", "w") as file:
         for count in itertools.count():
             date = TODAY - datetime.timedelta(days=count % 10)
@@ -31,7 +32,7 @@ def write_largest_file():
                      f"complaint b{count} {TODAY} {neighbor} phishing\n"
                      f"complaint c{count} {TODAY} {stranger} malware\n")
             if size + len(lines) > MAX_FILE_SIZE:
-                file.write("\n" * (MAX_FILE_SIZE - size))
+                file.write(MISTYPED + "\n" * (MAX_FILE_SIZE - size))
                 return count
             size += file.write(lines)
 
@@ -61,6 +62,7 @@ def check_many_clients(port, count):
         assert explain(port, "192.0.2.1").startswith(f"malware: {count} complaints ")
         assert f": {count} complaints about {count} listed" in explain(port, "2001:db8::1:0:0")
         assert explain(port, "10.0.1.0").startswith("malware: 1 complaint ")
+        assert explain(port, "64:ff9b::10.0.1.0").startswith("malware: 1 complaint ")
         assert explain(port, "192.0.2.2") is None
 
     with ThreadPoolExecutor(20) as pool:
@@ -116,7 +118,8 @@ def main():
     check_reload_during_startup()
 
     count = write_largest_file()
-    server = subprocess.Popen(COMMAND, stdout=subprocess.PIPE, text=True)
+    with open("log.txt", "w") as log:
+        server = subprocess.Popen(COMMAND, stdout=subprocess.PIPE, stderr=log, text=True)
     try:
         port = read_port(server)
         check_many_clients(port, count)
@@ -130,6 +133,11 @@ def main():
         assert server.wait(30) == 0
     finally:
         server.kill()
+
+    with open("log.txt") as log:
+        warnings = [line for line in log if "future" in line]
+    latest = f"the latest is 9027-01-06, on line {3 * count + 1}"
+    assert warnings == [f"future-dated complaints: 1; {latest}\n"], warnings
 
     with open("records.txt", "w") as file:
         file.write("\n" * (MAX_FILE_SIZE + 1))
