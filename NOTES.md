@@ -1,9 +1,7 @@
 # Notes
 
 ## Open questions
-- **Are the numbers right for your mail?** SPEC.md gives no weights, lifetimes or thresholds. Those in README.md are a first guess, and haven't been tried on real complaints. With them, a repeat offender who's only just over the threshold may be listed no longer than a first offender: a `spam` and a `spamtrap` complaint list an address for 2 days, with or without one earlier bad day.
-- **What makes two complaints the same?** Here it's an id that the postmaster gives each one. The same report under two ids counts twice.
-- **Will the file change every few seconds?** Here a load is thrown away if the file changes meanwhile, since it may have been half written. So a file that's replaced more often than it takes to load is never taken up, and nor are its new exemptions. Each finished load could be used instead, if the file is only ever replaced by renaming.
+None.
 
 ## Rules that must always hold
 1. An exempt address is never listed, even inside a listed network. For an IPv4 address, that holds in all three forms: plain, mapped and NAT64.
@@ -16,8 +14,9 @@
 8. A complaint dated in the future changes no answer before its date.
 
 ## Other rules
+- The postmaster's id tells complaints apart, so the same report under two ids counts twice.
 - An id is any word, and its case matters. Giving one id to two different complaints is a mistake in the file.
-- A comment begins at a word that starts with `#`.
+- A file that's replaced more often than it takes to load is never taken up, and nor are its new exemptions.
 - A line ends with LF or CR LF. A CR in the middle of one is a mistake in the file.
 - Any line may begin with a byte order mark, so files from a Windows editor can be joined.
 - SIGHUP, or writing the file again, is a reload even if the text is the same, so it repeats any warning of future dates. The server's own second reading of an untouched file, just after it starts, doesn't. Nor is there a warning if the server can't listen.
@@ -25,6 +24,7 @@
 - A file that goes missing or becomes empty isn't taken up. To clear the list, leave a comment in it.
 - 127.0.0.1 is never listed. 127.0.0.2 is always listed as a test entry, unless it's exempt. Both hold in all three forms.
 - Each complaint's weight is rounded down. A tie between categories goes to the more serious one.
+- A repeat offender who's only just over the threshold may be listed no longer than a first offender. A `spam` and a `spamtrap` complaint list an address for 2 days, with or without one earlier bad day.
 - A complaint that has run out isn't counted in an explanation, though it can still make later ones last longer. After 264 days it has no effect, and can be deleted.
 - A network's explanation leaves out complaints about addresses that aren't listed on their own.
 - An offender in a listed network keeps its own code, and its explanation gives both reasons.

@@ -21,6 +21,8 @@ Point a resolver's stub zone, or any DNS client, at that port. `7.2.0.192.bl.exa
 
 An address that isn't listed has no records.
 
+A comment begins at a word that starts with `#`, and runs to the next LF. It goes on past any form feed or Unicode line separator, even if your editor shows that as a new line.
+
 The server takes up a changed file within a few seconds, or on SIGHUP. **Replace the file by renaming a new one over it,** since a half-written one could lack some exemptions. If any line is malformed, the server logs it and keeps the last good file, or at startup exits with 2. It also logs and keeps the last good file if the new one changes while it's loading, so leave more time between changes than a load takes (see Size).
 
 Keep the port behind a resolver or a firewall. It has no rate limit, and a UDP sender can be forged.
@@ -63,9 +65,9 @@ An exempt network inside ::ffff:0:0/96 or 64:ff9b::/96 is the matching IPv4 netw
 
 The proofs run from the file's text to the bytes of a reply. These are the rules in NOTES.md, by number:
 
-1. **Exemptions.** An address that an `exempt` line covers is never listed, even in a listed network. The reply to a query about it has no answer, of any type.
-2. **Neighbors.** If all the complaints in a network are about one address, no other address in it is listed, apart from the test entry 127.0.0.2.
-3. **Loading twice.** The loaded complaints and exemptions are just those on the file's lines. Repeating the whole file, or repeating or reordering its lines, gives the same records.
+1. **Exemptions.** An address that an `exempt` line covers is never listed, in any of its forms, even in a listed network. The reply to a query about it has no answer, of any type.
+2. **Neighbors.** If all the complaints in a network are about one address, in whatever forms, no other address in it is listed, apart from the test entry 127.0.0.2.
+3. **Loading twice.** The loaded complaints and exemptions are just those on the file's lines. Repeating the whole file, or repeating or reordering its lines, gives the same records. Each complaint is kept once for its id, and is the same whichever form its address has.
 4. **Counts.** A TXT record gives the exact number of complaints that add to an offender's weight. For a network, it gives the number of offenders and the sum of their counts.
 5. **Expiry.** With the same records, an address is listed on every day before the date in its TXT record, and on none from then on. That stops at the date of any complaint that's still in the future, which is new evidence. Complaints that are 84 days old list nobody.
 6. **Repeat offenders.** On any day that some of a file's complaints would list an address, all of them together do. So earlier complaints never get it let off sooner.
@@ -74,15 +76,18 @@ The proofs run from the file's text to the bytes of a reply. These are the rules
 
 It's also proved that nobody is left out. Apart from exempt addresses, 127.0.0.1 and the test entry, an address is listed just when its complaints weigh 1000 or more, or those of 5 addresses in its /24 or /64 do. The reply to a well-formed A or TXT query about a listed address has its record, from the list that's in use, worked out for the date on the clock. The server sends nothing but replies to the datagrams that it gets.
 
+An IPv4 address is proved to have the same listing in all three forms, and no other IPv6 address is read as IPv4. For the warning of future dates, it's proved that they're found just when the file has some, with the right count, date and line, and that a reload only warns of a list that it has put in use.
+
 The proofs assume that the clock is before the year 9999, which is checked each time that it's read. They don't cover running out of memory or time.
 
 Only tested:
 - Reading the file from the disk, putting its list in use, reloading it, and keeping the last good one. This is the part of rule 7 that says a bad file doesn't empty the list.
+- The warning's wording, and that it's written once for each file that's taken up.
 - Starting and stopping, reading the options, and that every reply is sent.
 - Choosing an offender's category, and each category's code and weight. The proofs take the weights from the same table as the code does.
 - The rest of a reply: its id, its copy of the question, its SOA and EDNS records, and which error or empty answer it gives. The TTL is proved to end by midnight, but writing it into the reply is only tested.
 
-Replies are also compared with a slow model of the rules above, over IPv4, IPv6, mapped addresses, four networks, exempt networks and later days. test/run.py runs the built server on the largest file, with many clients and damaged queries, and signals it while it starts.
+Replies are also compared with a slow model of the rules above, over IPv4 in all three forms, IPv6, six networks, exempt networks and later days. test/run.py runs the built server on the largest file, with many clients and damaged queries, and signals it while it starts.
 
 ## Size
 
