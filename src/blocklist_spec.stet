@@ -252,7 +252,6 @@ proof fn same_members_add_up_the_same(
       and theirs.find_where(other => other.key == last.key and f(other.value) == f(last.value))
         is some(at) {
     same_members_add_up_the_same(ours[..ours.size - 1], theirs.without(at), f)
-    sum_without(theirs, at, member => f(member.value))
   }
 }
 

@@ -47,9 +47,4 @@ proof fn masking_finds_network(network: Net, address: Addr) {
 proof fn masking_finds_no_more(network: Net, address: Addr) {
   require addr.is_network_start(network.first, network.prefix_length)
   claim if Net.new(address, network.prefix_length) == network { network.contains_exact(address) }
-
-  if Net.new(address, network.prefix_length) is some(found) and found == network {
-    prove addr.shares_prefix(address, network.prefix_length, network.first)
-    prove addr.shares_prefix(network.first, network.prefix_length, address)
-  }
 }

@@ -141,12 +141,12 @@ pub fn parse(text: Str) -> Records fails BadLine {
   var records = Records {}, number = 0
   for part in text.split('\n') {
     invariant 0 <= number <= lines.size and _rest.remaining() == text.bytes.parts('\n')[number..]
-    invariant is_valid(lines[..number])
+    invariant is_valid(lines[..number])  // A mistake would have ended the loop.
 
     // The records have just what the lines so far say.
     invariant has_exemptions_of(records, lines[..number])
     invariant has_complaints_of(records, lines[..number])
-    invariant is_latest_of(records.latest, lines[..number])
+    invariant is_latest_of(records.latest, lines[..number])  // A tie keeps the earlier line.
 
     // Files that have been joined may each begin with a byte order mark.
     line = part.trim_prefix("\u{feff}")
