@@ -8,10 +8,13 @@ None.
 2. One address alone can never get its neighbors listed, even if it's written in several forms.
 3. A complaint that's loaded twice counts once, even if its address is written in another form.
 4. The explanation gives the exact number of complaints used.
-5. A listing ends on the day that its explanation gives, unless the evidence changes. Nobody stays listed forever for old complaints.
-6. A repeat offender is never let off sooner than a first offender with the same complaints.
+5. A listing ends on the day that its explanation gives, unless the evidence changes or a delisting's date comes. Nobody stays listed forever for old complaints.
+6. A repeat offender is never let off sooner than a first offender with the same complaints and delistings.
 7. No datagram, and no malformed file, stops a running server or empties its list.
-8. A complaint dated in the future changes no answer before its date.
+8. A complaint or a delisting dated in the future changes no answer before its date.
+9. A delisted address is never listed for its own complaints, or counted against its network, until complaints dated after its delisting are enough to list it by themselves.
+10. A delisting never hides new abuse: whenever those later complaints weigh 1000 or more, the address is listed, unless it's exempt.
+11. A delisting never gets anyone listed, or keeps anyone listed longer, than the same file without delistings would.
 
 ## Other rules
 - The postmaster's id tells complaints apart, so the same report under two ids counts twice.
@@ -20,12 +23,13 @@ None.
 - A line ends with LF or CR LF. A CR in the middle of one is a mistake in the file.
 - Any line may begin with a byte order mark, so files from a Windows editor can be joined.
 - SIGHUP, or writing the file again, is a reload even if the text is the same, so it repeats any warning of future dates. The server's own second reading of an untouched file, just after it starts, doesn't. Nor is there a warning if the server can't listen.
-- An exempt network can't have bits set after its prefix, as 192.0.2.1/24 does.
+- An exempt or delisted network can't have bits set after its prefix, as 192.0.2.1/24 does.
 - A file that goes missing or becomes empty isn't taken up. To clear the list, leave a comment in it.
-- 127.0.0.1 is never listed. 127.0.0.2 is always listed as a test entry, unless it's exempt. Both hold in all three forms.
+- 127.0.0.1 is never listed. 127.0.0.2 is always listed as a test entry, unless it's exempt. Both hold in all three forms. A delisting sets aside complaints about 127.0.0.2 like any others, which only matters to its network.
 - Each complaint's weight is rounded down. A tie between categories goes to the more serious one.
 - A repeat offender who's only just over the threshold may be listed no longer than a first offender. A `spam` and a `spamtrap` complaint list an address for 2 days, with or without one earlier bad day.
-- A complaint that has run out isn't counted in an explanation, though it can still make later ones last longer. After 264 days it has no effect, and can be deleted.
+- A complaint that has run out isn't counted in an explanation, though it can still make later ones last longer, or be the cause of a relapse. After 264 days it has no effect, and can be deleted.
+- A relapse is worked out from the file that's in use. So deleting the complaints that caused one undoes it, and a complaint that's added late can move it to an earlier day.
 - A network's explanation leaves out complaints about addresses that aren't listed on their own.
 - An offender in a listed network keeps its own code, and its explanation gives both reasons.
 - A listing ends as its expiry date begins, in UTC.
