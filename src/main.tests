@@ -570,3 +570,32 @@ test "a file that's slow to work through is still served after midnight" {
     expect explain("2001:0:1::1").starts_with("malware: 1 complaint (weight 1857,")
   })
 }
+
+const malformed_delistings: List<(Text, Text)> = [
+  (
+    "delist 192.0.2.7",
+    "expected `complaint ID DATE ADDRESS CATEGORY`, `exempt NETWORK` or `delist DATE NETWORK`",
+  ),
+  ("delist 2027-02-30 192.0.2.7", "the date must be a real one"),
+  ("delist 2027-01-06 192.0.2.7/24", "expected an address, or a network with no bits set"),
+]
+
+test "a malformed delisting stops the server from starting, and isn't taken up on a reload" {
+  (line, reason) = each(malformed_delistings)
+  with_server(dated_today, () => {
+    since = checkpoint()
+    scenarios.reload_config([("records.txt", line)])
+    scenarios.wait(5s)
+    expect since.was_logged("line 1: {reason}") and explain("192.0.2.7") == one_fresh_malware
+
+    result = run_command(arguments)
+    expect result.exit_code == 2 and result.stderr.contains("line 1: {reason}")
+  })
+}
+
+test "a file may hold just a delisting, which leaves the test entry listed" {
+  with_server("delist 2027-01-06 0.0.0.0/0", () => {
+    expect_listed("127.0.0.2", "127.0.0.2", "test entry: 0 complaints; never expires")
+    expect_unlisted("127.0.0.1")
+  })
+}

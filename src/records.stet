@@ -4,6 +4,7 @@ part records_spec
 import addr { Addr, Net }
 import time
 import ./complaints { Category, Complaint, Day }
+import ./delistings { Delisting }
 import ./exemptions { Exemptions }
 import ./forms
 
@@ -11,6 +12,7 @@ import ./forms
 pub type Records {
   pub readonly complaints: Map<Text, Complaint> = Map(),
   pub readonly exemptions: Exemptions = Exemptions(),
+  pub readonly delistings: Set<Delisting> = Set(),
   latest: Latest? = none,
 }
   claim every _, complaint in @complaints {
@@ -34,7 +36,7 @@ pub fn Records.future_dated(self, today: Day) -> FutureDated? {
 }
 
 pub table Mistake | message: Str {
-  unknown_line    | "expected `complaint ID DATE ADDRESS CATEGORY` or `exempt NETWORK`"
+  unknown_line    | "expected `complaint ID DATE ADDRESS CATEGORY`, `exempt NETWORK` or `delist DATE NETWORK`"
   bad_date        | "the date must be a real one, written as YYYY-MM-DD"
   bad_address     | "the address must be a single IPv4 or IPv6 address"
   bad_category    | "the category must be spam, spamtrap, phishing or malware"
@@ -76,6 +78,19 @@ fn parse_complaint(date: Str, address: Str, category: Str) -> Complaint fails Mi
   }
 }
 
+fn parse_delisting(date: Str, network: Str) -> Delisting fails Mistake {
+  claim succeeds == (spelled_delisting(date, network) is not none)
+  claim if succeeds {
+    spelled_delisting(date, network) is some((day, written))
+      and result == Delisting { day, network: forms.canonical_network(written) }
+  }
+
+  Delisting {
+    day: (time.Date.parse(date) else fail :bad_date).day_number(),
+    network: forms.canonical_network(addr.parse_net(network) else fail :bad_network),
+  }
+}
+
 fn Records.add_line(edit self, line: Str, number: Int) fails Mistake {
   // No line undoes an earlier one.
   claim every address: Addr {
@@ -97,6 +112,12 @@ fn Records.add_line(edit self, line: Str, number: Int) fails Mistake {
 
   claim if succeeds and complaint_on(line) is not none {
     any id, complaint in @complaints { reports(line, id, complaint) }
+  }
+
+  claim if succeeds {
+    every delisting: Delisting {
+      @delistings.has(delisting) == ((old @delistings).has(delisting) or grants(line, delisting))
+    }
   }
 
   claim if succeeds {
@@ -125,6 +146,7 @@ fn Records.add_line(edit self, line: Str, number: Int) fails Mistake {
     ["complaint", id, date, address, category] =>
       @add_complaint(id, parse_complaint(date, address, category), number)
     ["exempt", network] => @exemptions.add(addr.parse_net(network) else fail :bad_network)
+    ["delist", date, network] => @delistings.add(parse_delisting(date, network))
     else => fail :unknown_line
   }
 }
@@ -133,6 +155,7 @@ pub fn parse(text: Str) -> Records fails BadLine {
   claim succeeds == is_valid(lines_of(text))
   claim if succeeds { has_exemptions_of(result, lines_of(text)) }
   claim if succeeds { has_complaints_of(result, lines_of(text)) }
+  claim if succeeds { has_delistings_of(result, lines_of(text)) }
   claim if succeeds { is_latest_of(result.latest, lines_of(text)) }
   claim never panics
   claim terminates
@@ -146,6 +169,7 @@ pub fn parse(text: Str) -> Records fails BadLine {
     // The records have just what the lines so far say.
     invariant has_exemptions_of(records, lines[..number])
     invariant has_complaints_of(records, lines[..number])
+    invariant has_delistings_of(records, lines[..number])
     invariant is_latest_of(records.latest, lines[..number])  // A tie keeps the earlier line.
 
     // Files that have been joined may each begin with a byte order mark.

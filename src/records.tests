@@ -28,6 +28,14 @@ test "a comment can't hide what follows a carriage return, which an editor shows
   expect parse(hidden) fails BadLine { number: 1, mistake: :bad_line_ending }
 }
 
+test "a delisting is kept once for each date and network, however that's spelled" {
+  again = each("192.0.2.7/32", "::ffff:192.0.2.7", "64:ff9b::c000:207/128")
+  network = addr.parse_net("192.0.2.7") else panic("not a network")
+  text = "delist 1970-01-11 192.0.2.7\ndelist 1970-01-12 {again}\ndelist 1970-01-11 {again} # Ann"
+  expect parse(text).delistings.keys()
+    == [Delisting { day: 10, network }, Delisting { day: 11, network }]
+}
+
 test "a mistake is reported with its line" {
   mistakes: List<(Text, Mistake)> = [
     ("complain b 1970-01-11 192.0.2.1 spam", :unknown_line),
@@ -38,6 +46,11 @@ test "a mistake is reported with its line" {
     ("complaint b 1970-01-11 192.0.2.1 rude", :bad_category),
     ("exempt 192.0.2.1/24", :bad_network),
     ("exempt 192.0.2.1 192.0.2.2", :unknown_line),
+    ("delist 192.0.2.7", :unknown_line),
+    ("delist 1970-01-11 192.0.2.7 spam", :unknown_line),
+    ("delist 192.0.2.7 1970-01-11", :bad_date),
+    ("delist 2027-02-30 192.0.2.7", :bad_date),
+    ("delist 1970-01-11 192.0.2.7/24", :bad_network),
     ("complaint case#1 1970-01-12 192.0.2.1 spam", :reused_id),
   ]
   for (bad_line, mistake) in mistakes {

@@ -15,6 +15,10 @@ spec fn exemption_on(line: [u8]) -> Net? {
   opaque
 
   ["exempt", network] = fields_of(line) else return none
+  spelled_network(network)
+}
+
+spec fn spelled_network(network: [u8]) -> Net? {
   (first, bits) = addr.parsed_cidr(network) else return none
   if addr.is_network_start(first, bits) { Net.new(first, bits) } else { none }
 }
@@ -39,6 +43,20 @@ spec fn spelled_complaint(date: [u8], address: [u8], category: [u8]) -> Complain
   Complaint { day: day.day_number(), address: forms.canonical(sender), category: kind }
 }
 
+// The date, and the network as it's written.
+spec fn delisting_on(line: [u8]) -> (Day, Net)? {
+  opaque
+
+  ["delist", date, network] = fields_of(line) else return none
+  spelled_delisting(date, network)
+}
+
+spec fn spelled_delisting(date: [u8], network: [u8]) -> (Day, Net)? {
+  day = time.parsed_date(date) else return none
+  written = spelled_network(network) else return none
+  (day.day_number(), written)
+}
+
 pub spec fn exempts(line: [u8], address: Addr) -> Bool {
   exemption_on(line) is some(network) and forms.includes(network, address)
 }
@@ -47,13 +65,19 @@ spec fn reports(line: [u8], id: [u8], complaint: Complaint) -> Bool {
   id_on(line) == id and complaint_on(line) == complaint
 }
 
+spec fn grants(line: [u8], delisting: Delisting) -> Bool {
+  delisting_on(line) is some((day, network))
+    and delisting == Delisting { day, network: forms.canonical_network(network) }
+}
+
 spec fn is_well_formed(line: [u8]) -> Bool {
   opaque
 
   not line.trim().has('\r')
     and (fields_of(line).size == 0
       or exemption_on(line) is not none
-      or complaint_on(line) is not none)
+      or complaint_on(line) is not none
+      or delisting_on(line) is not none)
 }
 
 spec fn are_in_conflict(line: [u8], other: [u8]) -> Bool {
@@ -84,6 +108,12 @@ spec fn has_complaints_of(records: Records, lines: [List<u8>]) -> Bool {
     and every id, complaint in records.complaints {
       any line in lines { reports(line, id, complaint) }
     }
+}
+
+spec fn has_delistings_of(records: Records, lines: [List<u8>]) -> Bool {
+  every delisting: Delisting {
+    records.delistings.has(delisting) == any line in lines { grants(line, delisting) }
+  }
 }
 
 spec fn is_dated_after(line: [u8], day: Int) -> Bool {
@@ -117,6 +147,7 @@ pub proof fn future_dates_are_noticed(text: Str, today: Day) {
 
 spec fn are_same(a: Records, b: Records) -> Bool {
   a.complaints == b.complaints
+    and a.delistings == b.delistings
     and every address: Addr { a.exemptions.covers(address) == b.exemptions.covers(address) }
 }
 
