@@ -3,6 +3,7 @@ part blocklist_spec
 
 import addr { Addr, Net }
 import ./complaints { Complaint, Day, Today }
+import ./delistings
 import ./forms { canonical }
 import ./networks { Outbreak, network_of }
 import ./offenses { Offense }
@@ -32,10 +33,18 @@ spec fn history_of(address: Addr, records: Records) -> [Complaint] {
   records.complaints.values().filter(complaint => complaint.address == address)
 }
 
+spec fn delisting_of(address: Addr, records: Records, day: Day) -> Day? {
+  delistings.delisted_on(address, records.delistings, day)
+}
+
 spec fn is_offender(address: Addr, records: Records, day: Day) -> Bool {
   address != :v4(0x7f00_0001)
     and not records.exemptions.covers(address)
-    and offenses.weight_of(history_of(address, records), day, day) >= 1000
+    and offenses.counted_weight(
+      history_of(address, records),
+      delisting_of(address, records, day),
+      day,
+    ) >= 1000
 }
 
 // Each offender is judged on all the complaints about it, and on no others.
@@ -98,6 +107,7 @@ fn find_offenders(records: Records, day: Day) -> Map<Addr, Offense> {
   claim has_all_offenders(result, records, day)
 
   histories = records.complaints.values().group_by(complaint => complaint.address)
+  in_force = delistings.InForce(records.delistings, day)
   var offenders = Map<Addr, Offense>()
   for address, history in histories {
     invariant are_offenders(offenders, records, day)
@@ -107,7 +117,8 @@ fn find_offenders(records: Records, day: Day) -> Map<Addr, Offense> {
 
     prove history == history_of(address, records)
     if is_exempt(records, address) { continue }
-    if offenses.assess(history, day) is some(offense) { offenders[address] = offense }
+    delisted = in_force.date_for(address)
+    if offenses.assess(history, day, delisted) is some(offense) { offenders[address] = offense }
   }
 
   offenders

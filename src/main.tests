@@ -599,3 +599,81 @@ test "a file may hold just a delisting, which leaves the test entry listed" {
     expect_unlisted("127.0.0.1")
   })
 }
+
+// The date that's `days` after the one on which `with_server` runs.
+fn day(days: Int) -> time.Date {
+  time.Date.parse("2027-01-06")?.plus_days(days) else panic("the year is 2027")
+}
+
+// A complaint for each pair of a date, as `day` counts them, and a category.
+fn complaints_about(address: Str, entries: [(Int, Str)]) -> Text {
+  var file = ""
+  for index, (days, category) in entries {
+    file += "complaint {address}#{index}{category} {day(days)} {address} {category}\n"
+  }
+
+  file
+}
+
+const two_days_of_malware = complaints_about("192.0.2.7", [(-1, "malware"), (0, "malware")])
+
+test "a delisted address isn't listed in any form, whichever form is delisted" {
+  with_server(two_days_of_malware + "delist {day(0)} {each(forms_of("192.0.2.7"))}", () => {
+    expect_unlisted("192.0.2.7")
+  })
+}
+
+test "a delisted network that's wider than an IPv4 prefix covers no IPv4 address" {
+  file = two_days_of_malware + malware_from(["64:ff9b::1:0:1"])
+  with_server(file + "delist {day(0)} {each("64:ff9b::/95", "::/0")}", () => {
+    expect look_up("64:ff9b::192.0.2.7") == "127.0.0.5" and look_up("64:ff9b::1:0:1") == "NXDOMAIN"
+  })
+}
+
+const nearly_relapsed = "delist {day(-4)} 192.0.2.7\n"
+  + complaints_about("192.0.2.7", [(-6, "malware"), (-5, "malware"), (-1, "spam"), (0, "spam")])
+
+test "new complaints that are too light by themselves don't bring back the old ones" {
+  with_server(nearly_relapsed, () => expect_unlisted("192.0.2.7"))
+}
+
+const relapsed_last_week = "delist {day(-8)} 192.0.2.7\n"
+  + complaints_about("192.0.2.7", List.filled(3, (-9, "malware")) + List.filled(3, (-7, "spam")))
+
+test "a later delisting sets the complaints aside again, even if it's wider" {
+  later = "delist {day(-1)} 192.0.2.0/24\n"
+  with_server(each(later + relapsed_last_week, relapsed_last_week + later), () => {
+    expect_unlisted("192.0.2.7")
+  })
+}
+
+test "a complaint that's set aside still makes a later one last longer" {
+  file = complaints_about("192.0.2.7", [(-30, "malware"), (0, "malware")])
+  with_server(file + "delist {day(-29)} 192.0.2.7", () => {
+    expect explain("192.0.2.7")
+      == "malware: 1 complaint (weight 2000, threshold 1000); expected to expire on {day(11)}"
+  })
+}
+
+fn six_offenders(prefix: Str, days: Int) -> Text {
+  List.filled_by(6, index => complaints_about("{prefix}{index + 1}", [(days, "malware")])).join("")
+}
+
+test "a delisted address doesn't count against its network, but is still listed with it" {
+  with_server(six_offenders("192.0.2.", -1) + "delist {day(0)} 192.0.2.1", () => {
+    expect_listed(
+      "192.0.2.1",
+      "127.0.0.10",
+      "network 192.0.2.0/24: 5 complaints about 5 listed addresses; expected to expire on {day(7)}",
+    )
+  })
+}
+
+test "a network's listing ends when too many of its offenders are delisted" {
+  with_server(six_offenders("192.0.2.", -1) + "delist {day(0)} 64:ff9b::192.0.2.0/126", () => {
+    expect_unlisted("192.0.2.1")
+    expect_unlisted("192.0.2.99")
+    expect explain("192.0.2.4")
+      == "malware: 1 complaint (weight 1857, threshold 1000); expected to expire on {day(7)}"
+  })
+}

@@ -94,9 +94,31 @@ fn heaviest_category(strikes: [Strike], today: Day) -> Category {
   }) else panic("there are categories")
 }
 
-// `history` is every complaint about one address. Returns none if they don't get it listed today.
-pub fn assess(history: [Complaint], today: Day) -> Offense? {
-  claim (result is not none) == (weight_of(history, today, today) >= 1000)
+// Returns the first day on which the complaints dated after a delisting would list their address by
+// themselves. Those that have run out since then still count for the days before that.
+fn find_relapse(history: [Complaint], delisted: Day, today: Day) -> Day? {
+  proved require today < delisted + max_lifetime  // `recent_days` goes back no further.
+  claim (result is not none) == has_relapsed(history, delisted, today)
+  claim if result is some(day) { day <= today and is_relapse(day, history, delisted) }
+
+  complaint_days = recent_days(history, today)
+  strikes = history
+    .filter(complaint => delisted < complaint.day <= today)
+    .map(Complaint { day, category, .. } => {
+      Strike { day, category, lifetime: lifetime_of(day, complaint_days) }
+    })
+
+  for day in delisted + 1..today + 1 {
+    if total_weight(strikes, day) >= listing_weight { return Day(day) }
+  }
+
+  none
+}
+
+// `history` is every complaint about one address, and `delisted` is the date of the delisting that
+// applies to it. Returns none if it isn't listed for those complaints today.
+pub fn assess(history: [Complaint], today: Day, delisted: Day? = none) -> Offense? {
+  claim (result is not none) == (counted_weight(history, delisted, today) >= 1000)
   claim if result is some(offense) { is_supported(offense, history, today) }
 
   // Nobody stays listed for long after their last complaint.
@@ -110,6 +132,12 @@ pub fn assess(history: [Complaint], today: Day) -> Offense? {
   used = strikes_in_force(history, today)
   weight = total_weight(used, today)
   if weight < listing_weight { return none }
+
+  // Without a relapse, the later complaints are too light to list the address. With one, they all
+  // count. So a delisting only matters while a complaint from before it has some weight left.
+  if delisted is some(date) and used.any(strike => strike.day <= date) {
+    _ = try find_relapse(history, date, today)
+  }
 
   var expiry = today + 1
   while total_weight(used, expiry) >= listing_weight {

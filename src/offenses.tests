@@ -57,3 +57,27 @@ test "the oldest day that matters still lengthens the oldest complaint in force"
   expect assess(entries + history([(1083, :malware)]), 1083)?.complaint_count == 2
   expect assess(entries + history([(1083, :malware)]), 1084)?.complaint_count == 1
 }
+
+test "a delisting sets aside its own day's complaints, and even the oldest that are in force" {
+  expect assess(history([(100, :malware)]), 100, delisted: 100) is none
+  expect assess(history([(100, :malware)]), 100, delisted: 99) is not none
+
+  earlier = history(List.filled_by(10, index => (Day(820 + index), Category.spam)))
+  flood = earlier + history(List.filled(50, (Day(1000), Category.malware)))
+  expect assess(flood, 1083)?.weight == 1150 and assess(flood, 1083, delisted: 1000) is none
+}
+
+test "a relapse takes a weight of 1000, with the lifetimes of a repeat offender" {
+  entries = history([(99, :malware), (100, :spamtrap), (103, :spam)])
+  expect assess(entries, 103, delisted: 99)?.complaint_count == 3  // 600 + 400
+  too_late = history([(99, :malware), (100, :spamtrap), (104, :spam)])
+  expect assess(too_late, 104, delisted: 99) is none  // 566 + 400
+}
+
+test "a relapse stands when the complaints that caused it have run out" {
+  // The old complaints last 84 days. The new one has just one bad day in the 180 before it.
+  earlier = history(List.filled_by(10, index => (Day(820 + index), Category.spam)))
+  flood = earlier + history(List.filled(5, (Day(1000), Category.malware)))
+  expect assess(flood, 1040, delisted: 1000) is none
+  expect assess(flood + history([(1010, :phishing)]), 1040, delisted: 1000)?.complaint_count == 5
+}

@@ -33,6 +33,35 @@ pub spec fn weight_of(history: [Complaint], today: Day, day: Int) -> Int {
   history.sum(complaint => share_of(complaint, history, today, day))
 }
 
+// What the complaints that are dated after a delisting weighed on `day`, by themselves. Their
+// lifetimes come from the whole history.
+pub spec fn weight_after(history: [Complaint], delisted: Day, day: Day) -> Int {
+  history
+    .filter(complaint => complaint.day > delisted)
+    .sum(complaint => share_of(complaint, history, day, day))
+}
+
+pub spec fn has_relapsed(history: [Complaint], delisted: Day, today: Day) -> Bool {
+  any day: Day {
+    day <= today and weight_after(history, delisted, day) >= 1000
+  }
+}
+
+spec fn is_relapse(day: Day, history: [Complaint], delisted: Day) -> Bool {
+  weight_after(history, delisted, day) >= 1000 and every earlier: Day {
+    earlier >= day or weight_after(history, delisted, earlier) < 1000
+  }
+}
+
+// Today's weight, without any complaints that are set aside.
+pub spec fn counted_weight(history: [Complaint], delisted: Day?, today: Day) -> Int {
+  if delisted is some(date) and not has_relapsed(history, date, today) {
+    weight_after(history, date, today)
+  } else {
+    weight_of(history, today, today)
+  }
+}
+
 // The count is of just the complaints that add to the weight, and the expiry is the first day on
 // which they weigh too little.
 pub spec fn is_supported(offense: Offense, history: [Complaint], today: Day) -> Bool {
