@@ -50,9 +50,14 @@ spec fn is_offender(address: Addr, records: Records, day: Day) -> Bool {
 // Each offender is judged on all the complaints about it, and on no others.
 spec fn are_offenders(offenders: Map<Addr, Offense>, records: Records, day: Day) -> Bool {
   every address, offense in offenders {
-    is_offender(address, records, day)
-      and offenses.is_supported(offense, history_of(address, records), day)
+    is_offender(address, records, day) and is_offense_of(address, offense, records, day)
   }
+}
+
+spec fn is_offense_of(address: Addr, offense: Offense, records: Records, day: Day) -> Bool {
+  history = history_of(address, records)
+  offenses.is_supported(offense, history, day)
+    and offenses.tells_relapse(offense, history, delisting_of(address, records, day), day)
 }
 
 spec fn has_all_offenders(offenders: Map<Addr, Offense>, records: Records, day: Day) -> Bool {
@@ -184,7 +189,7 @@ pub fn Blocklist.look_up(self, sender: Addr) -> Listing? {
 
   // The evidence is about this sender, and its own network.
   claim if result is some(:offender(offense, _)) {
-    offenses.is_supported(offense, history_of(canonical(sender), @records.value), @day)
+    is_offense_of(canonical(sender), offense, @records.value, @day)
   }
 
   claim if result is some(:offender(_, some(found)) | :neighbor(found)) {

@@ -149,8 +149,8 @@ proof fn more_offenders_count_more(
   pigeonhole(few, member => member.key, many.map(member => member.key))
 }
 
-spec fn without_category(offense: Offense) -> (Int, Int, Int) {
-  (offense.complaint_count, offense.weight, offense.expiry)
+spec fn without_category(offense: Offense) -> (Int, Int, Int, Day?) {
+  (offense.complaint_count, offense.weight, offense.expiry, offense.relapse)
 }
 
 spec fn differ_at_most_in_category(a: Listing?, b: Listing?) -> Bool {
@@ -308,6 +308,7 @@ pub spec fn is_outbreak_in_range(outbreak: Outbreak) -> Bool {
   0 <= outbreak.complaint_count < 1 << 32
     and 0 <= outbreak.offender_count < 1 << 32
     and Day.of(outbreak.expiry) is not none
+    and outbreak.network == network_of(outbreak.network.first)
 }
 
 proof fn evidence_is_in_range(list: Blocklist, address: Addr) {

@@ -28,6 +28,12 @@ spec fn offense_words(offense: Offense) -> [u8] {
     + " (weight "
     + signed_decimal(offense.weight)
     + ", threshold 1000)"
+    + relapse_words(offense.relapse)
+}
+
+spec fn relapse_words(relapse: Day?) -> [u8] {
+  day = relapse else return []
+  "; relapsed ".bytes + time.date_text(time.date_of_epoch_day(day))
 }
 
 spec fn outbreak_words(outbreak: Outbreak) -> [u8] {
@@ -87,16 +93,24 @@ pub fn explain(listing: Listing) -> Text {
 
 fn describe_offense(offense: Offense) -> Text {
   claim result == offense_words(offense)
-  claim if blocklist.is_offense_in_range(offense) { result.size <= 70 }
+  claim if blocklist.is_offense_in_range(offense) { result.size <= 91 }
 
   weights = "weight {offense.weight}, threshold {offenses.listing_weight}"
-  "{offense.category.name}: {describe_count(offense.complaint_count)} ({weights})"
+  count = describe_count(offense.complaint_count)
+  "{offense.category.name}: {count} ({weights}){describe_relapse(offense.relapse)}"
+}
+
+fn describe_relapse(relapse: Day?) -> Text {
+  claim result == relapse_words(relapse)
+  claim result.size <= 21
+
+  if relapse is some(day) { "; relapsed {time.Date.from_day_number(day)}" } else { "" }
 }
 
 fn describe_outbreak(outbreak: Outbreak) -> Text {
   claim result == outbreak_words(outbreak)
-  claim if blocklist.is_outbreak_in_range(outbreak) { result.size <= 108 } by {
-    address_is_short(outbreak.network.first)
+  claim if blocklist.is_outbreak_in_range(outbreak) { result.size <= 89 } by {
+    network_is_short(outbreak.network.first)
   }
 
   count = describe_count(outbreak.complaint_count)
@@ -117,8 +131,11 @@ fn describe_expiry(expiry: Int) -> Text {
   "expected to expire on {time.Date.from_day_number(day)}"
 }
 
-proof fn address_is_short(address: addr.Addr) {
-  claim addr.text_of(address).size <= 39
+// A /64 ends in four groups of zeros, which are written as "::". An explanation with a relapse has
+// no room for a whole IPv6 address.
+proof fn network_is_short(address: addr.Addr) {
+  require address is :v4(_) | :v6(_, 0)
+  claim addr.text_of(address).size <= 21
 
   if address is :v6(high, low) {
     groups = addr.groups(high, low)

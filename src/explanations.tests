@@ -8,7 +8,13 @@ test "the longest explanation, of the longest name, fits in a plain DNS datagram
   network = addr.parse_net("ffff:ffff:ffff:ffff::/64") else panic("not a network")
   text = explain(
     :offender(
-      Offense { category: :spamtrap, complaint_count: count, weight: count * 2000, expiry: 30_000 },
+      Offense {
+        category: :spamtrap,
+        complaint_count: count,
+        weight: count * 2000,
+        expiry: 30_000,
+        relapse: 29_990,
+      },
       Outbreak { network, offender_count: count, complaint_count: count, expiry: 30_000 },
     )
   )

@@ -623,6 +623,16 @@ test "a delisted address isn't listed in any form, whichever form is delisted" {
   })
 }
 
+test "an address relapses when its later complaints are enough to list it" {
+  with_server(two_days_of_malware + "delist {day(-1)} 192.0.2.7", () => {
+    expect_listed(
+      "192.0.2.7",
+      "127.0.0.5",
+      "malware: 2 complaints (weight 3857, threshold 1000); relapsed 2027-01-06; expected to expire on 2027-01-18",
+    )
+  })
+}
+
 test "a delisted network that's wider than an IPv4 prefix covers no IPv4 address" {
   file = two_days_of_malware + malware_from(["64:ff9b::1:0:1"])
   with_server(file + "delist {day(0)} {each("64:ff9b::/95", "::/0")}", () => {
@@ -637,8 +647,28 @@ test "new complaints that are too light by themselves don't bring back the old o
   with_server(nearly_relapsed, () => expect_unlisted("192.0.2.7"))
 }
 
+test "after a relapse, the old complaints count toward the category, the count and the expiry" {
+  with_server(nearly_relapsed + complaints_about("192.0.2.7", [(0, "spam")]), () => {
+    expect_listed(
+      "192.0.2.7",
+      "127.0.0.5",
+      "malware: 5 complaints (weight 3850, threshold 1000); relapsed {day(0)}; expected to expire on {day(13)}",
+    )
+  })
+}
+
 const relapsed_last_week = "delist {day(-8)} 192.0.2.7\n"
   + complaints_about("192.0.2.7", List.filled(3, (-9, "malware")) + List.filled(3, (-7, "spam")))
+
+test "a relapse lasts after the new complaints have faded" {
+  with_server(relapsed_last_week, () => {
+    expect_listed(
+      "192.0.2.7",
+      "127.0.0.5",
+      "malware: 6 complaints (weight 2940, threshold 1000); relapsed {day(-7)}; expected to expire on {day(4)}",
+    )
+  })
+}
 
 test "a later delisting sets the complaints aside again, even if it's wider" {
   later = "delist {day(-1)} 192.0.2.0/24\n"
@@ -675,5 +705,28 @@ test "a network's listing ends when too many of its offenders are delisted" {
     expect_unlisted("192.0.2.99")
     expect explain("192.0.2.4")
       == "malware: 1 complaint (weight 1857, threshold 1000); expected to expire on {day(7)}"
+  })
+}
+
+const one_of_six_relapsing =
+  six_offenders("2001:db8::", -2) + complaints_about("2001:db8::1", [(0, "phishing")])
+
+const its_relapse = "malware: 2 complaints (weight 3214, threshold 1000); relapsed {day(0)}"
+
+test "each address in a delisted network relapses on its own" {
+  with_server(one_of_six_relapsing + "delist {day(-1)} 2001:db8::/48", () => {
+    expect look_up("2001:db8::2") == "NXDOMAIN" and look_up("2001:db8::1") == "127.0.0.5"
+    expect explain("2001:db8::1") == "{its_relapse}; expected to expire on {day(11)}"
+  })
+}
+
+test "a relapse comes before the network in an explanation, and an exemption still wins" {
+  file = one_of_six_relapsing + "delist {day(-1)} 2001:db8::1\n"
+  with_server(file, () => {
+    network = "network 2001:db8::/64: 7 complaints about 6 listed addresses"
+    expect explain("2001:db8::1") == "{its_relapse}; {network}; expected to expire on {day(11)}"
+    scenarios.reload_config([("records.txt", file + "exempt 2001:db8::1")])
+    scenarios.wait(100ms)
+    expect look_up("2001:db8::1") == "NXDOMAIN"
   })
 }

@@ -15,8 +15,15 @@ const memory_days = 180
 type Lifetime = Int where first_lifetime <= it <= max_lifetime
 
 // Why an address is listed. `expiry` is the first day on which it no longer is, unless more
-// complaints come.
-pub data Offense { category: Category, complaint_count: Int, weight: Int, expiry: Int }
+// complaints come. `relapse` is the day since which complaints from before a delisting have counted
+// again, if any of them still does.
+pub data Offense {
+  category: Category,
+  complaint_count: Int,
+  weight: Int,
+  expiry: Int,
+  relapse: Day? = none,
+}
 
 // A complaint with its lifetime, in days.
 data Strike { day: Day, category: Category, lifetime: Lifetime }
@@ -120,6 +127,7 @@ fn find_relapse(history: [Complaint], delisted: Day, today: Day) -> Day? {
 pub fn assess(history: [Complaint], today: Day, delisted: Day? = none) -> Offense? {
   claim (result is not none) == (counted_weight(history, delisted, today) >= 1000)
   claim if result is some(offense) { is_supported(offense, history, today) }
+  claim if result is some(offense) { tells_relapse(offense, history, delisted, today) }
 
   // Nobody stays listed for long after their last complaint.
   claim if result is some(offense) {
@@ -135,8 +143,9 @@ pub fn assess(history: [Complaint], today: Day, delisted: Day? = none) -> Offens
 
   // Without a relapse, the later complaints are too light to list the address. With one, they all
   // count. So a delisting only matters while a complaint from before it has some weight left.
+  var relapse: Day? = none
   if delisted is some(date) and used.any(strike => strike.day <= date) {
-    _ = try find_relapse(history, date, today)
+    relapse = try find_relapse(history, date, today)
   }
 
   var expiry = today + 1
@@ -147,5 +156,6 @@ pub fn assess(history: [Complaint], today: Day, delisted: Day? = none) -> Offens
     expiry += 1
   }
 
-  Offense { category: heaviest_category(used, today), complaint_count: used.size, weight, expiry }
+  category = heaviest_category(used, today)
+  Offense { category, complaint_count: used.size, weight, expiry, relapse }
 }

@@ -69,7 +69,7 @@ test "a delisting sets aside its own day's complaints, and even the oldest that 
 
 test "a relapse takes a weight of 1000, with the lifetimes of a repeat offender" {
   entries = history([(99, :malware), (100, :spamtrap), (103, :spam)])
-  expect assess(entries, 103, delisted: 99)?.complaint_count == 3  // 600 + 400
+  expect assess(entries, 103, delisted: 99)?.relapse == 103  // 600 + 400
   too_late = history([(99, :malware), (100, :spamtrap), (104, :spam)])
   expect assess(too_late, 104, delisted: 99) is none  // 566 + 400
 }
@@ -79,5 +79,12 @@ test "a relapse stands when the complaints that caused it have run out" {
   earlier = history(List.filled_by(10, index => (Day(820 + index), Category.spam)))
   flood = earlier + history(List.filled(5, (Day(1000), Category.malware)))
   expect assess(flood, 1040, delisted: 1000) is none
-  expect assess(flood + history([(1010, :phishing)]), 1040, delisted: 1000)?.complaint_count == 5
+  expect assess(flood + history([(1010, :phishing)]), 1040, delisted: 1000)
+    is some(Offense { complaint_count: 5, relapse: some(1010), .. })
+}
+
+test "the first relapse is the one that's given, for as long as an old complaint counts" {
+  entries = history([(110, :malware), (100, :malware), (102, :malware)])
+  expect assess(entries, 113, delisted: 100)?.relapse == 102
+  expect assess(entries, 114, delisted: 100) is some(Offense { relapse: none, .. })
 }

@@ -74,6 +74,27 @@ pub spec fn is_supported(offense: Offense, history: [Complaint], today: Day) -> 
     and weight_of(history, today, offense.expiry) < 1000
 }
 
+// It gives the day of a relapse just when it counts a complaint from before the delisting.
+pub spec fn tells_relapse(
+  offense: Offense,
+  history: [Complaint],
+  delisted: Day?,
+  today: Day,
+) -> Bool {
+  if delisted is some(date) and has_weight_from(history, date, today) {
+    offense.relapse is some(day) and day <= today and is_relapse(day, history, date)
+  } else {
+    offense.relapse is none
+  }
+}
+
+// Whether a complaint that's dated on or before the delisting has any weight left today.
+spec fn has_weight_from(history: [Complaint], delisted: Day, today: Day) -> Bool {
+  history.any(
+    complaint => complaint.day <= delisted and share_of(complaint, history, today, today) > 0
+  )
+}
+
 // Counting a list of dates with no repeats comes to the same as going through the calendar.
 proof fn dates_count_bad_days(days: [Day], history: [Complaint], first: Int, end: Int) {
   require first <= end, days.all_distinct(day => day)
