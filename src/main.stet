@@ -39,7 +39,7 @@ claim never uses network except [
 data Options is cli.Cli {
   listen: net.Address,  // where lookups arrive
   zone: Zone,           // the blocklist's domain, such as bl.example.org
-  records: cli.File,    // the file of complaints and exemptions
+  records: cli.File,    // the file of complaints, exemptions and delistings
 }
 
 fn blocklist_in(text: Str, today: Today) -> Blocklist {
@@ -80,11 +80,13 @@ fn load(file: Path) -> (Frozen<Blocklist>, Version) {
 
 // Call this as a file is taken up, and not in `load`, whose work may be thrown away.
 fn warn_of_future_dates(list: Blocklist) {
-  future = list.records.future_dated(list.day) else return
-  date = time.Date.from_day_number(future.latest.day)
-  Log.line(
-    "future-dated complaints: {future.count}; the latest is {date}, on line {future.latest.line_number}"
-  )
+  for kind in records.Dated.all {
+    future = list.records.future_dated(kind, list.day) else continue
+    date = time.Date.from_day_number(future.latest.day)
+    Log.line(
+      "future-dated {kind}: {future.count}; the latest is {date}, on line {future.latest.line_number}"
+    )
+  }
 }
 
 fn follow_file_until_stopped(file: Path, version_at_startup: Version) {

@@ -416,7 +416,8 @@ test "a server that can't listen has taken up no file, and reports no dates" {
   })
 }
 
-// A complaint's id fixes its date, so that a file may repeat one but has no conflicts.
+// A complaint's id fixes its date, so that a file may repeat one but has no conflicts. In the same
+// way, a delisting's id fixes its date and its address, and no two ids have both the same.
 const dates_by_id: List<Text> = [
   "2026-12-31", "2027-01-06", "2027-01-07", "2027-01-07", "2027-01-08", "2072-01-06", "2072-01-06",
   "9999-12-31",
@@ -424,7 +425,13 @@ const dates_by_id: List<Text> = [
 
 type ComplaintId = Int where 0 <= it < 8
 type FormIndex = Int where 0 <= it < 3
-type Line = complaint(id: ComplaintId, form: FormIndex) | exemption | comment | blank
+
+type Line =
+  | complaint(id: ComplaintId, form: FormIndex)
+  | delisting(id: ComplaintId, form: FormIndex)
+  | exemption
+  | comment
+  | blank
 
 type Event =
   | written(lines: List<Line>, has_sighup: Bool)
@@ -439,6 +446,7 @@ fn file_of(lines: [Line]) -> Text {
       .map(line => match line {
         :complaint(id, form) =>
           "complaint {id} {dates_by_id[id]} {forms_of("192.0.2.7")[form]} spam"
+        :delisting(id, form) => "delist {dates_by_id[id]} {forms_of("192.0.2.{id % 2}")[form]}"
         :exemption => "exempt 192.0.2.7"
         :comment => "# complaint old 2099-01-01 192.0.2.7 spam"
         :blank => ""
@@ -449,9 +457,15 @@ fn file_of(lines: [Line]) -> Text {
 
 // What taking up a file should log, from the ticket's words.
 fn warnings_for(lines: [Line], today: time.Date) -> List<Text> {
+  complaint_ids = lines.map(line => if line is :complaint(id, _) { some(id) } else { none })
+  delisting_ids = lines.map(line => if line is :delisting(id, _) { some(id) } else { none })
+  warning_of("complaints", complaint_ids, today) + warning_of("delistings", delisting_ids, today)
+}
+
+fn warning_of(kind: Str, ids_by_line: [ComplaintId?], today: time.Date) -> List<Text> {
   var ids = Set<Int>(), latest = "", latest_line = 0
-  for index, line in lines {
-    if line is :complaint(id, _) and dates_by_id[id] > "{today}" {
+  for index, found in ids_by_line {
+    if found is some(id) and dates_by_id[id] > "{today}" {
       ids.add(id)
       if dates_by_id[id] > latest {
         latest = dates_by_id[id]
@@ -461,7 +475,7 @@ fn warnings_for(lines: [Line], today: time.Date) -> List<Text> {
   }
 
   if ids.is_empty() { return [] }
-  ["future-dated complaints: {ids.size}; the latest is {latest}, on line {latest_line}"]
+  ["future-dated {kind}: {ids.size}; the latest is {latest}, on line {latest_line}"]
 }
 
 // The first event comes just after the start, before the server has checked its file.
@@ -728,5 +742,32 @@ test "a relapse comes before the network in an explanation, and an exemption sti
     scenarios.reload_config([("records.txt", file + "exempt 2001:db8::1")])
     scenarios.wait(100ms)
     expect look_up("2001:db8::1") == "NXDOMAIN"
+  })
+}
+
+const future_delistings = dated_today + """
+  delist 2027-01-07 192.0.2.7
+  delist 2072-01-06 192.0.2.7
+  delist 2072-01-06 ::ffff:192.0.2.7
+  """
+
+test "delistings dated in the future are reported once, and wait for their dates" {
+  with_server_started_at(noon, future_delistings, start => {
+    expect explain("192.0.2.7") == one_fresh_malware
+    scenarios.wait(10s)
+    set_clock("2027-01-07T00:00:00Z")
+    expect_unlisted("192.0.2.7")
+    scenarios.wait(10s)
+    expect warnings_since(start)
+      == ["future-dated delistings: 2; the latest is 2072-01-06, on line 3"]
+  })
+}
+
+test "future delistings are reported after future complaints, wherever they are in the file" {
+  with_server_started_at(noon, "delist 2027-01-07 ::/0\n{mistyped_year}", start => {
+    expect warnings_since(start) == [
+      "future-dated complaints: 2; the latest is 2072-01-06, on line 4",
+      "future-dated delistings: 1; the latest is 2027-01-07, on line 1",
+    ]
   })
 }

@@ -13,26 +13,49 @@ pub type Records {
   pub readonly complaints: Map<Text, Complaint> = Map(),
   pub readonly exemptions: Exemptions = Exemptions(),
   pub readonly delistings: Set<Delisting> = Set(),
-  latest: Latest? = none,
+  latest_complaint: Latest? = none,
+  latest_delisting: Latest? = none,
 }
   claim every _, complaint in @complaints {
-    @latest is some(latest) and complaint.day <= latest.day
+    @latest_complaint is some(latest) and complaint.day <= latest.day
   }
 
-// The latest date that any complaint has, and the first line with a complaint of that date.
+// The kinds of line that have a date, as a warning names them.
+pub type Dated = complaints | delistings
+
+// The latest date on any line of one kind, and the first such line with that date.
 pub data Latest { day: Day, line_number: Int }
+
+fn latest_with(latest: Latest?, day: Day, line_number: Int) -> Latest {
+  if latest is some(known) and known.day >= day { known } else { Latest { day, line_number } }
+}
+
+fn Records.latest(self, kind: Dated) -> Latest? {
+  match kind {
+    :complaints => @latest_complaint
+    :delistings => @latest_delisting
+  }
+}
 
 pub data FutureDated { count: Int, latest: Latest }
 
-// Returns none if no complaint is dated after `today`.
-pub fn Records.future_dated(self, today: Day) -> FutureDated? {
+// Returns none if nothing of that kind is dated after `today`.
+pub fn Records.future_dated(self, kind: Dated, today: Day) -> FutureDated? {
   claim if result is some(future) {
-    future.count == @complaints.values().count(complaint => complaint.day > today)
+    future.count == match kind {
+      :complaints => @complaints.values().count(complaint => complaint.day > today)
+      :delistings => @delistings.keys().count(delisting => delisting.day > today)
+    }
   }
 
-  latest = try @latest
+  latest = try @latest(kind)
   if latest.day <= today { return none }
-  FutureDated { count: @complaints.count((_, complaint) => complaint.day > today), latest }
+  count = match kind {
+    :complaints => @complaints.count((_, complaint) => complaint.day > today)
+    :delistings => @delistings.count(delisting => delisting.day > today)
+  }
+
+  FutureDated { count, latest }
 }
 
 pub table Mistake | message: Str {
@@ -61,10 +84,13 @@ fn Records.add_complaint(edit self, id: Str, complaint: Complaint, line_number: 
     if earlier != complaint { fail :reused_id }
   } else {
     @complaints[id] = complaint
-    if @latest is not some(latest) or latest.day < complaint.day {
-      @latest = Latest { day: complaint.day, line_number }
-    }
+    @latest_complaint = latest_with(@latest_complaint, complaint.day, line_number)
   }
+}
+
+fn Records.add_delisting(edit self, delisting: Delisting, line_number: Int) {
+  @delistings.add(delisting)
+  @latest_delisting = latest_with(@latest_delisting, delisting.day, line_number)
 }
 
 fn parse_complaint(date: Str, address: Str, category: Str) -> Complaint fails Mistake {
@@ -121,13 +147,15 @@ fn Records.add_line(edit self, line: Str, number: Int) fails Mistake {
   }
 
   claim if succeeds {
-    @latest
-      == if complaint_on(line) is some(complaint)
-          and (old @latest is not some(latest) or latest.day < complaint.day) {
-            Latest { day: complaint.day, line_number: number }
-          } else {
-            old @latest
-          }
+    every kind: Dated {
+      earlier = (old self).latest(kind)
+      @latest(kind)
+        == if date_on(line, kind) is some(day) {
+          latest_with(earlier, day, number)
+        } else {
+          earlier
+        }
+    }
   }
 
   claim succeeds
@@ -146,7 +174,7 @@ fn Records.add_line(edit self, line: Str, number: Int) fails Mistake {
     ["complaint", id, date, address, category] =>
       @add_complaint(id, parse_complaint(date, address, category), number)
     ["exempt", network] => @exemptions.add(addr.parse_net(network) else fail :bad_network)
-    ["delist", date, network] => @delistings.add(parse_delisting(date, network))
+    ["delist", date, network] => @add_delisting(parse_delisting(date, network), number)
     else => fail :unknown_line
   }
 }
@@ -156,7 +184,7 @@ pub fn parse(text: Str) -> Records fails BadLine {
   claim if succeeds { has_exemptions_of(result, lines_of(text)) }
   claim if succeeds { has_complaints_of(result, lines_of(text)) }
   claim if succeeds { has_delistings_of(result, lines_of(text)) }
-  claim if succeeds { is_latest_of(result.latest, lines_of(text)) }
+  claim if succeeds { has_latest_of(result, lines_of(text)) }
   claim never panics
   claim terminates
 
@@ -170,7 +198,7 @@ pub fn parse(text: Str) -> Records fails BadLine {
     invariant has_exemptions_of(records, lines[..number])
     invariant has_complaints_of(records, lines[..number])
     invariant has_delistings_of(records, lines[..number])
-    invariant is_latest_of(records.latest, lines[..number])  // A tie keeps the earlier line.
+    invariant has_latest_of(records, lines[..number])  // A tie keeps the earlier line.
 
     // Files that have been joined may each begin with a byte order mark.
     line = part.trim_prefix("\u{feff}")

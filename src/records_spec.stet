@@ -116,32 +116,45 @@ spec fn has_delistings_of(records: Records, lines: [List<u8>]) -> Bool {
   }
 }
 
-spec fn is_dated_after(line: [u8], day: Int) -> Bool {
-  complaint_on(line) is some(complaint) and complaint.day > day
+spec fn date_on(line: [u8], kind: Dated) -> Day? {
+  match kind {
+    :complaints => complaint_on(line)?.day
+    :delistings => if delisting_on(line) is some((day, _)) { day } else { none }
+  }
 }
 
-// Its line has a complaint of its date. No line has a later date, and no earlier line has that one.
-spec fn is_latest_of(found: Latest?, lines: [List<u8>]) -> Bool {
-  latest = found else return every line in lines { complaint_on(line) is none }
+spec fn is_dated_after(line: [u8], kind: Dated, day: Int) -> Bool {
+  date_on(line, kind) is some(date) and date > day
+}
+
+// Its line has its date. No line of that kind has a later date, and no earlier one has that date.
+spec fn is_latest_of(found: Latest?, kind: Dated, lines: [List<u8>]) -> Bool {
+  latest = found else return every line in lines { date_on(line, kind) is none }
   1 <= latest.line_number <= lines.size
-    and complaint_on(lines[latest.line_number - 1])?.day == latest.day
+    and date_on(lines[latest.line_number - 1], kind) == latest.day
     and every at, line in lines {
       not is_dated_after(
         line,
+        kind,
         if at + 1 < latest.line_number { latest.day - 1 } else { latest.day },
       )
     }
 }
 
-// No complaint that's dated in the future goes unnoticed, and no other file raises an alarm.
-pub proof fn future_dates_are_noticed(text: Str, today: Day) {
+spec fn has_latest_of(records: Records, lines: [List<u8>]) -> Bool {
+  is_latest_of(records.latest_complaint, :complaints, lines)
+    and is_latest_of(records.latest_delisting, :delistings, lines)
+}
+
+// No line that's dated in the future goes unnoticed, and no other file raises an alarm.
+pub proof fn future_dates_are_noticed(text: Str, kind: Dated, today: Day) {
   claim if parse(text) returns records {
-    (records.future_dated(today) is not none)
-      == any line in lines_of(text) { is_dated_after(line, today) }
+    (records.future_dated(kind, today) is not none)
+      == any line in lines_of(text) { is_dated_after(line, kind, today) }
   }
 
-  claim if parse(text) returns records and records.future_dated(today) is some(future) {
-    is_latest_of(future.latest, lines_of(text))
+  claim if parse(text) returns records and records.future_dated(kind, today) is some(future) {
+    is_latest_of(future.latest, kind, lines_of(text))
   }
 }
 
