@@ -23,20 +23,25 @@ const kind_weights: List<Int> = [400, 700, 1500, 2000]
 // A complaint. `kind` is an index in the two lists above.
 data Report { day: Int, kind: Int }
 
-// A block is the 2^`bits` hosts around one.
-type Exemption = single(host: Int) | block(host: Int, bits: Int) | all_ipv4 | all_ipv6
+// What an exemption or a delisting covers. A block is the 2^`bits` hosts around one.
+type Hosts = single(host: Int) | block(host: Int, bits: Int) | all_ipv4 | all_ipv6
 
-// `histories` has the reports about each host.
-data Model { histories: List<List<Report>>, exemptions: List<Exemption> }
-
-fn Model.is_exempt(self, host: Int) -> Bool {
-  @exemptions.any(exemption => match exemption {
+fn Hosts.has(self, host: Int) -> Bool {
+  match self {
     :single(other) => other == host
     :block(other, bits) => other >> bits == host >> bits
     :all_ipv4 => host < ipv4_host_count
     :all_ipv6 => host >= ipv4_host_count
-  })
+  }
 }
+
+// A delisting.
+data Pardon { day: Int, hosts: Hosts }
+
+// `histories` has the reports about each host.
+data Model { histories: List<List<Report>>, exemptions: List<Hosts>, pardons: List<Pardon> = [] }
+
+fn Model.is_exempt(self, host: Int) -> Bool { @exemptions.any(hosts => hosts.has(host)) }
 
 fn Model.weight(self, host: Int, report: Report, day: Int) -> Int {
   earlier = @histories[host].filter(other => 1 <= report.day - other.day <= 180)
@@ -45,8 +50,31 @@ fn Model.weight(self, host: Int, report: Report, day: Int) -> Int {
   if 0 <= age < lifetime { kind_weights[report.kind] * (lifetime - age) / lifetime } else { 0 }
 }
 
+fn Model.delisted(self, host: Int, today: Int) -> Int? {
+  @pardons
+    .filter(pardon => pardon.hosts.has(host) and pardon.day <= today)
+    .map(pardon => pardon.day)
+    .max()
+}
+
+fn Model.relapse(self, host: Int, today: Int) -> Int? {
+  delisted = try @delisted(host, today)
+  later = @histories[host].filter(report => report.day > delisted)
+  for day in delisted..=today {
+    if @total(host, later, day) >= 1000 { return day }
+  }
+
+  none
+}
+
 fn Model.used(self, host: Int, day: Int) -> List<Report> {
-  @histories[host].filter(report => @weight(host, report, day) > 0)
+  in_force = @histories[host].filter(report => @weight(host, report, day) > 0)
+  delisted = @delisted(host, day) else return in_force
+  if @relapse(host, day) is none {
+    in_force.filter(report => report.day > delisted)
+  } else {
+    in_force
+  }
 }
 
 fn Model.total(self, host: Int, reports: [Report], day: Int) -> Int {
@@ -54,7 +82,7 @@ fn Model.total(self, host: Int, reports: [Report], day: Int) -> Int {
 }
 
 fn Model.is_offender(self, host: Int, day: Int) -> Bool {
-  not @is_exempt(host) and @total(host, @histories[host], day) >= 1000
+  not @is_exempt(host) and @total(host, @used(host, day), day) >= 1000
 }
 
 fn Model.offenders_near(self, host: Int, day: Int) -> List<Int> {
@@ -69,7 +97,7 @@ fn Model.is_listed(self, host: Int, day: Int) -> Bool {
 
 fn Model.as_of(self, today: Int) -> Model {
   histories = @histories.map(history => history.filter(report => report.day <= today))
-  Model { ..self, histories }
+  Model { ..self, histories, pardons: @pardons.filter(pardon => pardon.day <= today) }
 }
 
 fn Model.expiry(self, host: Int, today: Int) -> Int {
@@ -92,6 +120,11 @@ fn Model.answer(self, host: Int, today: Int) -> (Text, Text) {
     code = 2 + kind
     text += "{kind_names[kind]}: {used.size.with_noun("complaint", "complaints")}"
     text += " (weight {weights.sum()}, threshold 1000); "
+    if @delisted(host, today) is some(delisted)
+        and @relapse(host, today) is some(relapse)
+        and used.any(report => report.day <= delisted) {
+      text += "relapsed {date(relapse)}; "
+    }
   }
 
   if offenders.size >= 5 {
@@ -125,7 +158,7 @@ fn address_text(host: Int, form: Form, offset: Int = 1) -> Text {
   }
 }
 
-fn Exemption.text(self, form: Form) -> Text {
+fn Hosts.text(self, form: Form) -> Text {
   match self {
     :single(host) => address_text(host, form)
     :block(host, bits) => {
@@ -141,6 +174,12 @@ fn Exemption.text(self, form: Form) -> Text {
 fn Model.file(self, edit rng: random.Rng) -> Text {
   var lines = List<Text>()
   for exemption in @exemptions { lines.push("exempt {exemption.text(random_form(edit rng))}") }
+  for pardon in @pardons {
+    for _ in 0..1 + rng.below(2) {
+      lines.push("delist {date(pardon.day)} {pardon.hosts.text(random_form(edit rng))}")
+    }
+  }
+
   for host, history in @histories {
     for index, report in history {
       for _ in 0..1 + rng.below(2) {
@@ -167,14 +206,34 @@ fn random_model(edit rng: random.Rng, today: Int) -> Model {
     }
   }
 
-  exemptions = List.filled_by(rng.below(5), _ => match rng.below(16) {
-    0 => Exemption.all_ipv6
+  Model { histories, exemptions: List.filled_by(rng.below(5), _ => random_hosts(edit rng)) }
+}
+
+fn random_hosts(edit rng: random.Rng) -> Hosts {
+  match rng.below(16) {
+    0 => :all_ipv6
     1 => :all_ipv4
     2..=8 => :block(rng.below(host_count), rng.below(5))
     else => :single(rng.below(host_count))
-  })
+  }
+}
 
-  Model { histories, exemptions }
+// They overlap, and a few are dated in the future.
+fn random_pardons(edit rng: random.Rng, today: Int) -> List<Pardon> {
+  List.filled_by(1 + rng.below(30), _ => {
+    span = [10, 30, 120][rng.below(3)]
+    Pardon { day: today + 2 - rng.below(span), hosts: random_hosts(edit rng) }
+  })
+}
+
+// Runs the test that calls it twice, without delistings and with them.
+fn each_random_model(edit rng: random.Rng, today: Int) -> Model {
+  model = random_model(edit rng, today)
+  if each(false, true) {
+    Model { ..model, pardons: random_pardons(edit rng, today) }
+  } else {
+    model
+  }
 }
 
 const first_day: Today = 20_000
@@ -187,10 +246,12 @@ fn ask(list: Blocklist, address: Str, type_code: u16) -> Text {
 }
 
 test "every code and explanation agrees with the model" {
-  set_time_limit(120s)
-  var rng = random.new(1), codes_seen = Set<(Int, Text)>()
+  set_time_limit(300s)
+  has_delistings = each(false, true)
+  var rng = random.new(1), codes_seen = Set<(Int, Text)>(), relapses_seen = 0
   for _ in 0..400 {
-    model = random_model(edit rng, first_day)
+    var model = random_model(edit rng, first_day)
+    if has_delistings { model.pardons = random_pardons(edit rng, first_day) }
     loaded = Frozen.of(records.parse(model.file(edit rng)))
     for today in [first_day, first_day + 1 + rng.below(40)] {
       list = Blocklist(loaded, Today(today))
@@ -199,25 +260,31 @@ test "every code and explanation agrees with the model" {
         answer = (ask(list, address, client.a), ask(list, address, client.txt))
         expect answer == model.answer(host, today)
         codes_seen.add((host / hosts_per_network, answer.0))
+        if answer.1.contains("relapsed") { relapses_seen += 1 }
       }
     }
   }
 
   // Every network had each of the five codes, and an unlisted host.
   expect codes_seen.size == network_names.size * 6
+  expect (relapses_seen > 1000) == has_delistings
 }
 
-test "complaints dated in the future change no answer, not even a category" (seed: u64) {
+test "lines dated in the future change no answer, not even a category" (seed: u64) {
   set_time_limit(120s)
   var rng = random.new(seed)
-  model = random_model(edit rng, first_day)
+  model = each_random_model(edit rng, first_day)
   today = Today(first_day - rng.below(10))
-  all = Blocklist(Frozen.of(records.parse(model.file(edit rng))), today)
-  known = Blocklist(Frozen.of(records.parse(model.as_of(today).file(edit rng))), today)
+  expect_same_answers(model, model.as_of(today), today, edit rng)
+}
+
+fn expect_same_answers(model: Model, other: Model, today: Today, edit rng: random.Rng) {
+  list = Blocklist(Frozen.of(records.parse(model.file(edit rng))), today)
+  other_list = Blocklist(Frozen.of(records.parse(other.file(edit rng))), today)
   for host in 0..host_count {
     address = address_text(host, random_form(edit rng))
     for type_code in [client.a, client.txt] {
-      expect ask(all, address, type_code) == ask(known, address, type_code)
+      expect ask(list, address, type_code) == ask(other_list, address, type_code)
     }
   }
 }
@@ -226,7 +293,7 @@ test "complaints dated in the future change no answer, not even a category" (see
 test "day by day, a listing lasts until the date that it gave, and never returns" (seed: u64) {
   set_time_limit(120s)
   var rng = random.new(seed)
-  model = random_model(edit rng, first_day).as_of(first_day)
+  model = each_random_model(edit rng, first_day).as_of(first_day)
   loaded = Frozen.of(records.parse(model.file(edit rng)))
   addresses = List.filled_by(host_count, host => address_text(host, random_form(edit rng)))
   first_list = Blocklist(loaded, first_day)
@@ -247,4 +314,17 @@ fn promised_expiry(list: Blocklist, address: Str) -> Day? {
   text = ask(list, address, client.txt)
   if text == "NXDOMAIN" { return none }
   (time.Date.parse(text.last_bytes(10)) else panic("no date in {text}")).day_number()
+}
+
+test "deleting a delisting that's 84 days old changes no answer, not even a category" (seed: u64) {
+  set_time_limit(120s)
+  var rng = random.new(seed)
+  model = Model {
+    ..random_model(edit rng, first_day),
+    pardons: random_pardons(edit rng, first_day),
+  }
+
+  today = Today(first_day + rng.below(84))
+  tidied = Model { ..model, pardons: model.pardons.filter(pardon => today < pardon.day + 84) }
+  expect_same_answers(model, tidied, today, edit rng)
 }
