@@ -1,5 +1,5 @@
 #!/usr/bin/env python3
-"""Runs the built server on real sockets, with the largest file, damaged queries and reloads."""
+"""Runs the built server on real sockets, with the largest files, damaged queries and reloads."""
 import datetime
 import ipaddress
 import itertools
@@ -37,15 +37,15 @@ def write_largest_file():
             size += file.write(lines)
 
 
-def text_query(address):
-    labels = ipaddress.ip_address(address).reverse_pointer.split(".")[:-2] + ["bl", "example"]
+def text_query(address, zone="bl.example"):
+    labels = ipaddress.ip_address(address).reverse_pointer.split(".")[:-2] + zone.split(".")
     name = b"".join(bytes([len(label)]) + label.encode() for label in labels)
     return struct.pack(">6H", 7, 0, 1, 0, 0, 0) + name + struct.pack(">BHH", 0, 16, 1)
 
 
-def explain(port, address):
+def explain(port, address, zone="bl.example"):
     """Returns the address's explanation, or None if it isn't listed."""
-    query = text_query(address)
+    query = text_query(address, zone)
     with socket.socket(type=socket.SOCK_DGRAM) as client:
         client.settimeout(30)
         client.connect(("127.0.0.1", port))
@@ -114,7 +114,49 @@ def check_reload_during_startup():
         server.kill()
 
 
+def days_ago(days):
+    return TODAY - datetime.timedelta(days=days)
+
+
+def write_largest_file_with_delistings(prefix):
+    """Has 100,000 delistings, half of them for one wide network on different dates. Every other
+    address in the /64 at `prefix` relapses. Returns how many do."""
+    with open("records.txt", "w") as file:
+        size = 0
+        for index in range(50_000):
+            size += file.write(f"delist {days_ago(2 + index)} ffff::/16\n"
+                               f"delist {days_ago(1)} {prefix}::{index:x}:1\n")
+        for count in itertools.count():
+            pair = f"{prefix}::{count >> 16:x}:{count & 0xffff:x}"
+            lines = (f"complaint a{count} {days_ago(2)} {pair}:0 malware\n"
+                     f"complaint b{count} {days_ago(2)} {pair}:1 malware\n"
+                     f"complaint c{count} {days_ago(1)} {pair}:0 malware\n")
+            if size + len(lines) > MAX_FILE_SIZE:
+                return count
+            size += file.write(lines)
+
+
+def check_many_delistings():
+    """The zone and the network are the longest that there can be."""
+    zone, prefix = "x." * 94 + "x", "ffff:ffff:ffff:ffff"
+    count = write_largest_file_with_delistings(prefix)
+    command = [zone if word == "bl.example" else word for word in COMMAND]
+    server = subprocess.Popen(command, stdout=subprocess.PIPE, text=True)
+    try:
+        port = read_port(server)
+        network = f"network {prefix}::/64: {2 * count} complaints about {count} listed addresses"
+        own, *rest = explain(port, f"{prefix}::7:0", zone).split("; ")
+        expiry = f"expected to expire on {days_ago(-11)}"
+        assert own.startswith("malware: 2 complaints "), own
+        assert rest == [f"relapsed {days_ago(1)}", network, expiry], rest
+        assert explain(port, f"{prefix}::7:1", zone) == f"{network}; {expiry}"
+    finally:
+        server.kill()
+
+
 def main():
+    check_many_delistings()
+    os.remove("records.txt")
     check_reload_during_startup()
 
     count = write_largest_file()
