@@ -18,12 +18,18 @@ pub proof fn forms_share_a_listing(list: Blocklist, ipv4: u32, form: Addr) {
 }
 
 // `later` is made from the same file, in which no complaint is dated between the two days.
-spec fn has_same_evidence(list: Blocklist, later: Blocklist) -> Bool {
+spec fn has_same_complaints(list: Blocklist, later: Blocklist) -> Bool {
   identical(later.records, list.records)
     and list.day <= later.day
     and every complaint in list.records.complaints.values() {
       not (list.day < complaint.day <= later.day)
     }
+}
+
+// Nor is any delisting.
+spec fn has_same_evidence(list: Blocklist, later: Blocklist) -> Bool {
+  has_same_complaints(list, later)
+    and every delisting in list.records.delistings { not (list.day < delisting.day <= later.day) }
 }
 
 // A sender is listed on every day before its expiry, and on none from then on.
@@ -42,7 +48,15 @@ proof fn offender_lasts_until_expiry(list: Blocklist, later: Blocklist, address:
   claim later.offenders.has(address)
     == (list.offenders.get(address) is some(offense) and later.day < offense.expiry)
 
-  offenses.weight_is_foreseen(history_of(address, list.records.value), list.day, later.day)
+  history = history_of(address, list.records.value)
+  delisted = delisting_of(address, list.records.value, list.day)
+  prove delisting_of(address, later.records.value, later.day) == delisted
+  offenses.weight_is_foreseen(history, list.day, later.day)
+  offenses.delisting_only_holds_back(history, delisted, list.day)
+  offenses.delisting_only_holds_back(history, delisted, later.day)
+  if delisted is some(date) {
+    offenses.relapse_needs_a_complaint(history, date, list.day, later.day)
+  }
 }
 
 proof fn outbreak_lasts_until_expiry(list: Blocklist, later: Blocklist, network: Net) {
@@ -124,12 +138,18 @@ pub proof fn repeat_offender_is_never_let_off_sooner(
   sender: Addr,
 ) {
   require first.day == repeat.day, identical(first.records.exemptions, repeat.records.exemptions)
+  require identical(first.records.delistings, repeat.records.delistings)
   require first.records.complaints.values() == repeat.records.complaints.values().filter(is_kept)
   claim if first.look_up(sender) is not none { repeat.look_up(sender) is not none }
 
   prove every address, _ in first.offenders { repeat.offenders.has(address) } by {
     filters_commute(repeat.records.complaints.values(), is_kept, address)
-    offenses.fewer_never_weigh_more(history_of(address, repeat.records.value), is_kept, first.day)
+    offenses.fewer_never_list_more(
+      history_of(address, repeat.records.value),
+      is_kept,
+      delisting_of(address, repeat.records.value, first.day),
+      first.day,
+    )
   }
 
   more_offenders_count_more(first.offenders, repeat.offenders, network_of(canonical(sender)))
@@ -178,6 +198,7 @@ pub proof fn future_complaints_change_nothing(known: Blocklist, all: Blocklist, 
 spec fn is_known_part_of(known: Blocklist, all: Blocklist) -> Bool {
   known.day == all.day
     and identical(known.records.exemptions, all.records.exemptions)
+    and identical(known.records.delistings, all.records.delistings)
     and known.records.complaints.values()
       == all.records.complaints.values().filter(complaint => complaint.day <= all.day)
 }
@@ -197,6 +218,7 @@ proof fn future_complaints_change_no_offense(known: Blocklist, all: Blocklist, a
   offenses.future_complaints_are_ignored(
     history_of(address, all.records.value),
     history_of(address, known.records.value),
+    delisting_of(address, all.records.value, all.day),
     all.day,
   )
 }

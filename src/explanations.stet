@@ -28,10 +28,11 @@ spec fn offense_words(offense: Offense) -> [u8] {
     + " (weight "
     + signed_decimal(offense.weight)
     + ", threshold 1000)"
-    + relapse_words(offense.relapse)
 }
 
 spec fn relapse_words(relapse: Day?) -> [u8] {
+  opaque
+
   day = relapse else return []
   "; relapsed ".bytes + time.date_text(time.date_of_epoch_day(day))
 }
@@ -64,7 +65,12 @@ spec fn expiry_words(expiry: Int) -> [u8] {
 pub spec fn explains(text: [u8], listing: Listing) -> Bool {
   expiry =
     blocklist.expiry_of(listing) else return text == "test entry: 0 complaints; never expires"
-  own: [u8] = if listing is :offender(offense, _) { offense_words(offense) + "; " } else { [] }
+  own: [u8] = if listing is :offender(offense, _) {
+    offense_words(offense) + relapse_words(offense.relapse) + "; "
+  } else {
+    []
+  }
+
   shared_reason: [u8] = if listing is :offender(_, some(outbreak)) | :neighbor(outbreak) {
     outbreak_words(outbreak) + "; "
   } else {
@@ -82,22 +88,28 @@ pub fn explain(listing: Listing) -> Text {
 
   match listing {
     :test_entry => "test entry: 0 complaints; never expires"
-    :offender(offense, none) => "{describe_offense(offense)}; {describe_expiry(offense.expiry)}"
+    :offender(offense, none) => "{describe_offender(offense)}; {describe_expiry(offense.expiry)}"
     :offender(offense, some(outbreak)) => {
       expiry = max(offense.expiry, outbreak.expiry)
-      "{describe_offense(offense)}; {describe_outbreak(outbreak)}; {describe_expiry(expiry)}"
+      "{describe_offender(offense)}; {describe_outbreak(outbreak)}; {describe_expiry(expiry)}"
     }
     :neighbor(outbreak) => "{describe_outbreak(outbreak)}; {describe_expiry(outbreak.expiry)}"
   }
 }
 
-fn describe_offense(offense: Offense) -> Text {
-  claim result == offense_words(offense)
+fn describe_offender(offense: Offense) -> Text {
+  claim result == offense_words(offense) + relapse_words(offense.relapse)
   claim if blocklist.is_offense_in_range(offense) { result.size <= 91 }
 
+  describe_offense(offense) + describe_relapse(offense.relapse)
+}
+
+fn describe_offense(offense: Offense) -> Text {
+  claim result == offense_words(offense)
+  claim if blocklist.is_offense_in_range(offense) { result.size <= 70 }
+
   weights = "weight {offense.weight}, threshold {offenses.listing_weight}"
-  count = describe_count(offense.complaint_count)
-  "{offense.category.name}: {count} ({weights}){describe_relapse(offense.relapse)}"
+  "{offense.category.name}: {describe_count(offense.complaint_count)} ({weights})"
 }
 
 fn describe_relapse(relapse: Day?) -> Text {

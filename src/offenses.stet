@@ -54,9 +54,18 @@ fn strikes_in_force(history: [Complaint], today: Day) -> List<Strike> {
     }
   }
 
+  claim every date: Day {
+    result.any(strike => strike.day <= date) == has_weight_from(history, date, today)
+  }
+
   complaint_days = recent_days(history, today)
   var strikes = List<Strike>()
   for at, complaint in history {
+    invariant every date: Day {
+      strikes.any(strike => strike.day <= date)
+        == history[..at].any(each => each.day <= date and share_of(each, history, today, today) > 0)
+    }
+
     invariant every later: Int {
       if later >= today {
         strikes.sum(strike => strike.weight_on(later))
@@ -72,6 +81,38 @@ fn strikes_in_force(history: [Complaint], today: Day) -> List<Strike> {
     }
 
     if today < day + lifetime { strikes.push(Strike { day, category, lifetime }) }
+  }
+
+  strikes
+}
+
+// This includes those that have run out, since they may have caused a relapse before they did.
+fn strikes_after(history: [Complaint], delisted: Day, today: Day) -> List<Strike> {
+  proved require today < delisted + max_lifetime  // `recent_days` goes back no further.
+  claim every day: Day {
+    if day <= today {
+      result.sum(strike => strike.weight_on(day)) == weight_after(history, delisted, day)
+    }
+  }
+
+  complaint_days = recent_days(history, today)
+  var strikes = List<Strike>()
+  for at, complaint in history {
+    invariant every day: Day {
+      if day <= today {
+        strikes.sum(strike => strike.weight_on(day))
+          == history[..at].sum(each => share_after(each, history, delisted, day))
+      }
+    }
+
+    Complaint { day, category, .. } = complaint
+    if not (delisted < day <= today) { continue }
+    lifetime = lifetime_of(day, complaint_days)
+    prove lifetime == lifetime_in(history, day) by {
+      dates_count_bad_days(complaint_days, history, day - memory_days, day)
+    }
+
+    strikes.push(Strike { day, category, lifetime })
   }
 
   strikes
@@ -102,20 +143,22 @@ fn heaviest_category(strikes: [Strike], today: Day) -> Category {
 }
 
 // Returns the first day on which the complaints dated after a delisting would list their address by
-// themselves. Those that have run out since then still count for the days before that.
+// themselves.
 fn find_relapse(history: [Complaint], delisted: Day, today: Day) -> Day? {
-  proved require today < delisted + max_lifetime  // `recent_days` goes back no further.
+  proved require today < delisted + max_lifetime
   claim (result is not none) == has_relapsed(history, delisted, today)
   claim if result is some(day) { day <= today and is_relapse(day, history, delisted) }
 
-  complaint_days = recent_days(history, today)
-  strikes = history
-    .filter(complaint => delisted < complaint.day <= today)
-    .map(Complaint { day, category, .. } => {
-      Strike { day, category, lifetime: lifetime_of(day, complaint_days) }
-    })
+  strikes = strikes_after(history, delisted, today)
+  prove every day: Day { day > delisted or weight_after(history, delisted, day) == 0 } by {
+    later_complaints_are_a_part(history, delisted, day)
+  }
 
   for day in delisted + 1..today + 1 {
+    invariant every earlier: Day {
+      earlier >= day or weight_after(history, delisted, earlier) < 1000
+    }
+
     if total_weight(strikes, day) >= listing_weight { return Day(day) }
   }
 
@@ -137,6 +180,7 @@ pub fn assess(history: [Complaint], today: Day, delisted: Day? = none) -> Offens
   claim never panics
   claim terminates
 
+  proof delisting_only_holds_back(history, delisted, today)
   used = strikes_in_force(history, today)
   weight = total_weight(used, today)
   if weight < listing_weight { return none }

@@ -33,12 +33,14 @@ pub spec fn weight_of(history: [Complaint], today: Day, day: Int) -> Int {
   history.sum(complaint => share_of(complaint, history, today, day))
 }
 
+spec fn share_after(complaint: Complaint, history: [Complaint], delisted: Day, day: Day) -> Int {
+  if complaint.day > delisted { share_of(complaint, history, day, day) } else { 0 }
+}
+
 // What the complaints that are dated after a delisting weighed on `day`, by themselves. Their
 // lifetimes come from the whole history.
 pub spec fn weight_after(history: [Complaint], delisted: Day, day: Day) -> Int {
-  history
-    .filter(complaint => complaint.day > delisted)
-    .sum(complaint => share_of(complaint, history, day, day))
+  history.sum(complaint => share_after(complaint, history, delisted, day))
 }
 
 pub spec fn has_relapsed(history: [Complaint], delisted: Day, today: Day) -> Bool {
@@ -118,6 +120,29 @@ proof fn date_counts_once(days: [Day], wanted: Int) {
   claim days.count(day => day == wanted) == Int(days.any(day => day == wanted))
 }
 
+proof fn later_complaints_are_a_part(history: [Complaint], delisted: Day, day: Day) {
+  claim weight_after(history, delisted, day) <= weight_of(history, day, day)
+  claim if day <= delisted { weight_after(history, delisted, day) == 0 }
+  claim has_weight_from(history, delisted, day)
+    or weight_after(history, delisted, day) == weight_of(history, day, day)
+
+  prove every complaint in history { share_of(complaint, history, day, day) >= 0 }
+}
+
+// All that a delisting does is to hold back a listing until there's a relapse.
+pub proof fn delisting_only_holds_back(history: [Complaint], delisted: Day?, today: Day) {
+  claim (counted_weight(history, delisted, today) >= 1000)
+    == (weight_of(history, today, today) >= 1000
+      and (delisted is not some(date) or has_relapsed(history, date, today)))
+  claim if delisted is some(date) and not has_weight_from(history, date, today) {
+    counted_weight(history, delisted, today) == weight_of(history, today, today)
+  }
+
+  claim if delisted is some(date) and has_weight_from(history, date, today) { today < date + 84 }
+
+  if delisted is some(date) { later_complaints_are_a_part(history, date, today) }
+}
+
 // A complaint weighs at least what it would if it were the first about its address.
 pub proof fn repeats_never_lighten(
   complaint: Complaint,
@@ -135,6 +160,9 @@ pub proof fn fewer_never_weigh_more(
   day: Day,
 ) {
   claim weight_of(history.filter(is_kept), day, day) <= weight_of(history, day, day)
+  claim every delisted: Day {
+    weight_after(history.filter(is_kept), delisted, day) <= weight_after(history, delisted, day)
+  }
 
   kept = history.filter(is_kept)
   prove every complaint in history {
@@ -147,6 +175,28 @@ pub proof fn fewer_never_weigh_more(
       lifetime_in(kept, complaint.day),
       lifetime_in(history, complaint.day),
     )
+  }
+}
+
+// Nor does it bring on a relapse.
+pub proof fn fewer_never_list_more(
+  history: [Complaint],
+  is_kept: fn(Complaint) -> Bool,
+  delisted: Day?,
+  today: Day,
+) {
+  require counted_weight(history.filter(is_kept), delisted, today) >= 1000
+  claim counted_weight(history, delisted, today) >= 1000
+
+  delisting_only_holds_back(history, delisted, today)
+  delisting_only_holds_back(history.filter(is_kept), delisted, today)
+  fewer_never_weigh_more(history, is_kept, today)
+  if delisted is some(date) {
+    prove every day: Day {
+      weight_after(history.filter(is_kept), date, day) <= weight_after(history, date, day)
+    } by {
+      fewer_never_weigh_more(history, is_kept, day)
+    }
   }
 }
 
@@ -185,14 +235,65 @@ pub proof fn weight_is_foreseen(history: [Complaint], today: Day, later: Day) {
   }
 }
 
+// It takes a new complaint to cause a relapse, and nothing but a later delisting undoes one.
+pub proof fn relapse_needs_a_complaint(
+  history: [Complaint],
+  delisted: Day,
+  today: Day,
+  later: Day,
+) {
+  require today <= later, every complaint in history { not (today < complaint.day <= later) }
+  claim has_relapsed(history, delisted, later) == has_relapsed(history, delisted, today)
+
+  prove every day: Day {
+    if today <= day <= later {
+      weight_after(history, delisted, day) <= weight_after(history, delisted, today)
+    }
+  } by {
+    later_weight_fades(history, delisted, today, day)
+  }
+}
+
+proof fn later_weight_fades(history: [Complaint], delisted: Day, today: Day, later: Day) {
+  require today <= later, every complaint in history { not (today < complaint.day <= later) }
+  claim weight_after(history, delisted, later) <= weight_after(history, delisted, today)
+
+  prove every complaint in history {
+    share_of(complaint, history, later, later) <= share_of(complaint, history, today, today)
+  }
+}
+
 // Complaints that are dated after today change nothing about an offense.
-pub proof fn future_complaints_are_ignored(history: [Complaint], known: [Complaint], today: Day) {
+pub proof fn future_complaints_are_ignored(
+  history: [Complaint],
+  known: [Complaint],
+  delisted: Day?,
+  today: Day,
+) {
   require known == history.filter(complaint => complaint.day <= today)
-  claim weight_of(known, today, today) == weight_of(history, today, today)
+  claim counted_weight(known, delisted, today) == counted_weight(history, delisted, today)
   claim every a: Offense, b: Offense {
     if is_supported(a, known, today) and is_supported(b, history, today) {
-      a == Offense { ..b, category: a.category }
+      a == Offense { ..b, category: a.category, relapse: a.relapse }
     }
+  }
+
+  claim every a: Offense, b: Offense {
+    if tells_relapse(a, known, delisted, today) and tells_relapse(b, history, delisted, today) {
+      a.relapse == b.relapse
+    }
+  }
+
+  if delisted is some(date) {
+    prove every day: Day {
+      if day <= today {
+        weight_after(known, date, day) == weight_after(history, date, day)
+      }
+    } by {
+      future_complaints_cause_no_relapse(history, known, date, today, day)
+    }
+
+    future_complaints_cause_no_relapse(history, known, date, today, today)
   }
 
   prove every day: Int {
@@ -217,6 +318,26 @@ proof fn future_complaints_add_no_weight(
 
   prove every complaint in history {
     share_of(complaint, known, today, day) == share_of(complaint, history, today, day)
+  } by {
+    if complaint.day <= today {
+      lifetime_needs_only_the_past(history, known, today, complaint.day)
+    }
+  }
+}
+
+proof fn future_complaints_cause_no_relapse(
+  history: [Complaint],
+  known: [Complaint],
+  delisted: Day,
+  today: Day,
+  day: Day,
+) {
+  require known == history.filter(complaint => complaint.day <= today), day <= today
+  claim weight_after(known, delisted, day) == weight_after(history, delisted, day)
+  claim has_weight_from(known, delisted, day) == has_weight_from(history, delisted, day)
+
+  prove every complaint in history {
+    share_of(complaint, known, day, day) == share_of(complaint, history, day, day)
   } by {
     if complaint.day <= today {
       lifetime_needs_only_the_past(history, known, today, complaint.day)
