@@ -22,9 +22,7 @@ pub fn Exemptions.add(edit self, network: Net) {
   prove every address: Addr {
     includes(network, address) == (Net.new(canonical(address), plain.prefix_length) == plain)
   } by {
-    forms.canonical_forms_compare_exactly(network, address)
-    masking_finds_network(plain, canonical(address))
-    masking_finds_no_more(plain, canonical(address))
+    forms.masking_finds_what_is_included(network, address)
   }
 
   _ = @prefix_lengths.push_unique(plain.prefix_length)
@@ -35,16 +33,4 @@ pub fn Exemptions.covers(self, address: Addr) -> Bool {
   @prefix_lengths.any(length => {
     Net.new(canonical(address), length) is some(network) and @networks.has(network)
   })
-}
-
-// `covers` finds a network by clearing an address's last bits.
-proof fn masking_finds_network(network: Net, address: Addr) {
-  require addr.is_network_start(network.first, network.prefix_length)
-  claim if network.contains_exact(address) { Net.new(address, network.prefix_length) == network }
-}
-
-// That never finds a network that the address is outside.
-proof fn masking_finds_no_more(network: Net, address: Addr) {
-  require addr.is_network_start(network.first, network.prefix_length)
-  claim if Net.new(address, network.prefix_length) == network { network.contains_exact(address) }
 }

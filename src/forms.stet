@@ -50,7 +50,30 @@ pub fn canonical_network(network: Net) -> Net {
     else panic("an IPv6 prefix has at most 128 bits")
 }
 
-pub proof fn canonical_forms_compare_exactly(network: Net, address: Addr) {
+// Exemptions and delistings are found by clearing an address's last bits.
+pub proof fn masking_finds_what_is_included(network: Net, address: Addr) {
+  require addr.is_network_start(network.first, network.prefix_length)
+
+  spec plain = canonical_network(network)
+  claim includes(network, address) == (Net.new(canonical(address), plain.prefix_length) == plain)
+
+  canonical_forms_compare_exactly(network, address)
+  masking_finds_network(plain, canonical(address))
+  masking_finds_no_more(plain, canonical(address))
+}
+
+proof fn masking_finds_network(network: Net, address: Addr) {
+  require addr.is_network_start(network.first, network.prefix_length)
+  claim if network.contains_exact(address) { Net.new(address, network.prefix_length) == network }
+}
+
+// Masking never finds a network that the address is outside.
+proof fn masking_finds_no_more(network: Net, address: Addr) {
+  require addr.is_network_start(network.first, network.prefix_length)
+  claim if Net.new(address, network.prefix_length) == network { network.contains_exact(address) }
+}
+
+proof fn canonical_forms_compare_exactly(network: Net, address: Addr) {
   require addr.is_network_start(network.first, network.prefix_length)
   claim includes(network, address) == canonical_network(network).contains_exact(canonical(address))
 

@@ -158,6 +158,38 @@ pub proof fn future_dates_are_noticed(text: Str, kind: Dated, today: Day) {
   }
 }
 
+spec fn delists(line: [u8], address: Addr, day: Day) -> Bool {
+  delisting_on(line) is some((date, network)) and date == day and forms.includes(network, address)
+}
+
+// A `delist` line covers the addresses that an `exempt` line would. Of those that cover an address
+// and are dated today or earlier, the latest applies.
+pub proof fn latest_delist_line_applies(text: Str, address: Addr, today: Day) {
+  claim if parse(text) returns records {
+    found = delistings.delisted_on(address, records.delistings, today)
+    (found is not some(day)
+        or (day <= today and any line in lines_of(text) { delists(line, address, day) }))
+      and every line in lines_of(text) {
+        every day: Day {
+          if day <= today and delists(line, address, day) {
+            found is some(latest) and day <= latest
+          }
+        }
+      }
+  }
+
+  prove every line in lines_of(text) {
+    if delisting_on(line) is some((day, network)) {
+      delisting = Delisting { day, network: forms.canonical_network(network) }
+      grants(line, delisting) and delisting.covers(address) == forms.includes(network, address)
+    }
+  } by {
+    if delisting_on(line) is some((_, network)) {
+      forms.masking_finds_what_is_included(network, address)
+    }
+  }
+}
+
 spec fn are_same(a: Records, b: Records) -> Bool {
   a.complaints == b.complaints
     and a.delistings == b.delistings
