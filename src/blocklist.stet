@@ -1,5 +1,5 @@
 // Everything that's listed on one day, worked out in advance so that a lookup is quick.
-part blocklist_spec
+part blocklist_spec, blocklist_delisting_spec
 
 import addr { Addr, Net }
 import ./complaints { Complaint, Day, Today }

@@ -143,6 +143,40 @@ pub proof fn delisting_only_holds_back(history: [Complaint], delisted: Day?, tod
   if delisted is some(date) { later_complaints_are_a_part(history, date, today) }
 }
 
+pub proof fn later_delisting_forgives_more(
+  history: [Complaint],
+  earlier: Day,
+  later: Day,
+  today: Day,
+) {
+  require earlier <= later
+  claim if has_relapsed(history, later, today) { has_relapsed(history, earlier, today) }
+
+  prove every day: Day {
+    weight_after(history, later, day) <= weight_after(history, earlier, day)
+  } by {
+    prove every complaint in history { share_of(complaint, history, day, day) >= 0 }
+  }
+}
+
+pub proof fn clean_sender_never_relapses(history: [Complaint], delisted: Day, today: Day) {
+  require every complaint in history { complaint.day <= delisted }
+  claim not has_relapsed(history, delisted, today)
+
+  prove every day: Day { weight_after(history, delisted, day) == 0 }
+}
+
+// The complaints since a delisting weigh at least what they would if there were no others.
+pub proof fn later_complaints_weigh_no_less(history: [Complaint], delisted: Day, day: Day) {
+  spec later = history.filter(complaint => complaint.day > delisted)
+  claim weight_of(later, day, day) <= weight_after(history, delisted, day)
+  claim weight_after(history, delisted, day) <= weight_of(history, day, day)
+
+  fewer_never_weigh_more(history, complaint => complaint.day > delisted, day)
+  later_complaints_are_a_part(later, delisted, day)
+  later_complaints_are_a_part(history, delisted, day)
+}
+
 // A complaint weighs at least what it would if it were the first about its address.
 pub proof fn repeats_never_lighten(
   complaint: Complaint,
