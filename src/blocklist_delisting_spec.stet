@@ -108,6 +108,80 @@ proof fn delistings_add_no_offender(list: Blocklist, plain: Blocklist, address: 
   )
 }
 
+// When a delisting's date comes, a listing may end sooner than was expected, but never later.
+pub proof fn delistings_never_put_off_an_expiry(list: Blocklist, later: Blocklist, sender: Addr) {
+  require has_same_complaints(list, later)
+  claim if later.look_up(sender) is not none {
+    list.look_up(sender) is some(listing)
+      and (expiry_of(listing) is not some(expiry) or later.day < expiry)
+  }
+
+  prove every address, _ in later.offenders {
+    list.offenders.get(address) is some(offense) and later.day < offense.expiry
+  } by {
+    later_offender_was_foreseen(list, later, address)
+  }
+
+  network = network_of(canonical(sender))
+  if later.outbreaks.get(network) is some(outbreak) {
+    prove is_outbreak(outbreak, network, later.offenders)
+    prove every _, offense in later.offenders { later.day < offense.expiry }
+    prove later.day < outbreak.expiry
+    outbreak_outlasts_its_offenders(later, list, network, later.day)
+  }
+}
+
+proof fn later_offender_was_foreseen(list: Blocklist, later: Blocklist, address: Addr) {
+  require has_same_complaints(list, later), later.offenders.has(address)
+  claim list.offenders.get(address) is some(offense) and later.day < offense.expiry
+
+  history = history_of(address, list.records.value)
+  first = delisting_of(address, list.records.value, list.day)
+  second = delisting_of(address, later.records.value, later.day)
+  offenses.weight_is_foreseen(history, list.day, later.day)
+  offenses.delisting_only_holds_back(history, first, list.day)
+  offenses.delisting_only_holds_back(history, second, later.day)
+  prove first is not some(earlier) or (second is some(date) and earlier <= date)
+  if first is some(earlier) and second is some(date) {
+    offenses.later_delisting_forgives_more(history, earlier, date, later.day)
+    offenses.relapse_needs_a_complaint(history, earlier, list.day, later.day)
+  }
+}
+
+// The lists have the same delistings, apart from any that are in the future or 84 days old.
+spec fn differ_only_in_idle_delistings(list: Blocklist, other: Blocklist) -> Bool {
+  differ_only_in_delistings(list, other) and every delisting: delistings.Delisting {
+    if delisting.day <= list.day < delisting.day + 84 {
+      list.records.delistings.has(delisting) == other.records.delistings.has(delisting)
+    }
+  }
+}
+
+// Those change no listing, count, weight, relapse or expiry.
+pub proof fn idle_delistings_change_nothing(list: Blocklist, other: Blocklist, sender: Addr) {
+  require differ_only_in_idle_delistings(list, other)
+  claim differ_at_most_in_category(list.look_up(sender), other.look_up(sender))
+
+  prove every address: Addr { have_same_offense(list.offenders, other.offenders, address) } by {
+    idle_delistings_change_no_offense(list, other, address)
+  }
+
+  same_offenders_make_same_outbreak(list, other, network_of(canonical(sender)))
+}
+
+proof fn idle_delistings_change_no_offense(list: Blocklist, other: Blocklist, address: Addr) {
+  require differ_only_in_idle_delistings(list, other)
+  claim have_same_offense(list.offenders, other.offenders, address)
+
+  history = history_of(address, list.records.value)
+  ours = delisting_of(address, list.records.value, list.day)
+  theirs = delisting_of(address, other.records.value, list.day)
+  prove if ours is some(date) and list.day < date + 84 { theirs == ours }
+  prove if theirs is some(date) and list.day < date + 84 { theirs == ours }
+  offenses.delisting_only_holds_back(history, ours, list.day)
+  offenses.delisting_only_holds_back(history, theirs, list.day)
+}
+
 // If each offender that lasts past `day` in one list does in another, so does each network.
 proof fn outbreak_outlasts_its_offenders(
   list: Blocklist,
