@@ -12,6 +12,8 @@ A DNS blocklist server (RFC 5782) on UDP, for IPv4 and IPv6 senders. It turns a 
     complaint case-2 $today 192.0.2.7 spamtrap
     # exempt ADDRESS, or exempt NETWORK
     exempt 198.51.100.0/28  # our own relays
+    # delist DATE ADDRESS, or delist DATE NETWORK
+    delist $today 203.0.113.9  # cleaned up
     END
     tmp/main --listen 127.0.0.1:5300 --zone bl.example.org --records tmp/records.txt
 
@@ -43,21 +45,42 @@ Keep the port behind a resolver or a firewall. It has no rate limit, and a UDP s
 - **A network** (an IPv4 /24 or an IPv6 /64) is listed while at least 5 separate addresses in it are listed for their own complaints.
 - **An exempt address** is never listed, and doesn't count against its network.
 
-### Complaints dated in the future
+### Handling a removal request
 
-A file with such complaints still loads. Each plays no part in a listing or its expiry until its date, so **an expiry can move later** when that date comes. With `malware` complaints dated January 6 and 7, the TXT record says January 14 on the 6th, and January 19 from the 7th.
+When a sender has been cleaned up, give it a second chance. Leave its complaints in the file, and add a line with the date of the cleanup:
 
-The date may be a typing mistake. So each time that the server takes up such a file, at startup or on a reload, it writes one line on standard error:
+    delist 2027-01-06 192.0.2.7      # request 4711
+    delist 2027-01-06 2001:db8::/48  # a network is written as in an exemption
+
+Once the file is taken up, look up the address's TXT record. Resolvers may keep the old answer for 5 minutes.
+
+- **Its complaints dated on or before that day are set aside,** even those that you add later. They add no weight and no explanation counts them, but they still make later complaints last longer. If the abuse may go on today, date the line yesterday.
+- **It relapses** on the first day that its later complaints weigh 1000 or more by themselves. From then on nothing is set aside, even once those have faded. Each address in a delisted network relapses on its own.
+- **Only the latest delisting applies,** of those that cover the address and are dated today or earlier, however narrow or wide. So to give another chance after a relapse, add a line with a later date.
+- **It isn't an exemption.** An address that's no longer listed for its own complaints doesn't count against its network, but it's still listed with that network (127.0.0.10) while 5 others there are offenders.
+
+While a relapsed address is listed, and a complaint that had been set aside still counts, its TXT record gives the day of the relapse:
+
+    malware: 2 complaints (weight 3857, threshold 1000); relapsed 2027-01-06; expected to expire on 2027-01-18
+
+**A `delist` line can be deleted 84 days after its date,** when all the complaints that it set aside have run out. So one dated January 6, 2027 can go on March 31. It can go sooner if a later delisting covers all its addresses, and that one's date has come. Deleting it before then may list the sender again.
+
+### Lines dated in the future
+
+A file with such complaints or delistings still loads. Each plays no part in a listing or its expiry until its date. When that date comes, **an expiry can move later** for a complaint, or **earlier** for a delisting. With `malware` complaints dated January 6 and 7, the TXT record says January 14 on the 6th, and January 19 from the 7th.
+
+The date may be a typing mistake. So each time that the server takes up such a file, at startup or on a reload, it writes one line on standard error for each kind that the file has, in this order:
 
     future-dated complaints: 2; the latest is 2072-01-06, on line 3
+    future-dated delistings: 1; the latest is 2027-02-01, on line 8
 
-That counts the separate complaints dated after the day of the load, in UTC, including those about exempt addresses. The line is the first that has a complaint of the latest date.
+Those count the separate complaints and delistings dated after the day of the load, in UTC, including those about exempt addresses. Delistings with the same date and network, in whatever form, count as one. The line is the first of that kind with the latest date.
 
 ### IPv4 senders on IPv6
 
-192.0.2.1, the mapped ::ffff:192.0.2.1 and NAT64's 64:ff9b::192.0.2.1 are three forms of one address, in complaints, exemptions and lookups. They share one history and get the same A and TXT records, and their network is the IPv4 /24.
+192.0.2.1, the mapped ::ffff:192.0.2.1 and NAT64's 64:ff9b::192.0.2.1 are three forms of one address, in complaints, exemptions, delistings and lookups. They share one history and get the same A and TXT records, and their network is the IPv4 /24.
 
-An exempt network inside ::ffff:0:0/96 or 64:ff9b::/96 is the matching IPv4 network. So **`exempt 64:ff9b::/96` exempts all of IPv4,** in every form, including the test entry 127.0.0.2. A wider network, such as 64:ff9b::/64 or ::/0, covers no IPv4 address in any form.
+An exempt network inside ::ffff:0:0/96 or 64:ff9b::/96 is the matching IPv4 network. So **`exempt 64:ff9b::/96` exempts all of IPv4,** in every form, including the test entry 127.0.0.2. A wider network, such as 64:ff9b::/64 or ::/0, covers no IPv4 address in any form. A delisted network covers the same addresses as an exempt one, but the test entry stays listed.
 
 **Every other prefix is ordinary IPv6,** including 64:ff9b:1::/48 and a translator's own. Behind one of those, an IPv4 exemption doesn't apply, and five unrelated offenders in one /64 list every sender in it.
 
@@ -67,28 +90,35 @@ The proofs run from the file's text to the bytes of a reply. These are the rules
 
 1. **Exemptions.** An address that an `exempt` line covers is never listed, in any of its forms, even in a listed network. The reply to a query about it has no answer, of any type.
 2. **Neighbors.** If all the complaints in a network are about one address, in whatever forms, no other address in it is listed, apart from the test entry 127.0.0.2.
-3. **Loading twice.** The loaded complaints and exemptions are just those on the file's lines. Repeating the whole file, or repeating or reordering its lines, gives the same records. Each complaint is kept once for its id, and is the same whichever form its address has.
+3. **Loading twice.** The loaded complaints, exemptions and delistings are just those on the file's lines. Repeating the whole file, or repeating or reordering its lines, gives the same records. Each complaint is kept once for its id, and is the same whichever form its address has.
 4. **Counts.** A TXT record gives the exact number of complaints that add to an offender's weight. For a network, it gives the number of offenders and the sum of their counts.
-5. **Expiry.** With the same records, an address is listed on every day before the date in its TXT record, and on none from then on. That stops at the date of any complaint that's still in the future, which is new evidence. Complaints that are 84 days old list nobody.
-6. **Repeat offenders.** On any day that some of a file's complaints would list an address, all of them together do. So earlier complaints never get it let off sooner.
+5. **Expiry.** With the same records, an address is listed on every day before the date in its TXT record, and on none from then on. That stops at the date of any complaint that's still in the future, which is new evidence. A future delisting can end the listing sooner, but never later. Complaints that are 84 days old list nobody.
+6. **Repeat offenders.** On any day that some of a file's complaints would list an address, all of them together do, given the same delistings. So earlier complaints never get it let off sooner.
 7. **Bad input.** Every datagram is answered or ignored, and every file's text is loaded or refused, with no panic and no endless loop. Every reply fits in 512 bytes. Text is refused just when it has a malformed line or a reused id. A new date keeps the loaded records.
-8. **Future dates.** Taking out the complaints that are dated after today changes neither who's listed, nor any count, weight or expiry. That it changes no category is only tested.
+8. **Future dates.** Taking out the complaints or delistings that are dated after today changes neither who's listed, nor any count, weight, relapse or expiry. Nor does taking out delistings that are 84 days old. That neither changes a category is only tested.
+9. **Second chances.** From a delisting's date, an address that it covers isn't listed for its own complaints, or counted against its network, until its later complaints have weighed 1000 or more by themselves.
+10. **New abuse.** An address is listed whenever the complaints dated after its delisting weigh 1000 or more, unless it's exempt or is 127.0.0.1. That includes any day on which they would list a first offender.
+11. **No harm from a delisting.** Whoever is listed would also be listed without the delistings, and until the same date or a later one.
 
-It's also proved that nobody is left out. Apart from exempt addresses, 127.0.0.1 and the test entry, an address is listed just when its complaints weigh 1000 or more, or those of 5 addresses in its /24 or /64 do. The reply to a well-formed A or TXT query about a listed address has its record, from the list that's in use, worked out for the date on the clock. The server sends nothing but replies to the datagrams that it gets.
+It's also proved that nobody is left out. Apart from exempt addresses, 127.0.0.1 and the test entry, an address is listed just when its complaints weigh 1000 or more, or those of 5 addresses in its /24 or /64 do, leaving out any that are set aside. The reply to a well-formed A or TXT query about a listed address has its record, from the list that's in use, worked out for the date on the clock. The server sends nothing but replies to the datagrams that it gets.
 
-An IPv4 address is proved to have the same listing in all three forms, and no other IPv6 address is read as IPv4. For the warning of future dates, it's proved that they're found just when the file has some, with the right count, date and line, and that a reload only warns of a list that it has put in use.
+The delisting that applies to an address is proved to be the latest that covers it, on the file's lines dated today or earlier. A TXT record gives a relapse just when it counts a complaint from on or before that date, and gives the first day on which the later ones weighed enough.
+
+An IPv4 address is proved to have the same listing in all three forms, and no other IPv6 address is read as IPv4. For the warnings of future dates, it's proved that they're found just when the file has some, with the right count, date and line, and that a reload only warns of a list that it has put in use.
 
 The proofs assume that the clock is before the year 9999, which is checked each time that it's read. They don't cover running out of memory or time.
 
 Only tested:
 - Reading the file from the disk, putting its list in use, reloading it, and keeping the last good one. This is the part of rule 7 that says a bad file doesn't empty the list.
-- The warning's wording, and that it's written once for each file that's taken up.
+- The warnings' wording and order, that each is written once for each file that's taken up, and that a delisting written in several forms counts as one.
 - Starting and stopping, reading the options, and that every reply is sent.
 - Choosing an offender's category, and each category's code and weight. The proofs take the weights from the same table as the code does.
 - The rest of a reply: its id, its copy of the question, its SOA and EDNS records, and which error or empty answer it gives. The TTL is proved to end by midnight, but writing it into the reply is only tested.
 
-Replies are also compared with a slow model of the rules above, over IPv4 in all three forms, IPv6, six networks, exempt networks and later days. test/run.py runs the built server on the largest file, with many clients and damaged queries, and signals it while it starts.
+Replies are also compared with a slow model of the rules above, over IPv4 in all three forms, IPv6, six networks, exempt networks, overlapping delistings and later days. test/run.py runs the built server on the largest file, with many clients and damaged queries, and signals it while it starts. It also runs one with 100,000 delistings, under the longest zone.
 
 ## Size
 
 The file may be up to 128 MiB, which is about 3 million complaints. That takes about 2 seconds to load, and about 1.5 GB of memory during a reload. Lookups go on during a reload. The first one after midnight UTC works out the day's listings, which at that size takes about 2 seconds. Other lookups wait for it, and so does a request to stop. A file that's made to be slow, with a million exemptions, every IPv6 prefix length and a /64 for each complaint, takes about 20 seconds, both to load and at midnight.
+
+100,000 delistings add little to those times, unless they use many prefix lengths. With every IPv6 length and a /64 for each complaint, the largest file takes about 10 seconds.
