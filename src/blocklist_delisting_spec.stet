@@ -22,7 +22,6 @@ pub proof fn delisted_sender_is_let_off(
   claim not list.offenders.has(canonical(sender))
 
   delisted = delisting_of(canonical(sender), list.records.value, list.day)
-  offenses.delisting_only_holds_back(history, delisted, list.day)
   if delisted is some(date) {
     offenses.later_delisting_forgives_more(history, delisting.day, date, list.day)
   }
@@ -42,11 +41,6 @@ pub proof fn clean_sender_is_let_off(
   claim list.look_up(sender) is not some(:offender(_, _))
   claim not list.offenders.has(canonical(sender))
 
-  offenses.clean_sender_never_relapses(
-    history_of(canonical(sender), list.records.value),
-    delisting.day,
-    list.day,
-  )
   delisted_sender_is_let_off(list, sender, delisting)
 }
 
@@ -100,12 +94,6 @@ proof fn delistings_add_no_offender(list: Blocklist, plain: Blocklist, address: 
   }
 
   prove delisting_of(address, plain.records.value, plain.day) is none
-
-  offenses.delisting_only_holds_back(
-    history_of(address, list.records.value),
-    delisting_of(address, list.records.value, list.day),
-    list.day,
-  )
 }
 
 // When a delisting's date comes, a listing may end sooner than was expected, but never later.
@@ -141,7 +129,6 @@ proof fn later_offender_was_foreseen(list: Blocklist, later: Blocklist, address:
   offenses.weight_is_foreseen(history, list.day, later.day)
   offenses.delisting_only_holds_back(history, first, list.day)
   offenses.delisting_only_holds_back(history, second, later.day)
-  prove first is not some(earlier) or (second is some(date) and earlier <= date)
   if first is some(earlier) and second is some(date) {
     offenses.later_delisting_forgives_more(history, earlier, date, later.day)
     offenses.relapse_needs_a_complaint(history, earlier, list.day, later.day)
@@ -198,10 +185,6 @@ proof fn outbreak_outlasts_its_offenders(
 
   ours = list.offenders.entry_list().filter(member => network_of(member.key) == network)
   theirs = other.offenders.entry_list().filter(member => network_of(member.key) == network)
-  prove every member in ours {
-    member.value.expiry <= day
-      or theirs.any(each => each.key == member.key and each.value.expiry > day)
-  }
 
   lasting_members_count_no_less(ours, theirs, day)
   if list.outbreaks.get(network) is some(outbreak) {

@@ -78,10 +78,6 @@ pub fn InForce.date_for(self, address: Addr) -> Day? {
       }
     }
 
-    invariant if latest is some(so_far) {
-      any network, day in @days { Delisting { day, network }.covers(address) and day == so_far }
-    }
-
     if Net.new(canonical(address), length) is some(network) and @days.get(network) is some(day) {
       latest = max(day, latest else day)
     }

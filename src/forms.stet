@@ -58,19 +58,6 @@ pub proof fn masking_finds_what_is_included(network: Net, address: Addr) {
   claim includes(network, address) == (Net.new(canonical(address), plain.prefix_length) == plain)
 
   canonical_forms_compare_exactly(network, address)
-  masking_finds_network(plain, canonical(address))
-  masking_finds_no_more(plain, canonical(address))
-}
-
-proof fn masking_finds_network(network: Net, address: Addr) {
-  require addr.is_network_start(network.first, network.prefix_length)
-  claim if network.contains_exact(address) { Net.new(address, network.prefix_length) == network }
-}
-
-// Masking never finds a network that the address is outside.
-proof fn masking_finds_no_more(network: Net, address: Addr) {
-  require addr.is_network_start(network.first, network.prefix_length)
-  claim if Net.new(address, network.prefix_length) == network { network.contains_exact(address) }
 }
 
 proof fn canonical_forms_compare_exactly(network: Net, address: Addr) {

@@ -150,15 +150,9 @@ fn find_relapse(history: [Complaint], delisted: Day, today: Day) -> Day? {
   claim if result is some(day) { day <= today and is_relapse(day, history, delisted) }
 
   strikes = strikes_after(history, delisted, today)
-  prove every day: Day { day > delisted or weight_after(history, delisted, day) == 0 } by {
-    later_complaints_are_a_part(history, delisted, day)
-  }
+  prove every day: Day { day > delisted or weight_after(history, delisted, day) == 0 }
 
   for day in delisted + 1..today + 1 {
-    invariant every earlier: Day {
-      earlier >= day or weight_after(history, delisted, earlier) < 1000
-    }
-
     if total_weight(strikes, day) >= listing_weight { return Day(day) }
   }
 

@@ -120,15 +120,6 @@ proof fn date_counts_once(days: [Day], wanted: Int) {
   claim days.count(day => day == wanted) == Int(days.any(day => day == wanted))
 }
 
-proof fn later_complaints_are_a_part(history: [Complaint], delisted: Day, day: Day) {
-  claim weight_after(history, delisted, day) <= weight_of(history, day, day)
-  claim if day <= delisted { weight_after(history, delisted, day) == 0 }
-  claim has_weight_from(history, delisted, day)
-    or weight_after(history, delisted, day) == weight_of(history, day, day)
-
-  prove every complaint in history { share_of(complaint, history, day, day) >= 0 }
-}
-
 // All that a delisting does is to hold back a listing until there's a relapse.
 pub proof fn delisting_only_holds_back(history: [Complaint], delisted: Day?, today: Day) {
   claim (counted_weight(history, delisted, today) >= 1000)
@@ -139,8 +130,6 @@ pub proof fn delisting_only_holds_back(history: [Complaint], delisted: Day?, tod
   }
 
   claim if delisted is some(date) and has_weight_from(history, date, today) { today < date + 84 }
-
-  if delisted is some(date) { later_complaints_are_a_part(history, date, today) }
 }
 
 pub proof fn later_delisting_forgives_more(
@@ -151,19 +140,6 @@ pub proof fn later_delisting_forgives_more(
 ) {
   require earlier <= later
   claim if has_relapsed(history, later, today) { has_relapsed(history, earlier, today) }
-
-  prove every day: Day {
-    weight_after(history, later, day) <= weight_after(history, earlier, day)
-  } by {
-    prove every complaint in history { share_of(complaint, history, day, day) >= 0 }
-  }
-}
-
-pub proof fn clean_sender_never_relapses(history: [Complaint], delisted: Day, today: Day) {
-  require every complaint in history { complaint.day <= delisted }
-  claim not has_relapsed(history, delisted, today)
-
-  prove every day: Day { weight_after(history, delisted, day) == 0 }
 }
 
 // The complaints since a delisting weigh at least what they would if there were no others.
@@ -173,8 +149,6 @@ pub proof fn later_complaints_weigh_no_less(history: [Complaint], delisted: Day,
   claim weight_after(history, delisted, day) <= weight_of(history, day, day)
 
   fewer_never_weigh_more(history, complaint => complaint.day > delisted, day)
-  later_complaints_are_a_part(later, delisted, day)
-  later_complaints_are_a_part(history, delisted, day)
 }
 
 // A complaint weighs at least what it would if it were the first about its address.
@@ -222,8 +196,6 @@ pub proof fn fewer_never_list_more(
   require counted_weight(history.filter(is_kept), delisted, today) >= 1000
   claim counted_weight(history, delisted, today) >= 1000
 
-  delisting_only_holds_back(history, delisted, today)
-  delisting_only_holds_back(history.filter(is_kept), delisted, today)
   fewer_never_weigh_more(history, is_kept, today)
   if delisted is some(date) {
     prove every day: Day {
@@ -283,17 +255,6 @@ pub proof fn relapse_needs_a_complaint(
     if today <= day <= later {
       weight_after(history, delisted, day) <= weight_after(history, delisted, today)
     }
-  } by {
-    later_weight_fades(history, delisted, today, day)
-  }
-}
-
-proof fn later_weight_fades(history: [Complaint], delisted: Day, today: Day, later: Day) {
-  require today <= later, every complaint in history { not (today < complaint.day <= later) }
-  claim weight_after(history, delisted, later) <= weight_after(history, delisted, today)
-
-  prove every complaint in history {
-    share_of(complaint, history, later, later) <= share_of(complaint, history, today, today)
   }
 }
 

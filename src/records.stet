@@ -197,8 +197,8 @@ pub fn parse(text: Str) -> Records fails BadLine {
     // The records have just what the lines so far say.
     invariant has_exemptions_of(records, lines[..number])
     invariant has_complaints_of(records, lines[..number])
-    invariant has_delistings_of(records, lines[..number])
-    invariant has_latest_of(records, lines[..number])  // A tie keeps the earlier line.
+    invariant has_delistings_of(records, lines[..number])  // A repeated line adds nothing.
+    invariant has_latest_of(records, lines[..number])      // A tie keeps the earlier line.
 
     // Files that have been joined may each begin with a byte order mark.
     line = part.trim_prefix("\u{feff}")
