@@ -60,7 +60,7 @@ pub proof fn masking_finds_what_is_included(network: Net, address: Addr) {
   canonical_forms_compare_exactly(network, address)
 }
 
-proof fn canonical_forms_compare_exactly(network: Net, address: Addr) {
+pub proof fn canonical_forms_compare_exactly(network: Net, address: Addr) {
   require addr.is_network_start(network.first, network.prefix_length)
   claim includes(network, address) == canonical_network(network).contains_exact(canonical(address))
 
