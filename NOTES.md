@@ -1,7 +1,7 @@
 # Notes
 
 ## Open questions
-None.
+- **Should a reload be allowed to empty the list by skipping lines?** The ticket on skipped lines says that such a file is always taken up, but rule 7 says that no malformed file empties a running server's list, as it would if a script spoiled every date. Rule 7 is kept: that reload is refused, so its new exemptions wait too. README.md says just when. A file that spoils most of the list, and not all of it, is taken up.
 
 ## Rules that must always hold
 1. An exempt address is never listed, even inside a listed network. For an IPv4 address, that holds in all three forms: plain, mapped and NAT64.
@@ -15,14 +15,16 @@ None.
 9. A delisted address is never listed for its own complaints, or counted against its network, until complaints dated after its delisting are enough to list it by themselves.
 10. A delisting never hides new abuse: whenever those later complaints weigh 1000 or more, the address is listed, unless it's exempt.
 11. A delisting never gets anyone listed, or keeps anyone listed longer, than the same file without delistings would.
+12. A skipped line never gets anyone listed, and no explanation counts it. A file that's taken up gives the answers that it would if that line were blank.
+13. No line is skipped silently: the log gives their exact number.
 
 ## Other rules
 - The postmaster's id tells complaints apart, so the same report under two ids counts twice.
-- An id is any word, and its case matters. Giving one id to two different complaints is a mistake in the file.
+- An id is any word, and its case matters. Giving one id to two different complaints is a mistake in the file, unless one of them is skipped.
 - A file that's replaced more often than it takes to load is never taken up, and nor are its new exemptions.
-- A line ends with LF or CR LF. A CR in the middle of one is a mistake in the file.
+- A line ends with LF or CR LF. A CR in the middle of one is a mistake in the file, even on a line that would be skipped.
 - Any line may begin with a byte order mark, so files from a Windows editor can be joined.
-- SIGHUP, or writing the file again, is a reload even if the text is the same, so it repeats any warning of future dates. The server's own second reading of an untouched file, just after it starts, doesn't. Nor is there a warning if the server can't listen.
+- SIGHUP, or writing the file again, is a reload even if the text is the same, so it repeats any warning of skipped lines or future dates. The server's own second reading of an untouched file, just after it starts, doesn't. Nor is there a warning if the server can't listen.
 - An exempt or delisted network can't have bits set after its prefix, as 192.0.2.1/24 does.
 - A file that goes missing or becomes empty isn't taken up. To clear the list, leave a comment in it.
 - 127.0.0.1 is never listed. 127.0.0.2 is always listed as a test entry, unless it's exempt. Both hold in all three forms. A delisting sets aside complaints about 127.0.0.2 like any others, which only matters to its network.
