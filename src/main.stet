@@ -63,6 +63,10 @@ fn blocklist_in(text: Str, today: Today) -> Blocklist {
 // the time, and a checksum misses a file that's replaced by a copy.
 data Version { stat: io.Stat?, checksum: u64 }
 
+fn describe(line: records.BadLine) -> LogLine {
+  "line {line.number}: {system.unquoted_line(line.mistake.message)}"
+}
+
 // A large file takes seconds to work through, so that's done on another thread.
 fn load(file: Path) -> (Frozen<Blocklist>, Version) {
   text = io.read_text(file, max_file_size)
@@ -71,14 +75,23 @@ fn load(file: Path) -> (Frozen<Blocklist>, Version) {
   loaded = cores.compute(() => {
     (Frozen.of(blocklist_in(text, today)), Version { stat, checksum: xxh.xxh64(text) })
   }) catch bad_line {
-    reason = system.unquoted_line(bad_line.mistake.message)
-    fail settings.invalid("--records", "line {bad_line.number}: {reason}")
+    fail settings.invalid("--records", describe(bad_line))
   }
 
   loaded else fail error.other("the server is stopping")
 }
 
 // Call this as a file is taken up, and not in `load`, whose work may be thrown away.
+fn log_warnings(list: Blocklist) {
+  warn_of_skipped_lines(list.records.skipped)
+  warn_of_future_dates(list)
+}
+
+fn warn_of_skipped_lines(skipped: records.Skipped) {
+  for line in skipped.first_lines { Log.line("skipped {describe(line)}") }
+  if skipped.count > 0 { Log.line("skipped complaint lines: {skipped.count}") }
+}
+
 fn warn_of_future_dates(list: Blocklist) {
   for kind in records.Dated.all {
     future = list.records.future_dated(kind, list.day) else continue
@@ -109,7 +122,7 @@ fn follow_file_until_stopped(file: Path, version_at_startup: Version) {
       },
       ((list, is_reload)) => {
         Live.replace(list)
-        if is_reload { warn_of_future_dates(list.value) }
+        if is_reload { log_warnings(list.value) }
       },
     ),
     () => { _ = Signal.wait_for_term() },
@@ -179,7 +192,7 @@ fn main() -> u8 {
   }
 
   port = net.LocalPort.of_socket(socket) else panic("an open UDP socket has a port")
-  warn_of_future_dates(blocklist.value)
+  log_warnings(blocklist.value)
   Console.line("listening on {listen.line_with_port(port)}")
   with Live = live.Current { blocklist } {
     was_told_to_stop =

@@ -144,7 +144,7 @@ test "a listing ends as its expiry date begins, even in a resolver's cache" {
 test "the server doesn't start if its file is missing or has a mistake" {
   scenarios.run(main, autostart: false, () => {
     expect run_command(arguments).exit_code == 2
-    scenarios.write_file("records.txt", "\ncomplaint a1 yesterday 192.0.2.1 spam")
+    scenarios.write_file("records.txt", "\ndelist yesterday 192.0.2.1")
     result = run_command(arguments)
     expect result.exit_code == 2 and result.stderr.contains("line 2: the date must be")
   })
@@ -362,7 +362,7 @@ fn with_server_started_at(timestamp: Str, contents: Str, scenario: fn(scenarios.
 }
 
 fn warnings_since(since: scenarios.Checkpoint) -> List<Text> {
-  since.log_lines().filter(line => line.contains("future"))
+  since.log_lines().filter(line => line.contains("future") or line.contains("skipped"))
 }
 
 const noon = "2027-01-06T12:00:00Z"
@@ -409,10 +409,11 @@ test "the server's first check of its file doesn't report it again, even after m
   })
 }
 
-test "a server that can't listen has taken up no file, and reports no dates" {
-  with_server_started_at(noon, mistyped_year, _ => {
+test "a server that can't listen has taken up no file, and gives no warnings" {
+  with_server_started_at(noon, "{mistyped_year}\n{unknown_category}", _ => {
     result = run_command(arguments)
     expect result.exit_code == 1 and not result.stderr.contains("future")
+    expect not result.stderr.contains("skipped")
   })
 }
 
@@ -769,5 +770,125 @@ test "future delistings are reported after future complaints, wherever they are 
       "future-dated complaints: 2; the latest is 2072-01-06, on line 4",
       "future-dated delistings: 1; the latest is 2027-01-07, on line 1",
     ]
+  })
+}
+
+const bad_date = "the date must be a real one, written as YYYY-MM-DD"
+const bad_address = "the address must be a single IPv4 or IPv6 address"
+const bad_category = "the category must be spam, spamtrap, phishing or malware"
+const unknown_category = "complaint b 2027-01-06 192.0.2.7 virus\n"
+
+test "complaints with a bad field are skipped and reported once, and the rest are loaded" {
+  file = """
+    complaint a 2027-01-06 192.0.2.7 spam
+    complaint b 2027-01-06 192.0.2.7 virus
+    # from the traps
+    complaint c 2027-01-06 192.0.2.7 spamtrap
+    complaint d 2027-02-30 192.0.2.7 malware
+    """
+  with_server_started_at(noon, file, start => {
+    expect_listed(
+      "192.0.2.7",
+      "127.0.0.3",
+      "spamtrap: 2 complaints (weight 1100, threshold 1000); expected to expire on {day(2)}",
+    )
+    scenarios.wait(10s)
+    expect warnings_since(start) == [
+      "skipped line 2: {bad_category}",
+      "skipped line 5: {bad_date}",
+      "skipped complaint lines: 2",
+    ]
+  })
+}
+
+test "a skipped line holds back no new complaint or exemption, and SIGHUP reports it again" {
+  file = dated_today + "complaint b 2027-01-06 192.0.2.8 malware\n"
+  additions = """
+    complaint c 2027-01-06 192.0.2.0/24 spam
+    exempt 192.0.2.8
+    complaint d 2027-01-06 2001:db8::1 phishing
+    """
+  warnings: List<Text> = ["skipped line 3: {bad_address}", "skipped complaint lines: 1"]
+  with_server_started_at(noon, file, start => {
+    scenarios.write_file("records.txt", file + additions)
+    scenarios.wait(10s)
+    expect warnings_since(start) == warnings
+    expect_listed("192.0.2.7", "127.0.0.5", one_fresh_malware)
+    expect_unlisted("192.0.2.8")
+    expect look_up("2001:db8::1") == "127.0.0.4"
+    expect explain("2001:db8::1")
+      == "phishing: 1 complaint (weight 1500, threshold 1000); expected to expire on {day(5)}"
+    scenarios.reload_config([])
+    scenarios.wait(10s)
+    expect warnings_since(start) == warnings + warnings
+  })
+}
+
+test "a skipped line doesn't use up its id, or lengthen a lifetime" {
+  file = """
+    complaint a 2027-01-05 192.0.2.7 Spam
+    complaint a 2027-01-06 192.0.2.7 malware
+    complaint a 2027-01-06 192.0.2.256 spam
+    """
+  with_server_started_at(noon, file, start => {
+    expect_listed("192.0.2.7", "127.0.0.5", one_fresh_malware)
+    expect warnings_since(start) == [
+      "skipped line 1: {bad_category}",
+      "skipped line 3: {bad_address}",
+      "skipped complaint lines: 2",
+    ]
+  })
+}
+
+test "the first ten skipped lines are named, and a repeated line counts each time" {
+  count = each(10, 11, 12)
+  file = dated_today + "complaint b 06/01/2027 mail.example.org virus\n".repeat(count)
+  with_server_started_at(noon, file, start => {
+    named = List.filled_by(10, index => "skipped line {index + 2}: {bad_date}")
+    expect warnings_since(start) == named + ["skipped complaint lines: {count}"]
+    expect_listed("192.0.2.7", "127.0.0.5", one_fresh_malware)
+  })
+}
+
+test "skipped lines are reported before future dates, and don't count among them" {
+  file = dated_today + """
+    complaint b 2099-01-01 192.0.2.7 virus
+    complaint c 2072-01-06 192.0.2.7 spam
+    """
+  with_server_started_at(noon, file, start => {
+    expect warnings_since(start) == [
+      "skipped line 2: {bad_category}",
+      "skipped complaint lines: 1",
+      "future-dated complaints: 1; the latest is 2072-01-06, on line 3",
+    ]
+  })
+}
+
+const unknown_line =
+  "expected `complaint ID DATE ADDRESS CATEGORY`, `exempt NETWORK` or `delist DATE NETWORK`"
+
+const other_mistakes: List<(Text, Text)> = [
+  ("complaint c 2027-01-06 spam", unknown_line),
+  ("complaint c 2027-01-06 192.0.2.7 spam twice", unknown_line),
+  ("complain c 2027-01-06 192.0.2.7 spam", unknown_line),
+  ("exempt 192.0.2.7/24", "expected an address, or a network with no bits set after its prefix"),
+  ("delist 2027-02-30 192.0.2.7", bad_date),
+  (
+    "complaint a 2027-01-06 192.0.2.8 malware",
+    "an earlier line gives this id to a different complaint",
+  ),
+]
+
+test "any other mistake still refuses the file, and no line is reported as skipped" {
+  (line, reason) = each(other_mistakes)
+  with_server_started_at(noon, malware_from(["192.0.2.99"]), start => {
+    scenarios.reload_config([("records.txt", dated_today + unknown_category + line)])
+    scenarios.wait(5s)
+    expect start.was_logged("line 3: {reason}") and warnings_since(start).is_empty()
+    expect look_up("192.0.2.99") == "127.0.0.5" and look_up("192.0.2.7") == "NXDOMAIN"
+
+    result = run_command(arguments)
+    expect result.exit_code == 2 and result.stderr.contains("line 3: {reason}")
+    expect not result.stderr.contains("skipped")
   })
 }

@@ -13,6 +13,7 @@ pub type Records {
   pub readonly complaints: Map<Text, Complaint> = Map(),
   pub readonly exemptions: Exemptions = Exemptions(),
   pub readonly delistings: Set<Delisting> = Set(),
+  pub readonly skipped: Skipped = Skipped {},
   latest_complaint: Latest? = none,
   latest_delisting: Latest? = none,
 }
@@ -69,6 +70,16 @@ pub table Mistake | message: Str {
 }
 
 pub data BadLine { number: Int, mistake: Mistake }
+
+const max_skipped_lines_named = 10
+
+// The complaint lines that have a bad field. All are counted, and the first few are kept.
+pub data Skipped { count: Int = 0, first_lines: List<BadLine> = [] }
+
+fn Skipped.add(edit self, line: BadLine) {
+  @count += 1
+  if @first_lines.size < max_skipped_lines_named { @first_lines.push(line) }
+}
 
 fn Records.add_complaint(edit self, id: Str, complaint: Complaint, line_number: Int) fails Mistake {
   // A complaint that's loaded again changes nothing, and a new one changes no other.
@@ -171,8 +182,14 @@ fn Records.add_line(edit self, line: Str, number: Int) fails Mistake {
   prove words[..comment_start] == fields_of(line)
   match words[..comment_start] {
     [] => {}
-    ["complaint", id, date, address, category] =>
-      @add_complaint(id, parse_complaint(date, address, category), number)
+    ["complaint", id, date, address, category] => {
+      complaint = parse_complaint(date, address, category) catch mistake {
+        @skipped.add(BadLine { number, mistake })
+        return
+      }
+
+      @add_complaint(id, complaint, number)
+    }
     ["exempt", network] => @exemptions.add(addr.parse_net(network) else fail :bad_network)
     ["delist", date, network] => @add_delisting(parse_delisting(date, network), number)
     else => fail :unknown_line

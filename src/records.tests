@@ -41,9 +41,8 @@ test "a mistake is reported with its line" {
     ("complain b 1970-01-11 192.0.2.1 spam", :unknown_line),
     ("complaint 1970-01-11 192.0.2.1 spam", :unknown_line),
     ("complaint b 1970-01-11 192.0.2.1 spam twice", :unknown_line),
-    ("complaint b 1970-02-30 192.0.2.1 spam", :bad_date),
-    ("complaint b 1970-01-11 192.0.2.0/24 spam", :bad_address),
-    ("complaint b 1970-01-11 192.0.2.1 rude", :bad_category),
+    ("complaint b 1970-02-30 192.0.2.1 # spam", :unknown_line),
+    ("complaint b 1970-02-30 192.0.2.1\rspam", :bad_line_ending),
     ("exempt 192.0.2.1/24", :bad_network),
     ("exempt 192.0.2.1 192.0.2.2", :unknown_line),
     ("delist 192.0.2.7", :unknown_line),
@@ -55,5 +54,21 @@ test "a mistake is reported with its line" {
   ]
   for (bad_line, mistake) in mistakes {
     expect parse("{line}\n\n{bad_line}") fails BadLine { number: 3, mistake }
+  }
+}
+
+test "a complaint with a bad field is skipped, for the first such field" {
+  mistakes: List<(Text, Mistake)> = [
+    ("complaint b 1970-02-30 192.0.2.1 spam", :bad_date),
+    ("complaint b 1970-01-11 192.0.2.0/24 spam", :bad_address),
+    ("complaint b 1970-01-11 192.0.2.1 rude", :bad_category),
+    ("complaint b 1970-02-30 192.0.2.0/24 rude", :bad_date),
+    ("complaint b 1970-01-11 192.0.2.0/24 rude", :bad_address),
+    ("\u{feff}complaint case#1 1970-01-12 192.0.2.1 rude # from Ann\r\n", :bad_category),
+  ]
+  for (bad_line, mistake) in mistakes {
+    loaded = parse("{line}\n\n{bad_line}")
+    expect loaded.skipped == Skipped { count: 1, first_lines: [BadLine { number: 3, mistake }] }
+    expect loaded.complaints.values() == [complaint]
   }
 }
