@@ -103,6 +103,19 @@ pub fn Blocklist.new(records: Frozen<Records>, day: Today) -> Blocklist {
   Blocklist { records, day, offenders, outbreaks }
 }
 
+// Whether this list, put in place of the one from `in_use`, would empty it for lack of complaints.
+// One that the new exemptions and delistings would empty anyway doesn't count.
+pub fn Blocklist.loses_every_listing(self, in_use: Records) -> Bool {
+  not lists_anyone(@offenders)
+    and lists_anyone(find_offenders(in_use, @day))
+    and lists_anyone(find_offenders(@records.with_complaints_of(in_use), @day))
+}
+
+// The test entry is listed whatever the complaints say, so it doesn't count.
+fn lists_anyone(offenders: Map<Addr, Offense>) -> Bool {
+  offenders.any((address, _) => address != always_listed)
+}
+
 fn is_exempt(records: Records, address: Addr) -> Bool {
   address == never_listed or records.exemptions.covers(address)
 }

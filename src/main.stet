@@ -81,6 +81,21 @@ fn load(file: Path) -> (Frozen<Blocklist>, Version) {
   loaded else fail error.other("the server is stopping")
 }
 
+// No malformed file may empty a running server's list, as it would if a script spoiled every date.
+fn refuse_if_skipping_empties(next: Blocklist) {
+  skipped = next.records.skipped
+  first_line = skipped.first_lines.first() else return
+  in_use = Live.get().records
+  is_emptied = cores.compute(() => next.loses_every_listing(in_use.value))
+    else fail error.other("the server is stopping")
+  if is_emptied {
+    fail settings.invalid(
+      "--records",
+      "{describe(first_line)}; without its bad complaint lines ({skipped.count}), the file would empty the list",
+    )
+  }
+}
+
 // Call this as a file is taken up, and not in `load`, whose work may be thrown away.
 fn log_warnings(list: Blocklist) {
   warn_of_skipped_lines(list.records.skipped)
@@ -118,6 +133,7 @@ fn follow_file_until_stopped(file: Path, version_at_startup: Version) {
       is_sighup => {
         known = awaiting_check.take()
         (list, version) = load(file)
+        refuse_if_skipping_empties(list.value)
         (list, is_sighup or version != known)
       },
       ((list, is_reload)) => {

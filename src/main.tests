@@ -522,7 +522,7 @@ test "whatever happens, each file that's taken up has its future dates reported 
   })
 }
 
-type Mishap = mistyped | carriage_returns | not_utf8 | emptied | removed
+type Mishap = mistyped | every_date_spoiled | carriage_returns | not_utf8 | emptied | removed
 
 test "the last good file stays in use, and keeps aging, until a bad one is mended" {
   with_server(one_of_each, () => {
@@ -530,6 +530,7 @@ test "the last good file stays in use, and keeps aging, until a bad one is mende
     since = checkpoint()
     match each(Mishap.all) {
       :mistyped => scenarios.write_file("records.txt", "exempt 192.0.2.4\nexempt everyone")
+      :every_date_spoiled => scenarios.write_file("records.txt", one_of_each.replace("-", "/"))
       :carriage_returns =>
         scenarios.write_file("records.txt", "# January\n{one_of_each}".replace("\n", "\r"))
       :not_utf8 => scenarios.write_file("records.txt", [0xff])
@@ -890,5 +891,71 @@ test "any other mistake still refuses the file, and no line is reported as skipp
     result = run_command(arguments)
     expect result.exit_code == 2 and result.stderr.contains("line 3: {reason}")
     expect not result.stderr.contains("skipped")
+  })
+}
+
+fn warnings_for_one_skip(line_number: Int) -> List<Text> {
+  ["skipped line {line_number}: {bad_category}", "skipped complaint lines: 1"]
+}
+
+test "a reload is refused if skipping would empty the list, until that list has run out" {
+  rest = each(
+    "",
+    "exempt 192.0.2.8",
+    "complaint old 2026-01-06 192.0.2.8 malware",
+    "complaint light 2027-01-06 192.0.2.7 spam",
+    "complaint test 2027-01-06 127.0.0.2 malware",
+  )
+  with_server_started_at(noon, dated_today, start => {
+    scenarios.reload_config([("records.txt", unknown_category + rest)])
+    scenarios.wait(10s)
+    expect start.was_logged(
+      "line 1: {bad_category}; without its bad complaint lines (1), the file would empty the list"
+    )
+    expect warnings_since(start).is_empty() and explain("192.0.2.7") == one_fresh_malware
+
+    set_clock("{day(8)}T00:00:00Z")
+    scenarios.wait(2m)
+    expect warnings_since(start) == warnings_for_one_skip(1)
+  })
+}
+
+test "an old delisting doesn't let skipping empty the list of a sender who has relapsed" {
+  delisting = "delist {day(-1)} 192.0.2.7\n"
+  with_server_started_at(noon, delisting + dated_today, start => {
+    scenarios.reload_config([("records.txt", delisting + unknown_category)])
+    scenarios.wait(10s)
+    expect warnings_since(start).is_empty() and explain("192.0.2.7") == one_fresh_malware
+  })
+}
+
+test "a skipped line doesn't hold back a file that frees the last sender, or lists another" {
+  rest = each(
+    "{dated_today}exempt 192.0.2.7",
+    "{dated_today}delist 2027-01-06 192.0.2.7",
+    "exempt 192.0.2.7",
+    "complaint c 2027-01-06 192.0.2.8 malware",
+  )
+  with_server_started_at(noon, dated_today, start => {
+    scenarios.reload_config([("records.txt", unknown_category + rest)])
+    scenarios.wait(10s)
+    expect warnings_since(start) == warnings_for_one_skip(1)
+    expect_unlisted("192.0.2.7")
+  })
+}
+
+test "a file of nothing but skipped lines is taken up where there's no list to empty" {
+  with_server_started_at(noon, unknown_category, start => {
+    scenarios.wait(10s)
+    expect warnings_since(start) == warnings_for_one_skip(1)
+    expect_unlisted("192.0.2.7")
+  })
+}
+
+test "a list that's already empty isn't kept from a file with skipped lines" {
+  with_server_started_at(noon, each("# none yet", "{dated_today}exempt 192.0.2.7"), start => {
+    scenarios.reload_config([("records.txt", unknown_category)])
+    scenarios.wait(10s)
+    expect warnings_since(start) == warnings_for_one_skip(1)
   })
 }

@@ -38,6 +38,10 @@ fn Records.latest(self, kind: Dated) -> Latest? {
   }
 }
 
+pub fn Records.with_complaints_of(self, other: Records) -> Records {
+  Records { ..self, complaints: other.complaints, latest_complaint: other.latest_complaint }
+}
+
 pub data FutureDated { count: Int, latest: Latest }
 
 // Returns none if nothing of that kind is dated after `today`.
