@@ -328,3 +328,32 @@ test "deleting a delisting that's 84 days old changes no answer, not even a cate
   tidied = Model { ..model, pardons: model.pardons.filter(pardon => today < pardon.day + 84) }
   expect_same_answers(model, tidied, today, edit rng)
 }
+
+// Copies of a complaint line's words, each with one field that's bad.
+fn spoiled_copies(line: Str) -> List<Text> {
+  ["complaint", id, date, address, kind] = line.words().list()[..] else return []
+  [
+    "complaint {id} {date.first_bytes(8)}32 {address} {kind}",
+    "complaint {id} {date} {address}/32 {kind}",
+    "complaint {id} {date} {address} {kind.upper_ascii()}",
+  ]
+}
+
+// The bad lines come from another model, so they share ids and addresses with the good ones.
+test "skipped lines change no answer, and each of them is counted" (seed: u64) {
+  set_time_limit(120s)
+  var rng = random.new(seed)
+  model = each_random_model(edit rng, first_day)
+  bad_lines = random_model(edit rng, first_day).file(edit rng).lines().flat_map(spoiled_copies)
+  var lines = model.file(edit rng).lines().map(line => copy line) + bad_lines
+  rng.shuffle(edit lines)
+  loaded = Frozen.of(records.parse(lines.join("\n")))
+  expect loaded.skipped.count == bad_lines.size
+
+  list = Blocklist(loaded, first_day)
+  for host in 0..host_count {
+    address = address_text(host, random_form(edit rng))
+    expect (ask(list, address, client.a), ask(list, address, client.txt))
+      == model.answer(host, first_day)
+  }
+}

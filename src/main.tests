@@ -430,6 +430,7 @@ type FormIndex = Int where 0 <= it < 3
 type Line =
   | complaint(id: ComplaintId, form: FormIndex)
   | delisting(id: ComplaintId, form: FormIndex)
+  | bad_complaint(id: ComplaintId)
   | exemption
   | comment
   | blank
@@ -442,25 +443,44 @@ type Event =
   | new_day
   | nothing
 
+// A file with a bad complaint ends with this, which outlasts any other listing. So skipping never
+// empties the list, which has tests of its own.
+const lasting_offender =
+  complaints_about("198.51.100.1", List.filled_by(10, age => (-age, "malware")))
+
 fn file_of(lines: [Line]) -> Text {
+  ending = if lines.any(line => line is :bad_complaint(_)) { lasting_offender } else { "" }
   lines
       .map(line => match line {
         :complaint(id, form) =>
           "complaint {id} {dates_by_id[id]} {forms_of("192.0.2.7")[form]} spam"
         :delisting(id, form) => "delist {dates_by_id[id]} {forms_of("192.0.2.{id % 2}")[form]}"
+        :bad_complaint(id) => "complaint {id} {dates_by_id[id]} 192.0.2.7 virus"
         :exemption => "exempt 192.0.2.7"
         :comment => "# complaint old 2099-01-01 192.0.2.7 spam"
         :blank => ""
       })
       .join("\n")
-    + "\n"
+    + "\n{ending}"
 }
 
 // What taking up a file should log, from the ticket's words.
 fn warnings_for(lines: [Line], today: time.Date) -> List<Text> {
   complaint_ids = lines.map(line => if line is :complaint(id, _) { some(id) } else { none })
   delisting_ids = lines.map(line => if line is :delisting(id, _) { some(id) } else { none })
-  warning_of("complaints", complaint_ids, today) + warning_of("delistings", delisting_ids, today)
+  skip_warnings_for(lines)
+    + warning_of("complaints", complaint_ids, today)
+    + warning_of("delistings", delisting_ids, today)
+}
+
+fn skip_warnings_for(lines: [Line]) -> List<Text> {
+  var warnings = List<Text>()
+  for index, line in lines {
+    if line is :bad_complaint(_) { warnings.push("skipped line {index + 1}: {bad_category}") }
+  }
+
+  if warnings.is_empty() { return [] }
+  warnings.first_items(10) + ["skipped complaint lines: {warnings.size}"]
 }
 
 fn warning_of(kind: Str, ids_by_line: [ComplaintId?], today: time.Date) -> List<Text> {
@@ -480,7 +500,7 @@ fn warning_of(kind: Str, ids_by_line: [ComplaintId?], today: time.Date) -> List<
 }
 
 // The first event comes just after the start, before the server has checked its file.
-test "whatever happens, each file that's taken up has its future dates reported once" (
+test "whatever happens, each file that's taken up has its warnings given once" (
   first_lines: List<Line>,
   events: List<Event>,
 ) {
