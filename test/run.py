@@ -154,7 +154,48 @@ def check_many_delistings():
         server.kill()
 
 
+def replace_with_most_bad_lines(first_line):
+    """Fills the largest file with the shortest line that's skipped. Returns how many there are."""
+    bad_line = "complaint a b c d\n"
+    count = (MAX_FILE_SIZE - len(first_line)) // len(bad_line)
+    with open("records.new", "w") as file:
+        file.write(first_line + bad_line * count)
+    os.replace("records.new", "records.txt")
+    return count
+
+
+def wait_for_log(words):
+    """Returns the log's lines, once one of them has those words."""
+    deadline = time.monotonic() + 90
+    while True:
+        with open("log.txt") as log:
+            text = log.read()
+        if words in text:
+            return text.splitlines()
+        assert time.monotonic() < deadline, text
+        time.sleep(0.1)
+
+
+def check_many_skipped_lines():
+    count = replace_with_most_bad_lines(f"complaint a {TODAY} 192.0.2.1 malware\n")
+    with open("log.txt", "w") as log:
+        server = subprocess.Popen(COMMAND, stdout=subprocess.PIPE, stderr=log, text=True)
+    try:
+        port = read_port(server)
+        spoiled_count = replace_with_most_bad_lines("")
+        lines = wait_for_log(f"({spoiled_count}), the file would empty the list")
+        assert explain(port, "192.0.2.1").startswith("malware: 1 complaint ")
+    finally:
+        server.kill()
+
+    reason = "the date must be a real one, written as YYYY-MM-DD"
+    expected = [f"skipped line {number}: {reason}" for number in range(2, 12)]
+    expected.append(f"skipped complaint lines: {count}")
+    assert [line for line in lines if "skipped" in line] == expected, lines
+
+
 def main():
+    check_many_skipped_lines()
     check_many_delistings()
     os.remove("records.txt")
     check_reload_during_startup()
