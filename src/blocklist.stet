@@ -106,6 +106,9 @@ pub fn Blocklist.new(records: Frozen<Records>, day: Today) -> Blocklist {
 // Whether this list, put in place of the one from `in_use`, would empty it for lack of complaints.
 // One that the new exemptions and delistings would empty anyway doesn't count.
 pub fn Blocklist.loses_every_listing(self, in_use: Records) -> Bool {
+  claim never panics
+  claim terminates
+
   not lists_anyone(@offenders)
     and lists_anyone(find_offenders(in_use, @day))
     and lists_anyone(find_offenders(@records.with_complaints_of(in_use), @day))

@@ -123,6 +123,10 @@ fn follow_file_until_stopped(file: Path, version_at_startup: Version) {
     last Live.replace(taken_up) returned _ and identical(list, taken_up.value)
   }
 
+  claim before warn_of_skipped_lines(skipped) {
+    last Live.replace(taken_up) returned _ and skipped == taken_up.records.skipped
+  }
+
   // The first check reads the file again even if it hasn't changed, which doesn't count as a
   // reload.
   var awaiting_check: Version? = version_at_startup

@@ -111,6 +111,7 @@ fn Records.add_delisting(edit self, delisting: Delisting, line_number: Int) {
 fn parse_complaint(date: Str, address: Str, category: Str) -> Complaint fails Mistake {
   claim succeeds == (spelled_complaint(date, address, category) is not none)
   claim if succeeds { result == spelled_complaint(date, address, category) }
+  claim if fails mistake { first_bad_field(date, address, category) == mistake }
 
   Complaint {
     day: (time.Date.parse(date) else fail :bad_date).day_number(),
@@ -173,8 +174,19 @@ fn Records.add_line(edit self, line: Str, number: Int) fails Mistake {
     }
   }
 
+  claim if succeeds {
+    if bad_field_on(line) is some(mistake) {
+      @skipped.count == old @skipped.count + 1
+        and @skipped.first_lines
+          == old @skipped.first_lines
+            + if old @skipped.first_lines.size < 10 { [BadLine { number, mistake }] } else { [] }
+    } else {
+      @skipped == old @skipped
+    }
+  }
+
   claim succeeds
-    == (is_well_formed(line) and every id, earlier in old @complaints {
+    == (is_allowed(line) and every id, earlier in old @complaints {
       id != id_on(line) or complaint_on(line) is none or complaint_on(line) == earlier
     })
 
@@ -206,6 +218,7 @@ pub fn parse(text: Str) -> Records fails BadLine {
   claim if succeeds { has_complaints_of(result, lines_of(text)) }
   claim if succeeds { has_delistings_of(result, lines_of(text)) }
   claim if succeeds { has_latest_of(result, lines_of(text)) }
+  claim if succeeds { has_skipped_of(result, lines_of(text)) }
   claim never panics
   claim terminates
 
@@ -220,6 +233,7 @@ pub fn parse(text: Str) -> Records fails BadLine {
     invariant has_complaints_of(records, lines[..number])
     invariant has_delistings_of(records, lines[..number])  // A repeated line adds nothing.
     invariant has_latest_of(records, lines[..number])      // A tie keeps the earlier line.
+    invariant has_skipped_of(records, lines[..number])
 
     // Files that have been joined may each begin with a byte order mark.
     line = part.trim_prefix("\u{feff}")

@@ -43,6 +43,20 @@ spec fn spelled_complaint(date: [u8], address: [u8], category: [u8]) -> Complain
   Complaint { day: day.day_number(), address: forms.canonical(sender), category: kind }
 }
 
+// Why a line is skipped, if it is.
+spec fn bad_field_on(line: [u8]) -> Mistake? {
+  opaque
+
+  ["complaint", _, date, address, category] = fields_of(line) else return none
+  first_bad_field(date, address, category)
+}
+
+spec fn first_bad_field(date: [u8], address: [u8], category: [u8]) -> Mistake? {
+  if time.parsed_date(date) is none { return :bad_date }
+  if addr.parse_spec(address) is none { return :bad_address }
+  if Category.all.any(each => each.name == category) { none } else { :bad_category }
+}
+
 // The date, and the network as it's written.
 spec fn delisting_on(line: [u8]) -> (Day, Net)? {
   opaque
@@ -70,13 +84,14 @@ spec fn grants(line: [u8], delisting: Delisting) -> Bool {
     and delisting == Delisting { day, network: forms.canonical_network(network) }
 }
 
-spec fn is_well_formed(line: [u8]) -> Bool {
+spec fn is_allowed(line: [u8]) -> Bool {
   opaque
 
   not line.trim().has('\r')
     and (fields_of(line).size == 0
       or exemption_on(line) is not none
       or complaint_on(line) is not none
+      or bad_field_on(line) is not none
       or delisting_on(line) is not none)
 }
 
@@ -89,7 +104,7 @@ spec fn are_in_conflict(line: [u8], other: [u8]) -> Bool {
 
 spec fn is_valid(lines: [List<u8>]) -> Bool {
   every line in lines {
-    is_well_formed(line) and every other in lines { not are_in_conflict(line, other) }
+    is_allowed(line) and every other in lines { not are_in_conflict(line, other) }
   }
 }
 
@@ -114,6 +129,21 @@ spec fn has_delistings_of(records: Records, lines: [List<u8>]) -> Bool {
   every delisting: Delisting {
     records.delistings.has(delisting) == any line in lines { grants(line, delisting) }
   }
+}
+
+spec fn skipped_count(lines: [List<u8>]) -> Int {
+  lines.count(line => bad_field_on(line) is not none)
+}
+
+// The count is exact. The first ten are named, in order, each with its first bad field.
+spec fn has_skipped_of(records: Records, lines: [List<u8>]) -> Bool {
+  records.skipped.count == skipped_count(lines)
+    and records.skipped.first_lines.size == min(records.skipped.count, 10)
+    and every at, named in records.skipped.first_lines {
+      1 <= named.number <= lines.size
+        and bad_field_on(lines[named.number - 1]) == named.mistake
+        and skipped_count(lines[..named.number - 1]) == at
+    }
 }
 
 spec fn date_on(line: [u8], kind: Dated) -> Day? {
