@@ -103,6 +103,11 @@ fn log_warnings(list: Blocklist) {
 }
 
 fn warn_of_skipped_lines(skipped: records.Skipped) {
+  // No line is skipped silently.
+  claim if skipped.count > 0 {
+    any Log.line(logged) returned _ { logged == "skipped complaint lines: {skipped.count}" }
+  }
+
   for line in skipped.first_lines { Log.line("skipped {describe(line)}") }
   if skipped.count > 0 { Log.line("skipped complaint lines: {skipped.count}") }
 }

@@ -261,3 +261,68 @@ pub proof fn loading_twice_changes_nothing(text: Str, twice: Str) {
 
   repeated_lines_change_nothing(text, twice)
 }
+
+spec fn is_blanked(lines: [List<u8>], blanked: [List<u8>]) -> Bool {
+  blanked.size == lines.size and every at, line in lines {
+    if bad_field_on(line) is none { blanked[at] == line } else { blanked[at].size == 0 }
+  }
+}
+
+// A file that loads has the records that it would if its skipped lines were blank.
+pub proof fn skipped_lines_change_nothing(text: Str, blanked: Str) {
+  require is_blanked(lines_of(text), lines_of(blanked))
+  claim if parse(text) returns records { are_same(parse(blanked), records) }
+
+  blanking_keeps_validity(lines_of(text), lines_of(blanked))
+  prove every a: Records, b: Records {
+    if has_records_of(a, lines_of(blanked)) and has_records_of(b, lines_of(text)) { are_same(a, b) }
+  } by {
+    blanking_keeps_records(a, b, lines_of(text), lines_of(blanked))
+  }
+}
+
+spec fn has_records_of(records: Records, lines: [List<u8>]) -> Bool {
+  has_exemptions_of(records, lines)
+    and has_complaints_of(records, lines)
+    and has_delistings_of(records, lines)
+}
+
+spec fn says_nothing(line: [u8]) -> Bool {
+  complaint_on(line) is none and exemption_on(line) is none and delisting_on(line) is none
+}
+
+proof fn blank_or_skipped_says_nothing(line: [u8]) {
+  claim if line.size == 0 { says_nothing(line) and is_allowed(line) }
+  claim if bad_field_on(line) is not none { says_nothing(line) }
+}
+
+proof fn blanking_keeps_other_lines(lines: [List<u8>], blanked: [List<u8>]) {
+  require is_blanked(lines, blanked)
+  claim every line in lines { says_nothing(line) or blanked.has(line) }
+  claim every line in blanked { (says_nothing(line) and is_allowed(line)) or lines.has(line) }
+
+  prove every at in 0..lines.size {
+    blanked[at] == lines[at]
+      or (says_nothing(lines[at]) and says_nothing(blanked[at]) and is_allowed(blanked[at]))
+  } by {
+    blank_or_skipped_says_nothing(lines[at])
+    blank_or_skipped_says_nothing(blanked[at])
+  }
+}
+
+proof fn blanking_keeps_validity(lines: [List<u8>], blanked: [List<u8>]) {
+  require is_blanked(lines, blanked)
+  claim if is_valid(lines) { is_valid(blanked) }
+
+  blanking_keeps_other_lines(lines, blanked)
+}
+
+proof fn blanking_keeps_records(a: Records, b: Records, lines: [List<u8>], blanked: [List<u8>]) {
+  require is_blanked(lines, blanked), has_records_of(a, blanked), has_records_of(b, lines)
+  claim are_same(a, b)
+
+  blanking_keeps_other_lines(lines, blanked)
+  prove has_complaints_of(a, lines)
+  same_lines_give_same_complaints(a, b, lines, lines)
+  same_lines_give_same_complaints(b, a, lines, lines)
+}
