@@ -25,7 +25,7 @@ An address that isn't listed has no records.
 
 A comment begins at a word that starts with `#`, and runs to the next LF. It goes on past any form feed or Unicode line separator, even if your editor shows that as a new line.
 
-The server takes up a changed file within a few seconds, or on SIGHUP. **Replace the file by renaming a new one over it,** since a half-written one could lack some exemptions. If any line is malformed, the server logs it and keeps the last good file, or at startup exits with 2. It also logs and keeps the last good file if the new one changes while it's loading, so leave more time between changes than a load takes (see Size).
+The server takes up a changed file within a few seconds, or on SIGHUP. **Replace the file by renaming a new one over it,** since a half-written one could lack some exemptions. A complaint with a bad field is skipped (see Skipped lines). If any other line is malformed, the server logs the first one and keeps the last good file, or at startup exits with 2. It also logs and keeps the last good file if the new one changes while it's loading, so leave more time between changes than a load takes (see Size).
 
 Keep the port behind a resolver or a firewall. It has no rate limit, and a UDP sender can be forged.
 
@@ -65,6 +65,20 @@ While a relapsed address is listed, and a complaint that had been set aside stil
 
 **A `delist` line can be deleted 84 days after its date,** when all the complaints that it set aside have run out. So one dated January 6, 2027 can go on March 31. It can go sooner if a later delisting covers all its addresses, and that one's date has come. Deleting it before then may list the sender again.
 
+### Skipped lines
+
+A line of the form `complaint ID DATE ADDRESS CATEGORY` is **skipped if its date, address or category is bad,** at startup and on a reload. The file is taken up, and gives the answers that it would if that line were blank. So a skipped line doesn't use up its id, lengthen a lifetime or count as future-dated.
+
+Each time that the server takes up such a file, it writes the first ten on standard error, each with the reason for its first bad field, and then the number of them all. A repeated line counts each time. These come before any warning of future dates:
+
+    skipped line 2: the category must be spam, spamtrap, phishing or malware
+    skipped line 5: the date must be a real one, written as YYYY-MM-DD
+    skipped complaint lines: 2
+
+**Every other mistake refuses the file:** too few or too many words, an unknown first word, a bad `exempt` or `delist` line, a lone CR, or one id on two different complaints that aren't skipped. The message names the first line with such a mistake, and no line is logged as skipped.
+
+**Skipping can't empty a running server's list,** as it would if a script spoiled every date. A reload is refused if the file has bad complaint lines and lists nobody, while the list in use has somebody, and still would with the new file's exemptions and delistings. The test entry doesn't count. The log gives the first bad line and the number of them. Mend or delete those lines, or else the file waits until the list in use has run out. At startup there's no list to keep, so such a file loads.
+
 ### Lines dated in the future
 
 A file with such complaints or delistings still loads. Each plays no part in a listing or its expiry until its date. When that date comes, **an expiry can move later** for a complaint, or **earlier** for a delisting. With `malware` complaints dated January 6 and 7, the TXT record says January 14 on the 6th, and January 19 from the 7th.
@@ -90,15 +104,17 @@ The proofs run from the file's text to the bytes of a reply. These are the rules
 
 1. **Exemptions.** An address that an `exempt` line covers is never listed, in any of its forms, even in a listed network. The reply to a query about it has no answer, of any type.
 2. **Neighbors.** If all the complaints in a network are about one address, in whatever forms, no other address in it is listed, apart from the test entry 127.0.0.2.
-3. **Loading twice.** The loaded complaints, exemptions and delistings are just those on the file's lines. Repeating the whole file, or repeating or reordering its lines, gives the same records. Each complaint is kept once for its id, and is the same whichever form its address has.
+3. **Loading twice.** The loaded complaints, exemptions and delistings are just those on the file's lines that aren't skipped. Repeating the whole file, or repeating or reordering its lines, gives the same records. Each complaint is kept once for its id, and is the same whichever form its address has.
 4. **Counts.** A TXT record gives the exact number of complaints that add to an offender's weight. For a network, it gives the number of offenders and the sum of their counts.
 5. **Expiry.** With the same records, an address is listed on every day before the date in its TXT record, and on none from then on. That stops at the date of any complaint that's still in the future, which is new evidence. A future delisting can end the listing sooner, but never later. Complaints that are 84 days old list nobody.
 6. **Repeat offenders.** On any day that some of a file's complaints would list an address, all of them together do, given the same delistings. So earlier complaints never get it let off sooner.
-7. **Bad input.** Every datagram is answered or ignored, and every file's text is loaded or refused, with no panic and no endless loop. Every reply fits in 512 bytes. Text is refused just when it has a malformed line or a reused id. A new date keeps the loaded records.
+7. **Bad input.** Every datagram is answered or ignored, and every file's text is loaded or refused, with no panic and no endless loop. Every reply fits in 512 bytes. Text is refused just when it has a reused id, or a malformed line other than a complaint with a bad field. A new date keeps the loaded records.
 8. **Future dates.** Taking out the complaints or delistings that are dated after today changes neither who's listed, nor any count, weight, relapse or expiry. Nor does taking out delistings that are 84 days old. That neither changes a category is only tested.
 9. **Second chances.** From a delisting's date, an address that it covers isn't listed for its own complaints, or counted against its network, until its later complaints have weighed 1000 or more by themselves.
 10. **New abuse.** An address is listed whenever the complaints dated after its delisting weigh 1000 or more, unless it's exempt or is 127.0.0.1. That includes any day on which they would list a first offender.
 11. **No harm from a delisting.** Whoever is listed would also be listed without the delistings, and until the same date or a later one.
+12. **Skipped lines.** A file that loads has the same complaints, exemptions and delistings as it would if its skipped lines were blank. Rules 1 to 11 go by those alone, so no listing or count rests on a skipped line.
+13. **No silent skips.** The count is exactly the number of complaint lines with a bad field, and the first ten are kept in order, each with its line number and first bad field. The warning of skipped lines logs that count, and a reload only gives it for a list that it has put in use. That every file that's taken up gets its warning is only tested.
 
 It's also proved that nobody is left out. Apart from exempt addresses, 127.0.0.1 and the test entry, an address is listed just when its complaints weigh 1000 or more, or those of 5 addresses in its /24 or /64 do, leaving out any that are set aside. The reply to a well-formed A or TXT query about a listed address has its record, from the list that's in use, worked out for the date on the clock. The server sends nothing but replies to the datagrams that it gets.
 
@@ -109,13 +125,13 @@ An IPv4 address is proved to have the same listing in all three forms, and no ot
 The proofs assume that the clock is before the year 9999, which is checked each time that it's read. They don't cover running out of memory or time.
 
 Only tested:
-- Reading the file from the disk, putting its list in use, reloading it, and keeping the last good one. This is the part of rule 7 that says a bad file doesn't empty the list.
+- Reading the file from the disk, putting its list in use, reloading it, and keeping the last good one, including when skipping would empty the list. This is the part of rule 7 that says a bad file doesn't empty the list.
 - The warnings' wording and order, that each is written once for each file that's taken up, and that a delisting written in several forms counts as one.
 - Starting and stopping, reading the options, and that every reply is sent.
 - Choosing an offender's category, and each category's code and weight. The proofs take the weights from the same table as the code does.
 - The rest of a reply: its id, its copy of the question, its SOA and EDNS records, and which error or empty answer it gives. The TTL is proved to end by midnight, but writing it into the reply is only tested.
 
-Replies are also compared with a slow model of the rules above, over IPv4 in all three forms, IPv6, six networks, exempt networks, overlapping delistings and later days. test/run.py runs the built server on the largest file, with many clients and damaged queries, and signals it while it starts. It also runs one with 100,000 delistings, under the longest zone.
+Replies are also compared with a slow model of the rules above, over IPv4 in all three forms, IPv6, six networks, exempt networks, overlapping delistings, skipped lines and later days. test/run.py runs the built server on the largest file, with many clients and damaged queries, and signals it while it starts. It also runs one with 100,000 delistings, under the longest zone, and one with 7 million skipped lines.
 
 ## Size
 
