@@ -233,7 +233,7 @@ pub fn parse(text: Str) -> Records fails BadLine {
     invariant has_complaints_of(records, lines[..number])
     invariant has_delistings_of(records, lines[..number])  // A repeated line adds nothing.
     invariant has_latest_of(records, lines[..number])      // A tie keeps the earlier line.
-    invariant has_skipped_of(records, lines[..number])
+    invariant has_skipped_of(records, lines[..number])     // A repeated line counts each time.
 
     // Files that have been joined may each begin with a byte order mark.
     line = part.trim_prefix("\u{feff}")

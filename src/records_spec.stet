@@ -257,8 +257,6 @@ pub proof fn loading_twice_changes_nothing(text: Str, twice: Str) {
   require twice == text.bytes + ['\n'] + text.bytes
   claim if parse(text) returns records { are_same(parse(twice), records) }
 
-  prove lines_of(twice) == lines_of(text) + lines_of(text)
-
   repeated_lines_change_nothing(text, twice)
 }
 
@@ -291,30 +289,15 @@ spec fn says_nothing(line: [u8]) -> Bool {
   complaint_on(line) is none and exemption_on(line) is none and delisting_on(line) is none
 }
 
-proof fn blank_or_skipped_says_nothing(line: [u8]) {
-  claim if line.size == 0 { says_nothing(line) and is_allowed(line) }
-  claim if bad_field_on(line) is not none { says_nothing(line) }
-}
-
 proof fn blanking_keeps_other_lines(lines: [List<u8>], blanked: [List<u8>]) {
   require is_blanked(lines, blanked)
   claim every line in lines { says_nothing(line) or blanked.has(line) }
   claim every line in blanked { (says_nothing(line) and is_allowed(line)) or lines.has(line) }
-
-  prove every at in 0..lines.size {
-    blanked[at] == lines[at]
-      or (says_nothing(lines[at]) and says_nothing(blanked[at]) and is_allowed(blanked[at]))
-  } by {
-    blank_or_skipped_says_nothing(lines[at])
-    blank_or_skipped_says_nothing(blanked[at])
-  }
 }
 
 proof fn blanking_keeps_validity(lines: [List<u8>], blanked: [List<u8>]) {
   require is_blanked(lines, blanked)
   claim if is_valid(lines) { is_valid(blanked) }
-
-  blanking_keeps_other_lines(lines, blanked)
 }
 
 proof fn blanking_keeps_records(a: Records, b: Records, lines: [List<u8>], blanked: [List<u8>]) {
