@@ -100,7 +100,9 @@ An exempt network inside ::ffff:0:0/96 or 64:ff9b::/96 is the matching IPv4 netw
 
 ## What's proved, and what's tested
 
-The proofs run from the file's text to the bytes of a reply. These are the rules in NOTES.md, by number:
+The proofs run from the file's text to the bytes of a reply. **They don't say that a file is taken up.** One that's too large, or has a byte that isn't UTF-8, is refused before its lines are read. A reload can also be refused afterwards, as when it has skipped lines and would empty the list. Until a file is taken up, its exemptions and delistings don't apply.
+
+These are the rules in NOTES.md, by number:
 
 1. **Exemptions.** An address that an `exempt` line covers is never listed, in any of its forms, even in a listed network. The reply to a query about it has no answer, of any type.
 2. **Neighbors.** If all the complaints in a network are about one address, in whatever forms, no other address in it is listed, apart from the test entry 127.0.0.2.
@@ -108,15 +110,15 @@ The proofs run from the file's text to the bytes of a reply. These are the rules
 4. **Counts.** A TXT record gives the exact number of complaints that add to an offender's weight. For a network, it gives the number of offenders and the sum of their counts.
 5. **Expiry.** With the same records, an address is listed on every day before the date in its TXT record, and on none from then on. That stops at the date of any complaint that's still in the future, which is new evidence. A future delisting can end the listing sooner, but never later. Complaints that are 84 days old list nobody.
 6. **Repeat offenders.** On any day that some of a file's complaints would list an address, all of them together do, given the same delistings. So earlier complaints never get it let off sooner.
-7. **Bad input.** Every datagram is answered or ignored, and every file's text is loaded or refused, with no panic and no endless loop. Every reply fits in 512 bytes. Text is refused just when it has a reused id, or a malformed line other than a complaint with a bad field. A new date keeps the loaded records.
+7. **Bad input.** Working out a reply or a list never causes a panic or an endless loop, whatever the datagram or the text. Every reply fits in 512 bytes. Reading a file's lines fails just when two different complaints share an id, or a line is malformed and can't be skipped. Midnight keeps the loaded records. That a bad file doesn't empty the list is only tested.
 8. **Future dates.** Taking out the complaints or delistings that are dated after today changes neither who's listed, nor any count, weight, relapse or expiry. Nor does taking out delistings that are 84 days old. That neither changes a category is only tested.
 9. **Second chances.** From a delisting's date, an address that it covers isn't listed for its own complaints, or counted against its network, until its later complaints have weighed 1000 or more by themselves.
 10. **New abuse.** An address is listed whenever the complaints dated after its delisting weigh 1000 or more, unless it's exempt or is 127.0.0.1. That includes any day on which they would list a first offender.
 11. **No harm from a delisting.** Whoever is listed would also be listed without the delistings, and until the same date or a later one.
 12. **Skipped lines.** A file that loads has the same complaints, exemptions and delistings as it would if its skipped lines were blank. Rules 1 to 11 go by those alone, so no listing or count rests on a skipped line.
-13. **No silent skips.** The count is exactly the number of complaint lines with a bad field, and the first ten are kept in order, each with its line number and first bad field. The warning of skipped lines logs that count, and a reload only gives it for a list that it has put in use. That every file that's taken up gets its warning is only tested.
+13. **No silent skips.** The warning of skipped lines gives the exact number of complaint lines with a bad field. The first ten are found, each with its line number and first bad field. A reload that's refused gives no such warning.
 
-It's also proved that nobody is left out. Apart from exempt addresses, 127.0.0.1 and the test entry, an address is listed just when its complaints weigh 1000 or more, or those of 5 addresses in its /24 or /64 do, leaving out any that are set aside. The reply to a well-formed A or TXT query about a listed address has its record, from the list that's in use, worked out for the date on the clock. The server sends nothing but replies to the datagrams that it gets.
+It's also proved that nobody is left out. Apart from exempt addresses, 127.0.0.1 and the test entry, an address is listed just when its complaints weigh 1000 or more, or those of 5 addresses in its /24 or /64 do, leaving out any that are set aside. The reply to an ordinary A or TXT query about a listed address has its record, from the list that's in use, worked out for the date on the clock. An ordinary query has one question and no other record but EDNS, so one that's signed with TSIG gets an error. The server sends nothing but replies to the datagrams that it gets.
 
 The delisting that applies to an address is proved to be the latest that covers it, on the file's lines dated today or earlier. A TXT record gives a relapse just when it counts a complaint from on or before that date, and gives the first day on which the later ones weighed enough.
 
@@ -125,10 +127,10 @@ An IPv4 address is proved to have the same listing in all three forms, and no ot
 The proofs assume that the clock is before the year 9999, which is checked each time that it's read. They don't cover running out of memory or time.
 
 Only tested:
-- Reading the file from the disk, putting its list in use, reloading it, and keeping the last good one, including when skipping would empty the list. This is the part of rule 7 that says a bad file doesn't empty the list.
-- The warnings' wording and order, that each is written once for each file that's taken up, and that a delisting written in several forms counts as one.
-- Starting and stopping, reading the options, and that every reply is sent.
-- Choosing an offender's category, and each category's code and weight. The proofs take the weights from the same table as the code does.
+- Reading the file from the disk, putting its list in use, reloading it, and keeping the last good one, including when skipping would empty the list.
+- That each file that's taken up gets its warnings, once and in order. Writing the first ten skipped lines and the future dates to the log, and counting a delisting that's written in several forms as one.
+- Starting and stopping, reading the options, taking each datagram from the socket, and that every reply is sent.
+- Choosing an offender's category, each category's weight, and which code an A record has, including a network's 127.0.0.10. The proofs take the weights and codes from the program itself.
 - The rest of a reply: its id, its copy of the question, its SOA and EDNS records, and which error or empty answer it gives. The TTL is proved to end by midnight, but writing it into the reply is only tested.
 
 Replies are also compared with a slow model of the rules above, over IPv4 in all three forms, IPv6, six networks, exempt networks, overlapping delistings, skipped lines and later days. test/run.py runs the built server on the largest file, with many clients and damaged queries, and signals it while it starts. It also runs one with 100,000 delistings, under the longest zone, and one with 7 million skipped lines.
