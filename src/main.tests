@@ -9,7 +9,7 @@ with scenarios
 const arguments = "--listen 127.0.0.1:8090 --zone BL.example. --records records.txt"
 
 // Runs `scenario` at noon on 2027-01-06, against a server whose file holds `contents`.
-fn with_server(contents: Str, scenario: fn()) {
+fn with_server(contents: [u8], scenario: fn()) {
   scenarios.run(
     main,
     settings: arguments.words().list(),
@@ -351,7 +351,7 @@ test "changes to the file are taken up, and reading it again adds nothing" {
 }
 
 // Like `with_server`, but the clock is right from the start, and `scenario` is given that point.
-fn with_server_started_at(timestamp: Str, contents: Str, scenario: fn(scenarios.Checkpoint)) {
+fn with_server_started_at(timestamp: Str, contents: [u8], scenario: fn(scenarios.Checkpoint)) {
   scenarios.run(main, autostart: false, files: [("records.txt", contents)], () => {
     set_clock(timestamp)
     start = checkpoint()
@@ -892,7 +892,7 @@ const other_mistakes: List<(Text, Text)> = [
   ("complaint c 2027-01-06 spam", unknown_line),
   ("complaint c 2027-01-06 192.0.2.7 spam twice", unknown_line),
   ("complain c 2027-01-06 192.0.2.7 spam", unknown_line),
-  ("exempt 192.0.2.7/24", "expected an address, or a network with no bits set after its prefix"),
+  ("exempt 192.0.2.7/24", bad_network),
   ("delist 2027-02-30 192.0.2.7", bad_date),
   (
     "complaint a 2027-01-06 192.0.2.8 malware",
@@ -977,5 +977,61 @@ test "a list that's already empty isn't kept from a file with skipped lines" {
     scenarios.reload_config([("records.txt", unknown_category)])
     scenarios.wait(10s)
     expect warnings_since(start) == warnings_for_one_skip(1)
+  })
+}
+
+const second_sender = "complaint b 2027-01-06 192.0.2.8 malware\n"
+const bad_id = "the id must be UTF-8 text"
+const bad_network = "expected an address, or a network with no bits set after its prefix"
+
+fn latin1(text: Str) -> List<u8> { text.char_list().map(char => u8(Int(char))) }
+
+fn reload_with(contents: [u8]) {
+  scenarios.reload_config([("records.txt", contents)])
+  scenarios.wait(100ms)
+}
+
+// Expects the file to be refused by the running server, and at another's startup.
+fn expect_refused(contents: [u8], message: Str) {
+  since = checkpoint()
+  reload_with(contents)
+  expect since.was_logged(message) and not since.was_logged("reload: done")
+  expect warnings_since(since).is_empty()
+
+  result = run_command(arguments)
+  expect result.exit_code == 2 and result.stderr.contains(message)
+  expect not result.stderr.contains("skipped")
+}
+
+test "a byte that isn't UTF-8 gets its complaint skipped, and is ignored in a comment" {
+  text = dated_today + """
+    complaint c 2027-01-06 192.0.2.7 hameçonnage
+    complaint d 06-févr-2027 192.0.2.7 spam
+    complaint e 2027-01-06 müller.example spam
+    complaint é1 2027-01-06 192.0.2.7 spam
+    complaint b 2027-01-06 192.0.2.8 malware
+    exempt 192.0.2.8 # Müller
+    """
+  file = latin1("{text}\n")
+  is_reload = each(false, true)
+  first_file = if is_reload { latin1(dated_today + second_sender) } else { file }
+  with_server_started_at(noon, first_file, start => {
+    if is_reload { reload_with(file) }
+    expect warnings_since(start) == [
+      "skipped line 2: {bad_category}",
+      "skipped line 3: {bad_date}",
+      "skipped line 4: {bad_address}",
+      "skipped line 5: {bad_id}",
+      "skipped complaint lines: 4",
+    ]
+    expect_listed("192.0.2.7", "127.0.0.5", one_fresh_malware)
+    expect_unlisted("192.0.2.8")
+  })
+}
+
+test "an id may be any UTF-8, and other bytes in an exemption are named with their line" {
+  with_server("complaint é1 2027-01-06 192.0.2.7 malware\n", () => {
+    expect_refused(latin1("{dated_today}exempt müller.example\n"), "line 2: {bad_network}")
+    expect_listed("192.0.2.7", "127.0.0.5", one_fresh_malware)
   })
 }
