@@ -1035,3 +1035,47 @@ test "an id may be any UTF-8, and other bytes in an exemption are named with the
     expect_listed("192.0.2.7", "127.0.0.5", one_fresh_malware)
   })
 }
+
+// Where a stray byte goes in a line, and the mistake that it makes there.
+table Place         | before: Str                         | word: Str            | after: Str                        | reason: Str {
+  id                | "complaint "                        | "c1"                 | " 2027-01-06 192.0.2.9 malware"   | bad_id
+  id_and_date       | "complaint "                        | "c1"                 | " 2027-02-30 192.0.2.9 malware"   | bad_id
+  date              | "complaint c "                      | "2027-01-06"         | " 192.0.2.9 malware"              | bad_date
+  address           | "complaint c 2027-01-06 "           | "192.0.2.9"          | " malware"                        | bad_address
+  category          | "complaint c 2027-01-06 192.0.2.9 " | "malware"            | ""                                | bad_category
+  comment           | "complaint c 2027-01-06 192.0.2.9 malware #" | " from Ann" | ""                                | ""
+  first_word        | ""                                  | "complaint"          | " c 2027-01-06 192.0.2.9 malware" | unknown_line
+  sixth_word        | "complaint c 2027-01-06 192.0.2.9 malware " | ""           | "# from Ann"                      | unknown_line
+  exemption         | "exempt "                           | "192.0.2.0/24"       | ""                                | bad_network
+  delisting_date    | "delist "                           | "2027-01-06"         | " 192.0.2.7"                      | bad_date
+  delisting_network | "delist 2027-01-06 "                | "192.0.2.7"          | ""                                | bad_network
+}
+
+// None of these is UTF-8 by itself.
+type StrayByte = u8 where it >= 0x80
+
+test "wherever a stray byte is, it's judged as part of its own line" (byte: StrayByte, offset: u8) {
+  set_time_limit(120s)
+  place = each(Place.all)
+  var line = concat([place.before, place.word, place.after, "\n"])
+  line.insert(place.before.size + offset % (place.word.size + 1), byte)
+  file = concat([dated_today, line, second_sender])
+  with_server_started_at(noon, dated_today, start => {
+    match place {
+      :id | :id_and_date | :date | :address | :category => {
+        reload_with(file)
+        expect warnings_since(start)
+          == ["skipped line 2: {place.reason}", "skipped complaint lines: 1"]
+        expect look_up("192.0.2.8") == "127.0.0.5" and look_up("192.0.2.9") == "NXDOMAIN"
+      }
+      :comment => {
+        reload_with(file)
+        expect warnings_since(start).is_empty()
+        expect look_up("192.0.2.8") == "127.0.0.5" and look_up("192.0.2.9") == "127.0.0.5"
+      }
+      else => expect_refused(file, "line 2: {place.reason}")
+    }
+
+    expect look_up("192.0.2.7") == "127.0.0.5"
+  })
+}
