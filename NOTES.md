@@ -17,10 +17,11 @@
 11. A delisting never gets anyone listed, or keeps anyone listed longer, than the same file without delistings would.
 12. A skipped line never gets anyone listed, and no explanation counts it. A file that's taken up gives the answers that it would if that line were blank.
 13. No line is skipped silently: the log gives their exact number.
+14. No byte that isn't UTF-8, in a comment or a complaint's four fields, stops the other lines from being read.
 
 ## Other rules
 - The postmaster's id tells complaints apart, so the same report under two ids counts twice.
-- An id is any word, and its case matters. Giving one id to two different complaints is a mistake in the file, unless one of them is skipped.
+- An id is any word of UTF-8 text, and its case matters. Giving one id to two different complaints is a mistake in the file, unless one of them is skipped.
 - A file that's replaced more often than it takes to load is never taken up, and nor are its new exemptions.
 - A line ends with LF or CR LF. A CR in the middle of one is a mistake in the file, even on a line that would be skipped.
 - Any line may begin with a byte order mark, so files from a Windows editor can be joined.

@@ -67,13 +67,15 @@ While a relapsed address is listed, and a complaint that had been set aside stil
 
 ### Skipped lines
 
-A line of the form `complaint ID DATE ADDRESS CATEGORY` is **skipped if its date, address or category is bad,** at startup and on a reload. The file is taken up, and gives the answers that it would if that line were blank. So a skipped line doesn't use up its id, lengthen a lifetime or count as future-dated.
+A line of the form `complaint ID DATE ADDRESS CATEGORY` is **skipped if its id, date, address or category is bad,** at startup and on a reload. The file is taken up, and gives the answers that it would if that line were blank. So a skipped line doesn't use up its id, lengthen a lifetime or count as future-dated.
 
 Each time that the server takes up such a file, it writes the first ten on standard error, each with the reason for its first bad field, and then the number of them all. A repeated line counts each time. These come before any warning of future dates:
 
     skipped line 2: the category must be spam, spamtrap, phishing or malware
     skipped line 5: the date must be a real one, written as YYYY-MM-DD
     skipped complaint lines: 2
+
+**A byte that isn't UTF-8** makes a date, an address or a category bad, for the usual reason. It's also the only thing that makes an id bad, with `the id must be UTF-8 text`. In a comment it's ignored, and anywhere else it's that line's usual mistake. No other encoding is decoded, so a UTF-16 file is refused.
 
 **Every other mistake refuses the file:** too few or too many words, an unknown first word, a bad `exempt` or `delist` line, a lone CR, or one id on two different complaints that aren't skipped. The message names the first line with such a mistake, and no line is logged as skipped.
 
@@ -100,7 +102,7 @@ An exempt network inside ::ffff:0:0/96 or 64:ff9b::/96 is the matching IPv4 netw
 
 ## What's proved, and what's tested
 
-The proofs run from the file's text to the bytes of a reply. **They don't say that a file is taken up.** One that's too large, or has a byte that isn't UTF-8, is refused before its lines are read. A reload can also be refused afterwards, as when it has skipped lines and would empty the list. Until a file is taken up, its exemptions and delistings don't apply.
+The proofs run from the file's text to the bytes of a reply. **They don't say that a file is taken up.** One that's too large is refused before its lines are read. A reload can also be refused afterwards, as when it has skipped lines and would empty the list. Until a file is taken up, its exemptions and delistings don't apply.
 
 These are the rules in NOTES.md, by number:
 

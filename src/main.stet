@@ -42,7 +42,7 @@ data Options is cli.Cli {
   records: cli.File,    // the file of complaints, exemptions and delistings
 }
 
-fn blocklist_in(text: Str, today: Today) -> Blocklist {
+fn blocklist_in(text: [u8], today: Today) -> Blocklist {
   claim never panics
   claim terminates
   claim if succeeds { identical(result.records.value, records.parse(text)) }
@@ -69,7 +69,7 @@ fn describe(line: records.BadLine) -> LogLine {
 
 // A large file takes seconds to work through, so that's done on another thread.
 fn load(file: Path) -> (Frozen<Blocklist>, Version) {
-  text = io.read_text(file, max_file_size)
+  text = io.read(file, max_file_size)
   stat = io.stat(file)
   today = complaints.day_of(Clock.now())
   loaded = cores.compute(() => {

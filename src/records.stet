@@ -65,6 +65,7 @@ pub fn Records.future_dated(self, kind: Dated, today: Day) -> FutureDated? {
 
 pub table Mistake | message: Str {
   unknown_line    | "expected `complaint ID DATE ADDRESS CATEGORY`, `exempt NETWORK` or `delist DATE NETWORK`"
+  bad_id          | "the id must be UTF-8 text"
   bad_date        | "the date must be a real one, written as YYYY-MM-DD"
   bad_address     | "the address must be a single IPv4 or IPv6 address"
   bad_category    | "the category must be spam, spamtrap, phishing or malware"
@@ -108,19 +109,27 @@ fn Records.add_delisting(edit self, delisting: Delisting, line_number: Int) {
   @latest_delisting = latest_with(@latest_delisting, delisting.day, line_number)
 }
 
-fn parse_complaint(date: Str, address: Str, category: Str) -> Complaint fails Mistake {
-  claim succeeds == (spelled_complaint(date, address, category) is not none)
-  claim if succeeds { result == spelled_complaint(date, address, category) }
-  claim if fails mistake { first_bad_field(date, address, category) == mistake }
+// Returns the complaint, after its id as text.
+fn parse_complaint(id: [u8], date: [u8], address: [u8], category: [u8]) -> (Str, Complaint)
+    fails Mistake {
+  claim succeeds == (spelled_complaint(id, date, address, category) is not none)
+  claim if succeeds {
+    result.0 == id and result.1 == spelled_complaint(id, date, address, category)
+  }
 
-  Complaint {
+  claim if fails mistake { first_bad_field(id, date, address, category) == mistake }
+
+  id_text = id.utf8() else fail :bad_id
+  complaint = Complaint {
     day: (time.Date.parse(date) else fail :bad_date).day_number(),
     address: forms.canonical(addr.parse(address) else fail :bad_address),
-    category: Category.from_name(category) else fail :bad_category,
+    category: Category.all.first_where(each => each.name == category) else fail :bad_category,
   }
+
+  (id_text, complaint)
 }
 
-fn parse_delisting(date: Str, network: Str) -> Delisting fails Mistake {
+fn parse_delisting(date: [u8], network: [u8]) -> Delisting fails Mistake {
   claim succeeds == (spelled_delisting(date, network) is not none)
   claim if succeeds {
     spelled_delisting(date, network) is some((day, written))
@@ -133,7 +142,7 @@ fn parse_delisting(date: Str, network: Str) -> Delisting fails Mistake {
   }
 }
 
-fn Records.add_line(edit self, line: Str, number: Int) fails Mistake {
+fn Records.add_line(edit self, line: [u8], number: Int) fails Mistake {
   // No line undoes an earlier one.
   claim every address: Addr {
     if (old @exemptions).covers(address) { @exemptions.covers(address) }
@@ -199,12 +208,12 @@ fn Records.add_line(edit self, line: Str, number: Int) fails Mistake {
   match words[..comment_start] {
     [] => {}
     ["complaint", id, date, address, category] => {
-      complaint = parse_complaint(date, address, category) catch mistake {
+      (id_text, complaint) = parse_complaint(id, date, address, category) catch mistake {
         @skipped.add(BadLine { number, mistake })
         return
       }
 
-      @add_complaint(id, complaint, number)
+      @add_complaint(id_text, complaint, number)
     }
     ["exempt", network] => @exemptions.add(addr.parse_net(network) else fail :bad_network)
     ["delist", date, network] => @add_delisting(parse_delisting(date, network), number)
@@ -212,7 +221,8 @@ fn Records.add_line(edit self, line: Str, number: Int) fails Mistake {
   }
 }
 
-pub fn parse(text: Str) -> Records fails BadLine {
+// The text needn't be UTF-8, so that a stray byte only affects its own line.
+pub fn parse(text: [u8]) -> Records fails BadLine {
   claim succeeds == is_valid(lines_of(text))
   claim if succeeds { has_exemptions_of(result, lines_of(text)) }
   claim if succeeds { has_complaints_of(result, lines_of(text)) }
@@ -225,7 +235,7 @@ pub fn parse(text: Str) -> Records fails BadLine {
   spec lines = lines_of(text)
   var records = Records {}, number = 0
   for part in text.split('\n') {
-    invariant 0 <= number <= lines.size and _rest.remaining() == text.bytes.parts('\n')[number..]
+    invariant 0 <= number <= lines.size and _rest.remaining() == text.parts('\n')[number..]
     invariant is_valid(lines[..number])  // A mistake would have ended the loop.
 
     // The records have just what the lines so far say.
@@ -236,7 +246,7 @@ pub fn parse(text: Str) -> Records fails BadLine {
     invariant has_skipped_of(records, lines[..number])     // A repeated line counts each time.
 
     // Files that have been joined may each begin with a byte order mark.
-    line = part.trim_prefix("\u{feff}")
+    line = part.strip_prefix("\u{feff}") else part
     prove line == lines[number]
     number += 1
     records.add_line(line, number) catch mistake { fail BadLine { number, mistake } }

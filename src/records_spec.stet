@@ -32,11 +32,12 @@ spec fn id_on(line: [u8]) -> [u8] {
 spec fn complaint_on(line: [u8]) -> Complaint? {
   opaque
 
-  ["complaint", _, date, address, category] = fields_of(line) else return none
-  spelled_complaint(date, address, category)
+  ["complaint", id, date, address, category] = fields_of(line) else return none
+  spelled_complaint(id, date, address, category)
 }
 
-spec fn spelled_complaint(date: [u8], address: [u8], category: [u8]) -> Complaint? {
+spec fn spelled_complaint(id: [u8], date: [u8], address: [u8], category: [u8]) -> Complaint? {
+  if not is_utf8(id) { return none }
   day = time.parsed_date(date) else return none
   sender = addr.parse_spec(address) else return none
   kind = Category.all.first_where(each => each.name == category) else return none
@@ -47,11 +48,12 @@ spec fn spelled_complaint(date: [u8], address: [u8], category: [u8]) -> Complain
 spec fn bad_field_on(line: [u8]) -> Mistake? {
   opaque
 
-  ["complaint", _, date, address, category] = fields_of(line) else return none
-  first_bad_field(date, address, category)
+  ["complaint", id, date, address, category] = fields_of(line) else return none
+  first_bad_field(id, date, address, category)
 }
 
-spec fn first_bad_field(date: [u8], address: [u8], category: [u8]) -> Mistake? {
+spec fn first_bad_field(id: [u8], date: [u8], address: [u8], category: [u8]) -> Mistake? {
+  if not is_utf8(id) { return :bad_id }
   if time.parsed_date(date) is none { return :bad_date }
   if addr.parse_spec(address) is none { return :bad_address }
   if Category.all.any(each => each.name == category) { none } else { :bad_category }
@@ -177,7 +179,7 @@ spec fn has_latest_of(records: Records, lines: [List<u8>]) -> Bool {
 }
 
 // No line that's dated in the future goes unnoticed, and no other file raises an alarm.
-pub proof fn future_dates_are_noticed(text: Str, kind: Dated, today: Day) {
+pub proof fn future_dates_are_noticed(text: [u8], kind: Dated, today: Day) {
   claim if parse(text) returns records {
     (records.future_dated(kind, today) is not none)
       == any line in lines_of(text) { is_dated_after(line, kind, today) }
@@ -194,7 +196,7 @@ spec fn delists(line: [u8], address: Addr, day: Day) -> Bool {
 
 // A `delist` line covers the addresses that an `exempt` line would. Of those that cover an address
 // and are dated today or earlier, the latest applies.
-pub proof fn latest_delist_line_applies(text: Str, address: Addr, today: Day) {
+pub proof fn latest_delist_line_applies(text: [u8], address: Addr, today: Day) {
   claim if parse(text) returns records {
     found = delistings.delisted_on(address, records.delistings, today)
     (found is not some(day)
@@ -227,7 +229,7 @@ spec fn are_same(a: Records, b: Records) -> Bool {
 }
 
 // It doesn't matter what order the lines are in, or how often each is there.
-pub proof fn repeated_lines_change_nothing(text: Str, other: Str) {
+pub proof fn repeated_lines_change_nothing(text: [u8], other: [u8]) {
   require every line in lines_of(text) { lines_of(other).has(line) }
   require every line in lines_of(other) { lines_of(text).has(line) }
   claim if parse(text) returns records { are_same(parse(other), records) }
@@ -253,8 +255,8 @@ proof fn same_lines_give_same_complaints(
 }
 
 // Any file that loads can be followed by an exact copy of itself.
-pub proof fn loading_twice_changes_nothing(text: Str, twice: Str) {
-  require twice == text.bytes + ['\n'] + text.bytes
+pub proof fn loading_twice_changes_nothing(text: [u8], twice: [u8]) {
+  require twice == text + ['\n'] + text
   claim if parse(text) returns records { are_same(parse(twice), records) }
 
   repeated_lines_change_nothing(text, twice)
@@ -267,7 +269,7 @@ spec fn is_blanked(lines: [List<u8>], blanked: [List<u8>]) -> Bool {
 }
 
 // A file that loads has the records that it would if its skipped lines were blank.
-pub proof fn skipped_lines_change_nothing(text: Str, blanked: Str) {
+pub proof fn skipped_lines_change_nothing(text: [u8], blanked: [u8]) {
   require is_blanked(lines_of(text), lines_of(blanked))
   claim if parse(text) returns records { are_same(parse(blanked), records) }
 
