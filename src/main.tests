@@ -37,7 +37,7 @@ fn look_up(address: Str) -> Text { ask(name_of(address)) }
 fn explain(address: Str) -> Text { ask(name_of(address), client.txt) }
 
 test "the standard test address is listed, in both families" {
-  with_server("", () => {
+  with_server("# none\n", () => {
     expect ask("2.0.0.127.bl.EXAMPLE") == "127.0.0.2"
     expect look_up("::ffff:127.0.0.2") == "127.0.0.2"
     expect explain("127.0.0.2") == "test entry: 0 complaints; never expires"
@@ -48,7 +48,7 @@ test "the standard test address is listed, in both families" {
 }
 
 test "a name exists if an address could be below it" {
-  with_server("", () => {
+  with_server("# none\n", () => {
     expect ask("bl.example", client.soa) == "type 6"
     for start in ["", "127.", "0.0.127.", "1.0.0.2.", "8.B.d.0.1.0.0.2."] {
       expect ask("{start}bl.example") == "NODATA"
@@ -61,7 +61,7 @@ test "a name exists if an address could be below it" {
 }
 
 test "other domains and classes are refused" {
-  with_server("", () => {
+  with_server("# none\n", () => {
     expect ask("example") == "REFUSED"
     expect ask("2.0.0.127.xbl.example") == "REFUSED"
     var query = client.query("2.0.0.127.bl.example", client.a)
@@ -71,7 +71,7 @@ test "other domains and classes are refused" {
 }
 
 test "the server outlasts junk, and stops cleanly when it's told to" {
-  with_server("", () => {
+  with_server("# none\n", () => {
     expect send([1, 2, 3]).is_empty()
     var padded = client.query("2.0.0.127.bl.example", client.a)
     padded.grow_to(4096, 0)
@@ -103,11 +103,11 @@ const one_of_each = """
   complaint c1 2027-01-06 2001:db8::a1 phishing
   complaint d1 2027-01-06 192.0.2.4 malware
   complaint e1 2027-01-06 192.0.2.5 spamtrap
-  complaint f1 2027-01-06 127.0.0.1 malware
+  complaint f1 2027-01-06 127.0.0.1 malware\n
   """
 
 test "a listing has a category code and an explanation, which loading twice doesn't change" {
-  with_server("{one_of_each}\n".repeat(each(1, 2)), () => {
+  with_server(one_of_each.repeat(each(1, 2)), () => {
     expect look_up("192.0.2.1") == "127.0.0.2"
     expect look_up("192.0.2.2") == "127.0.0.3"
     expect look_up("2001:db8::a1") == "127.0.0.4"
@@ -144,15 +144,15 @@ test "a listing ends as its expiry date begins, even in a resolver's cache" {
 test "the server doesn't start if its file is missing or has a mistake" {
   scenarios.run(main, autostart: false, () => {
     expect run_command(arguments).exit_code == 2
-    scenarios.write_file("records.txt", "\ndelist yesterday 192.0.2.1")
+    scenarios.write_file("records.txt", "\ndelist yesterday 192.0.2.1\n")
     result = run_command(arguments)
     expect result.exit_code == 2 and result.stderr.contains("line 2: the date must be")
   })
 }
 
 test "an exemption wins, wherever it is in the file" {
-  exemptions = "exempt 192.0.2.0/30\nexempt 2001:db8::a1  # a partner\nexempt 127.0.0.2"
-  with_server(each("{exemptions}\n{one_of_each}", "{one_of_each}\n{exemptions}"), () => {
+  exemptions = "exempt 192.0.2.0/30\nexempt 2001:db8::a1  # a partner\nexempt 127.0.0.2\n"
+  with_server(each(exemptions + one_of_each, one_of_each + exemptions), () => {
     for address in ["192.0.2.1", "::ffff:192.0.2.2", "2001:db8::a1", "127.0.0.2"] {
       expect look_up(address) == "NXDOMAIN" and explain(address) == "NXDOMAIN"
     }
@@ -189,9 +189,9 @@ test "five listed addresses get their network listed, and nothing outside it" {
 
 test "a fifth address doesn't count if it's exempt, unlisted or one of the other four" {
   fifth = each(
-    "complaint x 2027-01-06 192.0.2.5 malware\nexempt 192.0.2.5",
-    "complaint x 2027-01-06 192.0.2.5 spam",
-    "complaint x 2027-01-06 ::ffff:192.0.2.4 malware",
+    "complaint x 2027-01-06 192.0.2.5 malware\nexempt 192.0.2.5\n",
+    "complaint x 2027-01-06 192.0.2.5 spam\n",
+    "complaint x 2027-01-06 ::ffff:192.0.2.4 malware\n",
   )
   with_server(neighbors("192.0.2.", 4) + fifth, () => {
     expect look_up("192.0.2.99") == "NXDOMAIN"
@@ -199,7 +199,7 @@ test "a fifth address doesn't count if it's exempt, unlisted or one of the other
 }
 
 test "no number of complaints about one address gets its neighbors listed" {
-  flood = List.filled_by(1000, id => "complaint {id} 2027-01-06 192.0.2.1 malware").join("\n")
+  flood = List.filled_by(1000, id => "complaint {id} 2027-01-06 192.0.2.1 malware\n").join("")
   with_server(flood, () => {
     expect explain("192.0.2.1").starts_with("malware: 1000 complaints ")
     expect look_up("192.0.2.2") == "NXDOMAIN"
@@ -207,7 +207,7 @@ test "no number of complaints about one address gets its neighbors listed" {
 }
 
 test "an exempt address isn't listed inside a listed network" {
-  with_server(neighbors("192.0.2.", 6) + neighbors("127.0.0.1", 5) + "exempt 192.0.2.6", () => {
+  with_server(neighbors("192.0.2.", 6) + neighbors("127.0.0.1", 5) + "exempt 192.0.2.6\n", () => {
     expect look_up("192.0.2.6") == "NXDOMAIN"
     expect explain("192.0.2.7").contains(": 5 complaints about 5 listed addresses;")
     expect look_up("127.0.0.1") == "NXDOMAIN" and look_up("127.0.0.3") == "127.0.0.10"
@@ -266,7 +266,7 @@ test "an address's three forms share one history, in which an id counts once" {
     complaint a 2027-01-06 192.0.2.7 spam
     complaint b 2027-01-06 ::ffff:192.0.2.7 spam
     complaint c 2027-01-06 64:ff9b::c000:207 spam
-    complaint a 2027-01-06 64:ff9b::192.0.2.7 spam
+    complaint a 2027-01-06 64:ff9b::192.0.2.7 spam\n
     """
   with_server(file, () => {
     expect_listed(
@@ -296,21 +296,21 @@ test "a sender behind NAT64 counts once, against its IPv4 network" {
 }
 
 test "an exempt network inside the NAT64 prefix is the matching IPv4 network" {
-  with_server(five_offenders + "exempt 64:ff9b::192.0.2.96/124", () => {
+  with_server(five_offenders + "exempt 64:ff9b::192.0.2.96/124\n", () => {
     expect_unlisted("192.0.2.99")
     expect_listed("192.0.2.112", "127.0.0.10", five_offenders_reason)
   })
 }
 
 test "exempting the whole NAT64 prefix exempts all of IPv4, and no other address" {
-  with_server(five_offenders + malware_from(["64:ff9b::1:0:1"]) + "exempt 64:ff9b::/96", () => {
+  with_server(five_offenders + malware_from(["64:ff9b::1:0:1"]) + "exempt 64:ff9b::/96\n", () => {
     for ipv4 in ["192.0.2.1", "192.0.2.99", "127.0.0.2"] { expect_unlisted(ipv4) }
     expect look_up("64:ff9b::1:0:1") == "127.0.0.5"
   })
 }
 
 test "an exempt network that's wider than the NAT64 prefix covers no IPv4 address" {
-  exemption = "exempt {each("64:ff9b::/95", "64:ff9b::/64", "::/0")}"
+  exemption = "exempt {each("64:ff9b::/95", "64:ff9b::/64", "::/0")}\n"
   with_server(five_offenders + malware_from(["64:ff9b::1:0:1"]) + exemption, () => {
     expect_listed("192.0.2.99", "127.0.0.10", five_offenders_reason)
     expect look_up("64:ff9b::1:0:1") == "NXDOMAIN"
@@ -338,12 +338,12 @@ test "the two test addresses are the same behind NAT64" {
 
 test "changes to the file are taken up, and reading it again adds nothing" {
   with_server(one_of_each, () => {
-    scenarios.reload_config([("records.txt", "{one_of_each}\nexempt 192.0.2.4")])
+    scenarios.reload_config([("records.txt", "{one_of_each}exempt 192.0.2.4\n")])
     scenarios.wait(100ms)
     expect look_up("192.0.2.4") == "NXDOMAIN"
     expect explain("192.0.2.1").starts_with("spam: 3 complaints ")
 
-    scenarios.write_file("records.txt", "{one_of_each}\ncomplaint a4 2027-01-06 192.0.2.1 spam")
+    scenarios.write_file("records.txt", "{one_of_each}complaint a4 2027-01-06 192.0.2.1 spam\n")
     scenarios.wait(5s)
     expect look_up("192.0.2.4") == "127.0.0.5"
     expect explain("192.0.2.1").starts_with("spam: 4 complaints ")
@@ -370,7 +370,7 @@ const dated_today = "complaint a 2027-01-06 192.0.2.7 malware\n"
 const mistyped_year = dated_today + """
   complaint b 2027-01-07 192.0.2.7 malware
   complaint c 2072-01-06 192.0.2.8 malware
-  complaint c 2072-01-06 192.0.2.8 malware
+  complaint c 2072-01-06 192.0.2.8 malware\n
   """
 const mistyped_year_warning = "future-dated complaints: 2; the latest is 2072-01-06, on line 3"
 
@@ -393,7 +393,7 @@ test "complaints dated in the future are reported on a reload, if the file is ta
     scenarios.write_file("records.txt", dated_today)
     scenarios.wait(5s)
     expect since.was_logged("reload: done")
-    scenarios.write_file("records.txt", "{mistyped_year}\nexempt everyone")
+    scenarios.write_file("records.txt", "{mistyped_year}exempt everyone\n")
     scenarios.wait(5s)
     expect since.was_logged("line 5: expected an address") and warnings_since(since).is_empty()
     scenarios.write_file("records.txt", mistyped_year)
@@ -410,7 +410,7 @@ test "the server's first check of its file doesn't report it again, even after m
 }
 
 test "a server that can't listen has taken up no file, and gives no warnings" {
-  with_server_started_at(noon, "{mistyped_year}\n{unknown_category}", _ => {
+  with_server_started_at(noon, mistyped_year + unknown_category, _ => {
     result = run_command(arguments)
     expect result.exit_code == 1 and not result.stderr.contains("future")
     expect not result.stderr.contains("skipped")
@@ -521,7 +521,7 @@ test "whatever happens, each file that's taken up has its warnings given once" (
           }
         }
         :written_again => scenarios.write_file("records.txt", file_of(lines))
-        :spoiled => scenarios.write_file("records.txt", file_of(lines) + "exempt everyone")
+        :spoiled => scenarios.write_file("records.txt", file_of(lines) + "exempt everyone\n")
         :sighup => scenarios.reload_config([])
         :new_day => {
           today = today.plus_days(1) else panic("the year is 2027")
@@ -549,7 +549,7 @@ test "the last good file stays in use, and keeps aging, until a bad one is mende
     scenarios.wait(5s)
     since = checkpoint()
     match each(Mishap.all) {
-      :mistyped => scenarios.write_file("records.txt", "exempt 192.0.2.4\nexempt everyone")
+      :mistyped => scenarios.write_file("records.txt", "exempt 192.0.2.4\nexempt everyone\n")
       :every_date_spoiled => scenarios.write_file("records.txt", one_of_each.replace("-", "/"))
       :carriage_returns =>
         scenarios.write_file("records.txt", "# January\n{one_of_each}".replace("\n", "\r"))
@@ -563,7 +563,7 @@ test "the last good file stays in use, and keeps aging, until a bad one is mende
     set_clock("2027-01-09T00:00:00Z")
     expect look_up("192.0.2.4") == "127.0.0.5" and look_up("192.0.2.1") == "NXDOMAIN"
 
-    scenarios.write_file("records.txt", "# no complaints")
+    scenarios.write_file("records.txt", "# no complaints\n")
     scenarios.wait(10s)
     expect look_up("192.0.2.4") == "NXDOMAIN"
   })
@@ -576,7 +576,7 @@ test "lookups that race with a reload and a new date see one whole file, and don
     simulate(only: [], () => {
       _ = tasks.all(
         () => scenarios.reload_config([
-          ("records.txt", neighbors("192.0.2.", 6) + "exempt 192.0.2.6"),
+          ("records.txt", neighbors("192.0.2.", 6) + "exempt 192.0.2.6\n"),
         ]),
         () => tasks.map_index(3, index => {
           reply = write_bytes("client-{index}", client.query(name_of("192.0.2.99"), client.txt), 1s)
@@ -620,7 +620,7 @@ test "a malformed delisting stops the server from starting, and isn't taken up o
   (line, reason) = each(malformed_delistings)
   with_server(dated_today, () => {
     since = checkpoint()
-    scenarios.reload_config([("records.txt", line)])
+    scenarios.reload_config([("records.txt", "{line}\n")])
     scenarios.wait(5s)
     expect since.was_logged("line 1: {reason}") and explain("192.0.2.7") == one_fresh_malware
 
@@ -630,7 +630,7 @@ test "a malformed delisting stops the server from starting, and isn't taken up o
 }
 
 test "a file may hold just a delisting, which leaves the test entry listed" {
-  with_server("delist 2027-01-06 0.0.0.0/0", () => {
+  with_server("delist 2027-01-06 0.0.0.0/0\n", () => {
     expect_listed("127.0.0.2", "127.0.0.2", "test entry: 0 complaints; never expires")
     expect_unlisted("127.0.0.1")
   })
@@ -654,13 +654,13 @@ fn complaints_about(address: Str, entries: [(Int, Str)]) -> Text {
 const two_days_of_malware = complaints_about("192.0.2.7", [(-1, "malware"), (0, "malware")])
 
 test "a delisted address isn't listed in any form, whichever form is delisted" {
-  with_server(two_days_of_malware + "delist {day(0)} {each(forms_of("192.0.2.7"))}", () => {
+  with_server(two_days_of_malware + "delist {day(0)} {each(forms_of("192.0.2.7"))}\n", () => {
     expect_unlisted("192.0.2.7")
   })
 }
 
 test "an address relapses when its later complaints are enough to list it" {
-  with_server(two_days_of_malware + "delist {day(-1)} 192.0.2.7", () => {
+  with_server(two_days_of_malware + "delist {day(-1)} 192.0.2.7\n", () => {
     expect_listed(
       "192.0.2.7",
       "127.0.0.5",
@@ -671,7 +671,7 @@ test "an address relapses when its later complaints are enough to list it" {
 
 test "a delisted network that's wider than an IPv4 prefix covers no IPv4 address" {
   file = two_days_of_malware + malware_from(["64:ff9b::1:0:1"])
-  with_server(file + "delist {day(0)} {each("64:ff9b::/95", "::/0")}", () => {
+  with_server(file + "delist {day(0)} {each("64:ff9b::/95", "::/0")}\n", () => {
     expect look_up("64:ff9b::192.0.2.7") == "127.0.0.5" and look_up("64:ff9b::1:0:1") == "NXDOMAIN"
   })
 }
@@ -715,7 +715,7 @@ test "a later delisting sets the complaints aside again, even if it's wider" {
 
 test "a complaint that's set aside still makes a later one last longer" {
   file = complaints_about("192.0.2.7", [(-30, "malware"), (0, "malware")])
-  with_server(file + "delist {day(-29)} 192.0.2.7", () => {
+  with_server(file + "delist {day(-29)} 192.0.2.7\n", () => {
     expect explain("192.0.2.7")
       == "malware: 1 complaint (weight 2000, threshold 1000); expected to expire on {day(11)}"
   })
@@ -726,7 +726,7 @@ fn six_offenders(prefix: Str, days: Int) -> Text {
 }
 
 test "a delisted address doesn't count against its network, but is still listed with it" {
-  with_server(six_offenders("192.0.2.", -1) + "delist {day(0)} 192.0.2.1", () => {
+  with_server(six_offenders("192.0.2.", -1) + "delist {day(0)} 192.0.2.1\n", () => {
     expect_listed(
       "192.0.2.1",
       "127.0.0.10",
@@ -736,7 +736,7 @@ test "a delisted address doesn't count against its network, but is still listed 
 }
 
 test "a network's listing ends when too many of its offenders are delisted" {
-  with_server(six_offenders("192.0.2.", -1) + "delist {day(0)} 64:ff9b::192.0.2.0/126", () => {
+  with_server(six_offenders("192.0.2.", -1) + "delist {day(0)} 64:ff9b::192.0.2.0/126\n", () => {
     expect_unlisted("192.0.2.1")
     expect_unlisted("192.0.2.99")
     expect explain("192.0.2.4")
@@ -750,7 +750,7 @@ const one_of_six_relapsing =
 const its_relapse = "malware: 2 complaints (weight 3214, threshold 1000); relapsed {day(0)}"
 
 test "each address in a delisted network relapses on its own" {
-  with_server(one_of_six_relapsing + "delist {day(-1)} 2001:db8::/48", () => {
+  with_server(one_of_six_relapsing + "delist {day(-1)} 2001:db8::/48\n", () => {
     expect look_up("2001:db8::2") == "NXDOMAIN" and look_up("2001:db8::1") == "127.0.0.5"
     expect explain("2001:db8::1") == "{its_relapse}; expected to expire on {day(11)}"
   })
@@ -761,7 +761,7 @@ test "a relapse comes before the network in an explanation, and an exemption sti
   with_server(file, () => {
     network = "network 2001:db8::/64: 7 complaints about 6 listed addresses"
     expect explain("2001:db8::1") == "{its_relapse}; {network}; expected to expire on {day(11)}"
-    scenarios.reload_config([("records.txt", file + "exempt 2001:db8::1")])
+    scenarios.reload_config([("records.txt", file + "exempt 2001:db8::1\n")])
     scenarios.wait(100ms)
     expect look_up("2001:db8::1") == "NXDOMAIN"
   })
@@ -770,7 +770,7 @@ test "a relapse comes before the network in an explanation, and an exemption sti
 const future_delistings = dated_today + """
   delist 2027-01-07 192.0.2.7
   delist 2072-01-06 192.0.2.7
-  delist 2072-01-06 ::ffff:192.0.2.7
+  delist 2072-01-06 ::ffff:192.0.2.7\n
   """
 
 test "delistings dated in the future are reported once, and wait for their dates" {
@@ -805,7 +805,7 @@ test "complaints with a bad field are skipped and reported once, and the rest ar
     complaint b 2027-01-06 192.0.2.7 virus
     # from the traps
     complaint c 2027-01-06 192.0.2.7 spamtrap
-    complaint d 2027-02-30 192.0.2.7 malware
+    complaint d 2027-02-30 192.0.2.7 malware\n
     """
   with_server_started_at(noon, file, start => {
     expect_listed(
@@ -827,7 +827,7 @@ test "a skipped line holds back no new complaint or exemption, and SIGHUP report
   additions = """
     complaint c 2027-01-06 192.0.2.0/24 spam
     exempt 192.0.2.8
-    complaint d 2027-01-06 2001:db8::1 phishing
+    complaint d 2027-01-06 2001:db8::1 phishing\n
     """
   warnings: List<Text> = ["skipped line 3: {bad_address}", "skipped complaint lines: 1"]
   with_server_started_at(noon, file, start => {
@@ -849,7 +849,7 @@ test "a skipped line doesn't use up its id, or lengthen a lifetime" {
   file = """
     complaint a 2027-01-05 192.0.2.7 Spam
     complaint a 2027-01-06 192.0.2.7 malware
-    complaint a 2027-01-06 192.0.2.256 spam
+    complaint a 2027-01-06 192.0.2.256 spam\n
     """
   with_server_started_at(noon, file, start => {
     expect_listed("192.0.2.7", "127.0.0.5", one_fresh_malware)
@@ -874,7 +874,7 @@ test "the first ten skipped lines are named, and a repeated line counts each tim
 test "skipped lines are reported before future dates, and don't count among them" {
   file = dated_today + """
     complaint b 2099-01-01 192.0.2.7 virus
-    complaint c 2072-01-06 192.0.2.7 spam
+    complaint c 2072-01-06 192.0.2.7 spam\n
     """
   with_server_started_at(noon, file, start => {
     expect warnings_since(start) == [
@@ -903,7 +903,7 @@ const other_mistakes: List<(Text, Text)> = [
 test "any other mistake still refuses the file, and no line is reported as skipped" {
   (line, reason) = each(other_mistakes)
   with_server_started_at(noon, malware_from(["192.0.2.99"]), start => {
-    scenarios.reload_config([("records.txt", dated_today + unknown_category + line)])
+    scenarios.reload_config([("records.txt", "{dated_today}{unknown_category}{line}\n")])
     scenarios.wait(5s)
     expect start.was_logged("line 3: {reason}") and warnings_since(start).is_empty()
     expect look_up("192.0.2.99") == "127.0.0.5" and look_up("192.0.2.7") == "NXDOMAIN"
@@ -921,10 +921,10 @@ fn warnings_for_one_skip(line_number: Int) -> List<Text> {
 test "a reload is refused if skipping would empty the list, until that list has run out" {
   rest = each(
     "",
-    "exempt 192.0.2.8",
-    "complaint old 2026-01-06 192.0.2.8 malware",
-    "complaint light 2027-01-06 192.0.2.7 spam",
-    "complaint test 2027-01-06 127.0.0.2 malware",
+    "exempt 192.0.2.8\n",
+    "complaint old 2026-01-06 192.0.2.8 malware\n",
+    "complaint light 2027-01-06 192.0.2.7 spam\n",
+    "complaint test 2027-01-06 127.0.0.2 malware\n",
   )
   with_server_started_at(noon, dated_today, start => {
     scenarios.reload_config([("records.txt", unknown_category + rest)])
@@ -951,10 +951,10 @@ test "an old delisting doesn't let skipping empty the list of a sender who has r
 
 test "a skipped line doesn't hold back a file that frees the last sender, or lists another" {
   rest = each(
-    "{dated_today}exempt 192.0.2.7",
-    "{dated_today}delist 2027-01-06 192.0.2.7",
-    "exempt 192.0.2.7",
-    "complaint c 2027-01-06 192.0.2.8 malware",
+    "{dated_today}exempt 192.0.2.7\n",
+    "{dated_today}delist 2027-01-06 192.0.2.7\n",
+    "exempt 192.0.2.7\n",
+    "complaint c 2027-01-06 192.0.2.8 malware\n",
   )
   with_server_started_at(noon, dated_today, start => {
     scenarios.reload_config([("records.txt", unknown_category + rest)])
@@ -973,7 +973,7 @@ test "a file of nothing but skipped lines is taken up where there's no list to e
 }
 
 test "a list that's already empty isn't kept from a file with skipped lines" {
-  with_server_started_at(noon, each("# none yet", "{dated_today}exempt 192.0.2.7"), start => {
+  with_server_started_at(noon, each("# none yet\n", "{dated_today}exempt 192.0.2.7\n"), start => {
     scenarios.reload_config([("records.txt", unknown_category)])
     scenarios.wait(10s)
     expect warnings_since(start) == warnings_for_one_skip(1)
@@ -1010,9 +1010,9 @@ test "a byte that isn't UTF-8 gets its complaint skipped, and is ignored in a co
     complaint e 2027-01-06 müller.example spam
     complaint é1 2027-01-06 192.0.2.7 spam
     complaint b 2027-01-06 192.0.2.8 malware
-    exempt 192.0.2.8 # Müller
+    exempt 192.0.2.8 # Müller\n
     """
-  file = latin1("{text}\n")
+  file = latin1(text)
   is_reload = each(false, true)
   first_file = if is_reload { latin1(dated_today + second_sender) } else { file }
   with_server_started_at(noon, first_file, start => {
