@@ -1014,7 +1014,7 @@ test "a byte that isn't UTF-8 gets its complaint skipped, and is ignored in a co
     """
   file = latin1(text)
   is_reload = each(false, true)
-  first_file = if is_reload { latin1(dated_today + second_sender) } else { file }
+  first_file = if is_reload { latin1(two_senders) } else { file }
   with_server_started_at(noon, first_file, start => {
     if is_reload { reload_with(file) }
     expect warnings_since(start) == [
@@ -1077,5 +1077,39 @@ test "wherever a stray byte is, it's judged as part of its own line" (byte: Stra
     }
 
     expect look_up("192.0.2.7") == "127.0.0.5"
+  })
+}
+
+const cut_short = "the last line must end with LF; the file may be cut short"
+const lone_cr = "a line must end with LF or CR LF, and not with CR alone"
+const two_senders = dated_today + second_sender
+
+test "a file that's cut inside a line is refused, until that line is finished" {
+  with_server(two_senders + "exempt 192.0.2.7\n", () => {
+    for last in [
+      "complaint c 2027-01-06 192.0.2.9 malw",
+      "exem",
+      "# our rel",
+      "exempt 192.0.0.0/2",
+    ] {
+      expect_refused(two_senders + last, "line 3: {cut_short}")
+      expect_listed("192.0.2.8", "127.0.0.5", one_fresh_malware)
+      expect_unlisted("192.0.2.7")
+    }
+
+    scenarios.write_file("records.txt", two_senders + "exempt 192.0.0.0/24\r\n")
+    scenarios.wait(5s)
+    expect_listed("192.0.2.7", "127.0.0.5", one_fresh_malware)
+    expect_listed("192.0.2.8", "127.0.0.5", one_fresh_malware)
+  })
+}
+
+test "only an earlier line's mistake, or a lone CR, is named in place of a cut" {
+  with_server(dated_today, () => {
+    expect_refused("exempt everyone\nexem", "line 1: {bad_network}")
+    expect_refused("# January\rexempt 192.0.2.7\r", "line 1: {lone_cr}")
+    expect_refused("exempt 192.0.2.7\r", "line 1: {cut_short}")
+    expect_refused("{unknown_category}exem", "line 2: {cut_short}")
+    expect_refused("{dated_today}complaint a 2027-01-06 192.0.2.8 spam", "line 2: {cut_short}")
   })
 }
