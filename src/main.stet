@@ -69,6 +69,13 @@ fn describe(line: records.BadLine) -> LogLine {
 
 // A large file takes seconds to work through, so that's done on another thread.
 fn load(file: Path) -> (Frozen<Blocklist>, Version) {
+  // A list comes from all of a file's text, which isn't cut inside a line.
+  claim if succeeds {
+    last io.read returned contents
+      and contents.ends_with("\n")
+      and identical(result.0.records.value, records.parse(contents))
+  }
+
   text = io.read(file, max_file_size)
   stat = io.stat(file)
   today = complaints.day_of(Clock.now())
@@ -123,6 +130,9 @@ fn warn_of_future_dates(list: Blocklist) {
 }
 
 fn follow_file_until_stopped(file: Path, version_at_startup: Version) {
+  // A reload has no other way to get a list.
+  claim before Live.replace(list) { last load returned loaded and identical(list, loaded.0) }
+
   // A load that fails or is thrown away gets no warning.
   claim before warn_of_future_dates(list) {
     last Live.replace(taken_up) returned _ and identical(list, taken_up.value)
