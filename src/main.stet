@@ -45,6 +45,7 @@ data Options is cli.Cli {
 fn blocklist_in(text: [u8], today: Today) -> Blocklist {
   claim never panics
   claim terminates
+  claim if succeeds { records.is_whole_file(text) }
   claim if succeeds { identical(result.records.value, records.parse(text)) }
 
   // No address that an `exempt` line covers is listed, whatever the other lines say.
@@ -56,7 +57,7 @@ fn blocklist_in(text: [u8], today: Today) -> Blocklist {
     }
   }
 
-  Blocklist(Frozen.of(records.parse(text)), today)
+  Blocklist(Frozen.of(records.parse_file(text)), today)
 }
 
 // What tells one reading of the file from another. A Stat misses an edit that keeps the size and
@@ -72,7 +73,7 @@ fn load(file: Path) -> (Frozen<Blocklist>, Version) {
   // A list comes from all of a file's text, which isn't cut inside a line.
   claim if succeeds {
     last io.read returned contents
-      and contents.ends_with("\n")
+      and records.is_whole_file(contents)
       and identical(result.0.records.value, records.parse(contents))
   }
 

@@ -71,6 +71,7 @@ pub table Mistake | message: Str {
   bad_category    | "the category must be spam, spamtrap, phishing or malware"
   bad_network     | "expected an address, or a network with no bits set after its prefix"
   bad_line_ending | "a line must end with LF or CR LF, and not with CR alone"
+  cut_short       | "the last line must end with LF; the file may be cut short"
   reused_id       | "an earlier line gives this id to a different complaint"
 }
 
@@ -142,6 +143,12 @@ fn parse_delisting(date: [u8], network: [u8]) -> Delisting fails Mistake {
   }
 }
 
+// Files that have been joined may each begin with a byte order mark.
+fn without_mark(line: [u8]) -> [u8] { line.strip_prefix("\u{feff}") else line }
+
+// An editor shows a new line after a lone CR, but a comment would run on past it.
+fn has_lone_cr(line: [u8]) -> Bool { line.trim().has('\r') }
+
 fn Records.add_line(edit self, line: [u8], number: Int) fails Mistake {
   // No line undoes an earlier one.
   claim every address: Addr {
@@ -199,8 +206,7 @@ fn Records.add_line(edit self, line: [u8], number: Int) fails Mistake {
       id != id_on(line) or complaint_on(line) is none or complaint_on(line) == earlier
     })
 
-  // An editor shows a new line after a lone CR, but a comment would run on past it.
-  if line.trim().has('\r') { fail :bad_line_ending }
+  if has_lone_cr(line) { fail :bad_line_ending }
 
   words = line.words().list()
   comment_start = words.find_where(word => word.starts_with("#")) else words.size
@@ -245,12 +251,28 @@ pub fn parse(text: [u8]) -> Records fails BadLine {
     invariant has_latest_of(records, lines[..number])      // A tie keeps the earlier line.
     invariant has_skipped_of(records, lines[..number])     // A repeated line counts each time.
 
-    // Files that have been joined may each begin with a byte order mark.
-    line = part.strip_prefix("\u{feff}") else part
+    line = without_mark(part)
     prove line == lines[number]
     number += 1
     records.add_line(line, number) catch mistake { fail BadLine { number, mistake } }
   }
 
   records
+}
+
+// Like `parse`, but the text has to be a whole file.
+pub fn parse_file(text: [u8]) -> Records {
+  claim succeeds == (is_whole_file(text) and is_valid(lines_of(text)))
+  claim if succeeds { identical(result, parse(text)) }
+
+  if text.ends_with("\n") { return parse(text) }
+
+  // A mistake on an earlier line is named instead.
+  earlier = text[..(text.find_last('\n') else -1) + 1]
+  _ = parse(earlier)
+  last_line = without_mark(text[earlier.size..])
+  fail BadLine {
+    number: earlier.count(byte => byte == '\n') + 1,
+    mistake: if has_lone_cr(last_line) { :bad_line_ending } else { :cut_short },
+  }
 }

@@ -5,6 +5,8 @@ pub spec fn lines_of(text: [u8]) -> List<List<u8>> {
   text.parts('\n').map(line => line.strip_prefix("\u{feff}") else line)
 }
 
+pub spec fn is_whole_file(text: [u8]) -> Bool { text.last() == '\n' }
+
 // A line's words, up to any comment.
 spec fn fields_of(line: [u8]) -> List<List<u8>> {
   words = line.word_list()
