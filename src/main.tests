@@ -1113,3 +1113,25 @@ test "only an earlier line's mistake, or a lone CR, is named in place of a cut" 
     expect_refused("{dated_today}complaint a 2027-01-06 192.0.2.8 spam", "line 2: {cut_short}")
   })
 }
+
+const empty_file = "the file is empty; to clear the list, leave a comment in it"
+
+test "a file of white space and byte order marks is refused as empty, however it ends" {
+  contents =
+    each("", "\n", " \r\n", "\u{feff}", "\n\t", " \u{feff}\u{feff}\r\u{feff}\n", "\u{a0}\u{b}\n")
+  with_server(dated_today, () => {
+    expect_refused(contents, if contents.is_empty() { "is empty" } else { empty_file })
+    expect_listed("192.0.2.7", "127.0.0.5", one_fresh_malware)
+  })
+}
+
+test "a file of just a comment lists nobody, at startup and on a reload" {
+  with_server("# none\n", () => {
+    expect_unlisted("192.0.2.7")
+    reload_with(two_senders)
+    expect look_up("192.0.2.7") == "127.0.0.5"
+    reload_with("# none\n")
+    expect_unlisted("192.0.2.7")
+    expect_unlisted("192.0.2.8")
+  })
+}

@@ -87,10 +87,14 @@ def read_port(server):
     return int(line.rpartition(":")[2])
 
 
-def announce_exemption(server):
+def replace_file(text):
     with open("records.new", "w") as file:
-        file.write(f"complaint a {TODAY} 192.0.2.1 malware\nexempt 192.0.2.1\n")
+        file.write(text)
     os.replace("records.new", "records.txt")
+
+
+def announce_exemption(server):
+    replace_file(f"complaint a {TODAY} 192.0.2.1 malware\nexempt 192.0.2.1\n")
     server.send_signal(signal.SIGHUP)
 
 
@@ -158,19 +162,17 @@ def replace_with_most_bad_lines(first_line):
     """Fills the largest file with the shortest line that's skipped. Returns how many there are."""
     bad_line = "complaint a b c d\n"
     count = (MAX_FILE_SIZE - len(first_line)) // len(bad_line)
-    with open("records.new", "w") as file:
-        file.write(first_line + bad_line * count)
-    os.replace("records.new", "records.txt")
+    replace_file(first_line + bad_line * count)
     return count
 
 
-def wait_for_log(words):
-    """Returns the log's lines, once one of them has those words."""
+def wait_for_log(words, times=1):
+    """Returns the log's lines, once it has those words that many times."""
     deadline = time.monotonic() + 90
     while True:
         with open("log.txt") as log:
             text = log.read()
-        if words in text:
+        if text.count(words) >= times:
             return text.splitlines()
         assert time.monotonic() < deadline, text
         time.sleep(0.1)
@@ -194,7 +196,33 @@ def check_many_skipped_lines():
     assert [line for line in lines if "skipped" in line] == expected, lines
 
 
+def check_emptying_during_startup():
+    """The first file is a pipe, so that the empty one is sure to arrive during the first load."""
+    os.mkfifo("records.txt")
+    with open("log.txt", "w") as log:
+        server = subprocess.Popen(COMMAND, stdout=subprocess.PIPE, stderr=log, text=True)
+    try:
+        with open("records.txt", "w") as pipe:
+            pipe.write(f"complaint a {TODAY} 192.0.2.7 malware\n" * 2_500_000)
+            replace_file("")
+        port = read_port(server)
+        refusals = wait_for_log("is empty")
+        server.send_signal(signal.SIGHUP)
+        refusals = wait_for_log("is empty", len(refusals) + 1)
+        replace_file("")
+        wait_for_log("is empty", len(refusals) + 1)
+        assert explain(port, "192.0.2.7").startswith("malware: 1 complaint ")
+
+        replace_file(f"complaint b {TODAY} 192.0.2.8 malware\n")
+        wait_for_log("reload: done")
+        assert explain(port, "192.0.2.7") is None
+        assert explain(port, "192.0.2.8").startswith("malware: 1 complaint ")
+    finally:
+        server.kill()
+
+
 def main():
+    check_emptying_during_startup()
     check_many_skipped_lines()
     check_many_delistings()
     os.remove("records.txt")
@@ -223,7 +251,7 @@ def main():
     assert warnings == [f"future-dated complaints: 1; {latest}\n"], warnings
 
     with open("records.txt", "w") as file:
-        file.write("\n" * (MAX_FILE_SIZE + 1))
+        file.write("#" + "\n" * MAX_FILE_SIZE)
     assert subprocess.run(COMMAND, timeout=60).returncode == 2
 
 
