@@ -70,7 +70,7 @@ fn describe(line: records.BadLine) -> LogLine {
 
 // A large file takes seconds to work through, so that's done on another thread.
 fn load(file: Path) -> (Frozen<Blocklist>, Version) {
-  // A list comes from all of a file's text, which isn't cut inside a line.
+  // A list comes from all of a file's text, which isn't empty or cut inside a line.
   claim if succeeds {
     last io.read returned contents
       and records.is_whole_file(contents)

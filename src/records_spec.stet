@@ -5,7 +5,12 @@ pub spec fn lines_of(text: [u8]) -> List<List<u8>> {
   text.parts('\n').map(line => line.strip_prefix("\u{feff}") else line)
 }
 
-pub spec fn is_whole_file(text: [u8]) -> Bool { text.last() == '\n' }
+// A byte order mark is among the blank characters.
+spec fn is_all_blank(text: [u8]) -> Bool {
+  is_utf8(text) and every char in utf8_chars(text) { is_blank_char(char) }
+}
+
+pub spec fn is_whole_file(text: [u8]) -> Bool { text.last() == '\n' and not is_all_blank(text) }
 
 // A line's words, up to any comment.
 spec fn fields_of(line: [u8]) -> List<List<u8>> {
