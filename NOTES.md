@@ -18,7 +18,7 @@
 12. A skipped line never gets anyone listed, and no explanation counts it. A file that's taken up gives the answers that it would if that line were blank.
 13. No line is skipped silently: the log gives their exact number.
 14. No byte that isn't UTF-8, in a comment or a complaint's four fields, stops the other lines from being read.
-15. A file that's cut inside a line is never taken up, whenever it arrives.
+15. A file that's empty, or cut inside a line, is never taken up, whenever it arrives.
 
 ## Other rules
 - The postmaster's id tells complaints apart, so the same report under two ids counts twice.
@@ -28,7 +28,8 @@
 - Any line may begin with a byte order mark, so files from a Windows editor can be joined.
 - SIGHUP, or writing the file again, is a reload even if the text is the same, so it repeats any warning of skipped lines or future dates. The server's own second reading of an untouched file, just after it starts, doesn't. Nor is there a warning if the server can't listen.
 - An exempt or delisted network can't have bits set after its prefix, as 192.0.2.1/24 does.
-- A file that goes missing or becomes empty isn't taken up. To clear the list, leave a comment in it.
+- A file that goes missing isn't taken up.
+- In telling whether a file is empty, white space includes Unicode's, and characters of zero width such as U+200B.
 - 127.0.0.1 is never listed. 127.0.0.2 is always listed as a test entry, unless it's exempt. Both hold in all three forms. A delisting sets aside complaints about 127.0.0.2 like any others, which only matters to its network.
 - Each complaint's weight is rounded down. A tie between categories goes to the more serious one.
 - A repeat offender who's only just over the threshold may be listed no longer than a first offender. A `spam` and a `spamtrap` complaint list an address for 2 days, with or without one earlier bad day.

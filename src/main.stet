@@ -82,8 +82,13 @@ fn load(file: Path) -> (Frozen<Blocklist>, Version) {
   today = complaints.day_of(Clock.now())
   loaded = cores.compute(() => {
     (Frozen.of(blocklist_in(text, today)), Version { stat, checksum: xxh.xxh64(text) })
-  }) catch bad_line {
-    fail settings.invalid("--records", describe(bad_line))
+  }) catch e {
+    reason: LogLine = match e {
+      records.EmptyFile(_) => "the file is empty; to clear the list, leave a comment in it"
+      records.BadLine(line) => describe(line)
+    }
+
+    fail settings.invalid("--records", reason)
   }
 
   loaded else fail error.other("the server is stopping")

@@ -1,4 +1,5 @@
 // These tests run the real main on a simulated network and clock.
+import io
 import tasks
 import time
 import server/scenarios { checkpoint, run_command, send_sigterm, udp_connect_to, write_bytes }
@@ -449,7 +450,12 @@ const lasting_offender =
   complaints_about("198.51.100.1", List.filled_by(10, age => (-age, "malware")))
 
 fn file_of(lines: [Line]) -> Text {
-  ending = if lines.any(line => line is :bad_complaint(_)) { lasting_offender } else { "" }
+  ending = if lines.any(line => line is :bad_complaint(_)) {
+    lasting_offender
+  } else {
+    "# the end\n"
+  }
+
   lines
       .map(line => match line {
         :complaint(id, form) =>
@@ -1133,5 +1139,70 @@ test "a file of just a comment lists nobody, at startup and on a reload" {
     reload_with("# none\n")
     expect_unlisted("192.0.2.7")
     expect_unlisted("192.0.2.8")
+  })
+}
+
+const not_reloaded = "reload: failed, so the last good value is kept"
+
+fn rename_into_place(contents: [u8]) { io.save("records.txt", contents) }
+
+test "a renamed file is taken up at the next check, and one that's edited at the check after" {
+  is_renamed = each(false, true)
+  with_server_started_at(noon, dated_today, start => {
+    scenarios.wait(3s)
+    if is_renamed {
+      rename_into_place(second_sender)
+    } else {
+      scenarios.write_file("records.txt", second_sender)
+      scenarios.wait(2s)
+    }
+
+    expect start.log_lines().is_empty()
+    scenarios.wait(2s)
+    expect start.log_lines() == ["reload: done"] and look_up("192.0.2.8") == "127.0.0.5"
+  })
+}
+
+test "a refused file is tried again after 2, 4 and 8 seconds, and so on up to a minute" {
+  with_server_started_at(noon, dated_today, start => {
+    reload_with("exempt everyone\n")
+    scenarios.wait(15s)
+    expect start.log_lines() == List.filled(4, "{not_reloaded}: --records: line 1: {bad_network}")
+    scenarios.wait(5m)
+    since = checkpoint()
+    scenarios.wait(61s)
+    expect since.was_logged(not_reloaded)
+  })
+}
+
+test "a file that has shrunk to less than half is taken up with a warning" {
+  with_server_started_at(noon, two_senders + two_senders, start => {
+    reload_with(two_senders)
+    reload_with("# none\n")
+    expect start.log_lines() == [
+      "reload: done",
+      "reload: done",
+      "reload: WARNING: records.txt had 82 bytes and now has 7. Was it truncated?",
+    ]
+  })
+}
+
+test "a file that's being rewritten in place isn't taken up until the writer pauses" {
+  seconds = each(6, 30)
+  with_server_started_at(noon, dated_today + "exempt 192.0.2.7\n", start => {
+    scenarios.wait(4s)
+    var file = copy two_senders
+    for _ in 0..2 * seconds {
+      scenarios.write_file("records.txt", file)
+      scenarios.wait(500ms)
+      expect look_up("192.0.2.7") == "NXDOMAIN"
+      file += "# more to come\n"
+    }
+
+    expect start.log_lines().count(line => line.contains("a file keeps changing"))
+      == if seconds == 6 { 0 } else { 1 }
+    scenarios.write_file("records.txt", file + "exempt 192.0.2.7\n")
+    scenarios.wait(5s)
+    expect look_up("192.0.2.7") == "NXDOMAIN" and look_up("192.0.2.8") == "127.0.0.5"
   })
 }

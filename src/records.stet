@@ -260,11 +260,15 @@ pub fn parse(text: [u8]) -> Records fails BadLine {
   records
 }
 
+// The file has nothing but white space and byte order marks.
+pub data EmptyFile {}
+
 // Like `parse`, but the text has to be a whole file.
 pub fn parse_file(text: [u8]) -> Records {
   claim succeeds == (is_whole_file(text) and is_valid(lines_of(text)))
   claim if succeeds { identical(result, parse(text)) }
 
+  if text.utf8() is some(decoded) and decoded.is_blank() { fail EmptyFile {} }
   if text.ends_with("\n") { return parse(text) }
 
   // A mistake on an earlier line is named instead.
