@@ -13,17 +13,16 @@ import settings
 import system
 import tasks
 import time
-import xxh
 import ./answers
 import ./blocklist { Blocklist }
 import ./complaints { Today }
 import ./live { Live }
 import ./records
+import ./watching { Cue, Watch }
 import ./zone { Zone }
 
 const max_datagram_size = 4096
-const max_file_size = 128 << 20
-const reload_interval = 2s
+const changes_before_warning = 5
 
 // Every datagram that's sent is a reply of at most 512 bytes, and only `handle_datagram` sends any.
 claim before Udp.reply(_, _, bytes) { bytes.size <= 512 }
@@ -60,29 +59,19 @@ fn blocklist_in(text: [u8], today: Today) -> Blocklist {
   Blocklist(Frozen.of(records.parse_file(text)), today)
 }
 
-// What tells one reading of the file from another. A Stat misses an edit that keeps the size and
-// the time, and a checksum misses a file that's replaced by a copy.
-data Version { stat: io.Stat?, checksum: u64 }
-
 fn describe(line: records.BadLine) -> LogLine {
   "line {line.number}: {system.unquoted_line(line.mistake.message)}"
 }
 
 // A large file takes seconds to work through, so that's done on another thread.
-fn load(file: Path) -> (Frozen<Blocklist>, Version) {
+fn load(text: [u8]) -> Frozen<Blocklist> {
   // A list comes from all of a file's text, which isn't empty or cut inside a line.
   claim if succeeds {
-    last io.read returned contents
-      and records.is_whole_file(contents)
-      and identical(result.0.records.value, records.parse(contents))
+    records.is_whole_file(text) and identical(result.records.value, records.parse(text))
   }
 
-  text = io.read(file, max_file_size)
-  stat = io.stat(file)
   today = complaints.day_of(Clock.now())
-  loaded = cores.compute(() => {
-    (Frozen.of(blocklist_in(text, today)), Version { stat, checksum: xxh.xxh64(text) })
-  }) catch e {
+  loaded = cores.compute(() => Frozen.of(blocklist_in(text, today))) catch e {
     reason: LogLine = match e {
       records.EmptyFile(_) => "the file is empty; to clear the list, leave a comment in it"
       records.BadLine(line) => describe(line)
@@ -135,9 +124,37 @@ fn warn_of_future_dates(list: Blocklist) {
   }
 }
 
-fn follow_file_until_stopped(file: Path, version_at_startup: Version) {
+// Returns the file's text and its list, or none if there's nothing to take up yet.
+fn load_if_ready(watch: Watch, cue: Cue) -> (List<u8>, Frozen<Blocklist>)? {
+  if cue is :changing(_) { return none }
+  text = watch.read_again()
+  if cue is :first_check and text == watch.text_in_use { return none }
+
+  list = load(text)
+  refuse_if_skipping_empties(list.value)
+  if watch.has_changed() { fail error.other("a file changed while it was read") }
+  (text, list)
+}
+
+fn log_failed_reload(reason: LogLine) {
+  Log.line("reload: failed, so the last good value is kept: {reason}")
+}
+
+fn log_reload(file: Path, old_size: Size, size: Size) {
+  Log.line("reload: done")
+  if size < old_size / 2 {
+    Log.line("reload: WARNING: {file} had {old_size} bytes and now has {size}. Was it truncated?")
+  }
+}
+
+// Returns once it's canceled.
+fn follow_file(edit watch: Watch) {
   // A reload has no other way to get a list.
-  claim before Live.replace(list) { last load returned loaded and identical(list, loaded.0) }
+  claim before Live.replace(list) {
+    last io.read returned contents
+      and records.is_whole_file(contents)
+      and identical(list.records.value, records.parse(contents))
+  }
 
   // A load that fails or is thrown away gets no warning.
   claim before warn_of_future_dates(list) {
@@ -148,26 +165,25 @@ fn follow_file_until_stopped(file: Path, version_at_startup: Version) {
     last Live.replace(taken_up) returned _ and skipped == taken_up.records.skipped
   }
 
-  // The first check reads the file again even if it hasn't changed, which doesn't count as a
-  // reload.
-  var awaiting_check: Version? = version_at_startup
-  tasks.cancel_when(
-    () => settings.on_reload(
-      [file],
-      reload_interval,
-      is_sighup => {
-        known = awaiting_check.take()
-        (list, version) = load(file)
-        refuse_if_skipping_empties(list.value)
-        (list, is_sighup or version != known)
-      },
-      ((list, is_reload)) => {
-        Live.replace(list)
-        if is_reload { log_warnings(list.value) }
-      },
-    ),
-    () => { _ = Signal.wait_for_term() },
-  )
+  while watch.next_cue() is some(cue) {
+    ready = load_if_ready(watch, cue) catch e {
+      if tasks.is_canceled() { return }
+      log_failed_reload("{e}")
+      watch.mark_failed(cue)
+      continue
+    }
+
+    if take ready is some((text, list)) {
+      Live.replace(list)
+      log_warnings(list.value)
+      log_reload(watch.file, watch.text_in_use.size, text.size)
+      watch.mark_taken_up(text)
+    } else if cue == :changing(changes_before_warning) {
+      log_failed_reload(
+        "a file keeps changing, so it won't be read until it stays the same between two checks, or a SIGHUP arrives"
+      )
+    }
+  }
 }
 
 fn handle_datagram(socket: net.Socket, zone: Zone, sender: net.Peer, datagram: [u8]) {
@@ -225,8 +241,8 @@ fn main() -> u8 {
     return cli.report(e)
   }
 
-  path = file.path()
-  (blocklist, version) = load(path) catch e { return io.report(2, "blocklist: {e}") }
+  var watch = Watch(file.path()) catch e { return io.report(2, "blocklist: {e}") }
+  blocklist = load(watch.text_in_use) catch e { return io.report(2, "blocklist: {e}") }
   _serving = serving.begin()
   socket = net.listen_udp(listen.host, listen.port) catch e {
     return io.report(1, "blocklist: {e}")
@@ -236,8 +252,13 @@ fn main() -> u8 {
   log_warnings(blocklist.value)
   Console.line("listening on {listen.line_with_port(port)}")
   with Live = live.Current { blocklist } {
-    was_told_to_stop =
-      tasks.cancel_when(() => serve(socket, zone), () => follow_file_until_stopped(path, version))
+    was_told_to_stop = tasks.cancel_when_with(
+      edit watch,
+      () => serve(socket, zone),
+      lent => {
+        tasks.cancel_when(() => follow_file(edit lent), () => { _ = Signal.wait_for_term() })
+      },
+    )
     if was_told_to_stop { 0 } else { io.report(1, "blocklist: the socket failed") }
   }
 }

@@ -1126,7 +1126,7 @@ test "a file of white space and byte order marks is refused as empty, however it
   contents =
     each("", "\n", " \r\n", "\u{feff}", "\n\t", " \u{feff}\u{feff}\r\u{feff}\n", "\u{a0}\u{b}\n")
   with_server(dated_today, () => {
-    expect_refused(contents, if contents.is_empty() { "is empty" } else { empty_file })
+    expect_refused(contents, empty_file)
     expect_listed("192.0.2.7", "127.0.0.5", one_fresh_malware)
   })
 }

@@ -221,7 +221,26 @@ def check_emptying_during_startup():
         server.kill()
 
 
+def check_pipe_is_read_once():
+    command = COMMAND[:-1] + ["/dev/stdin"]
+    with open("log.txt", "w") as log:
+        server = subprocess.Popen(command, stdin=subprocess.PIPE, stdout=subprocess.PIPE,
+                                  stderr=log, text=True)
+    try:
+        with server.stdin as pipe:
+            pipe.write(f"complaint a {TODAY} 192.0.2.7 malware\n")
+        port = read_port(server)
+        time.sleep(3)
+        assert os.path.getsize("log.txt") == 0
+        server.send_signal(signal.SIGHUP)
+        wait_for_log("is a pipe, which can only be read once")
+        assert explain(port, "192.0.2.7").startswith("malware: 1 complaint ")
+    finally:
+        server.kill()
+
+
 def main():
+    check_pipe_is_read_once()
     check_emptying_during_startup()
     check_many_skipped_lines()
     check_many_delistings()
