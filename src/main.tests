@@ -1206,3 +1206,22 @@ test "a file that's being rewritten in place isn't taken up until the writer pau
     expect look_up("192.0.2.7") == "NXDOMAIN" and look_up("192.0.2.8") == "127.0.0.5"
   })
 }
+
+fn append_in_place(text: Str) {
+  contents = scenarios.read_file("records.txt") else panic("the file is there")
+  scenarios.write_file("records.txt", contents + text)
+}
+
+test "a file that only grows is taken up while the appends go on" {
+  with_server_started_at(noon, dated_today, _ => {
+    scenarios.wait(4s)
+    append_in_place("exempt 192.0.2.7\n")
+    for count in 1..=7 {
+      scenarios.wait(1s)
+      append_in_place("complaint n{count} 2027-01-06 10.0.{count}.1 malware\n")
+    }
+
+    expect_unlisted("192.0.2.7")
+    expect look_up("10.0.1.1") == "127.0.0.5"
+  })
+}
