@@ -1225,3 +1225,53 @@ test "a file that only grows is taken up while the appends go on" {
     expect look_up("10.0.1.1") == "127.0.0.5"
   })
 }
+
+// Each kind of edit but an append drops the file's earlier lines.
+type Edit = appended | rewritten | rewritten_with_sighup
+type Tenths = Int where 1 <= it <= 19  // of a second, which is too short for a pause
+type EditCount = Int where 1 <= it <= 12
+data Burst { kind: Edit, count: EditCount, gap: Tenths }
+type Bursts = List<Burst> where it.size <= 6
+
+// Each edit adds a sender, and `due` is when it has to be listed by, or none if it mustn't be yet.
+data Addition { address: Text, due: Int? }
+
+test "with no pause in the edits, what extends the file in use is soon listed, and nothing else is" (
+  bursts: Bursts,
+) {
+  set_time_limit(120s)
+  with_server_started_at(noon, dated_today, _ => {
+    var additions = List<Addition>(), extends_file_in_use = true, edit_count = 0
+    for burst in bursts {
+      for _ in 0..burst.count {
+        edit_count += 1
+        address = "10.0.{edit_count}.1"
+        line = malware_from([address])
+        longer_file = line + "# padding\n".repeat(10 * edit_count)
+        match burst.kind {
+          :appended => append_in_place(line)
+          :rewritten => scenarios.write_file("records.txt", longer_file)
+          :rewritten_with_sighup => reload_with(longer_file)
+        }
+
+        if burst.kind is not :appended {
+          additions.clear()
+          extends_file_in_use = burst.kind is :rewritten_with_sighup
+        }
+
+        due: Int? = if extends_file_in_use { scenarios.now() + 2500 } else { none }
+        additions.push(Addition { address, due })
+        scenarios.wait(100ms * burst.gap)
+        if additions.last_where(added => added.due is some(time) and time <= scenarios.now())
+            is some(added) {
+          expect look_up(added.address) == "127.0.0.5"
+        }
+
+        if not extends_file_in_use { expect look_up(additions[0].address) == "NXDOMAIN" }
+      }
+    }
+
+    scenarios.wait(5s)
+    expect additions.all(added => look_up(added.address) == "127.0.0.5")
+  })
+}
