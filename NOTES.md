@@ -23,7 +23,7 @@
 ## Other rules
 - The postmaster's id tells complaints apart, so the same report under two ids counts twice.
 - An id is any word of UTF-8 text, and its case matters. Giving one id to two different complaints is a mistake in the file, unless one of them is skipped.
-- A file that's replaced more often than it takes to load is never taken up, and nor are its new exemptions.
+- A file that's replaced more often than it takes to load is never taken up, and nor are its new exemptions, unless it begins with the whole text in use.
 - A line ends with LF or CR LF. A CR in the middle of one is a mistake in the file, even on a line that would be skipped. A CR at the very end of the file counts as a cut between CR and LF.
 - Any line may begin with a byte order mark, so files from a Windows editor can be joined.
 - SIGHUP, or writing the file again, is a reload even if the text is the same, so it repeats any warning of skipped lines or future dates. The server's own second reading of an untouched file, just after it starts, doesn't. Nor is there a warning if the server can't listen.

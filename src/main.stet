@@ -126,13 +126,25 @@ fn warn_of_future_dates(list: Blocklist) {
 
 // Returns the file's text and its list, or none if there's nothing to take up yet.
 fn load_if_ready(watch: Watch, cue: Cue) -> (List<u8>, Frozen<Blocklist>)? {
-  if cue is :changing(_) { return none }
+  // An edit that may be unfinished never loses any of the text in use.
+  claim if succeeds and cue is :changing(_) and result is some((next, _)) {
+    next.starts_with(watch.text_in_use)
+  }
+
+  if cue is :changing(_) and not watch.is_longer() { return none }
   text = watch.read_again()
+  has_only_grown = text.starts_with(watch.text_in_use)
+  if cue is :changing(_) and not has_only_grown { return none }
   if cue is :first_check and text == watch.text_in_use { return none }
 
   list = load(text)
   refuse_if_skipping_empties(list.value)
-  if watch.has_changed() { fail error.other("a file changed while it was read") }
+
+  // Appends may come faster than a large file loads, so they mustn't get its load thrown away.
+  if not has_only_grown and watch.has_changed() {
+    fail error.other("a file changed while it was read")
+  }
+
   (text, list)
 }
 

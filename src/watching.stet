@@ -86,6 +86,8 @@ pub fn Watch.read_again(self) -> List<u8> {
   io.read(@file, max_file_size)
 }
 
+pub fn Watch.is_longer(self) -> Bool { @seen is some(stat) and stat.size > @text_in_use.size }
+
 // Whether the file has changed since the latest cue.
 pub fn Watch.has_changed(self) -> Bool { look_at(@file) != @seen }
 

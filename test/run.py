@@ -166,12 +166,16 @@ def replace_with_most_bad_lines(first_line):
     return count
 
 
+def read_log():
+    with open("log.txt") as log:
+        return log.read()
+
+
 def wait_for_log(words, times=1):
     """Returns the log's lines, once it has those words that many times."""
     deadline = time.monotonic() + 90
     while True:
-        with open("log.txt") as log:
-            text = log.read()
+        text = read_log()
         if text.count(words) >= times:
             return text.splitlines()
         assert time.monotonic() < deadline, text
@@ -239,9 +243,35 @@ def check_pipe_is_read_once():
         server.kill()
 
 
+def check_appends_during_loads():
+    """The file is nearly the largest, and gets many appends in the time that it takes to load."""
+    def append_until(is_done):
+        deadline = time.monotonic() + 90
+        with open("records.txt", "a") as file:
+            while not is_done():
+                assert time.monotonic() < deadline, read_log()
+                print("exempt 192.0.2.7", file=file, flush=True)
+                time.sleep(0.01)
+
+    replace_file(f"complaint a {TODAY} 192.0.2.7 malware\n" * 3_200_000)
+    with open("log.txt", "w") as log:
+        server = subprocess.Popen(COMMAND, stdout=subprocess.PIPE, stderr=log, text=True)
+    try:
+        port = read_port(server)
+        append_until(lambda: explain(port, "192.0.2.7") is None)
+
+        # This one hasn't only grown, so its load is thrown away.
+        replace_file(f"complaint b {TODAY} 192.0.2.8 malware\n" * 3_200_000)
+        append_until(lambda: "a file changed while it was read" in read_log())
+        assert explain(port, "192.0.2.8") is None
+    finally:
+        server.kill()
+
+
 def main():
     check_pipe_is_read_once()
     check_emptying_during_startup()
+    check_appends_during_loads()
     check_many_skipped_lines()
     check_many_delistings()
     os.remove("records.txt")
