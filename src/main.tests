@@ -1275,3 +1275,47 @@ test "with no pause in the edits, what extends the file in use is soon listed, a
     expect additions.all(added => look_up(added.address) == "127.0.0.5")
   })
 }
+
+const impossible_date = "complaint z 2027-02-30 203.0.113.9 spam"
+
+fn emptying_refusal(line_number: Int, reason: Str, count: Int) -> Text {
+  "line {line_number}: {reason}; without its bad complaint lines ({count}), the file would empty the list"
+}
+
+test "a line that's already being skipped doesn't hold back a file that clears the list" {
+  (file, warnings) = each(
+    (
+      "{second_sender}{impossible_date} # still to mend\nexempt 192.0.2.8\n",
+      "skipped line 2: {bad_date}\nskipped complaint lines: 1",
+    ),
+    (
+      "{impossible_date}\n".repeat(2),
+      "skipped line 1: {bad_date}\nskipped line 2: {bad_date}\nskipped complaint lines: 2",
+    ),
+  )
+  with_server_started_at(noon, "{two_senders}{impossible_date}\n", _ => {
+    since = checkpoint()
+    rename_into_place(file)
+    scenarios.wait(5s)
+    expect warnings_since(since).join("\n") == warnings
+    expect_unlisted("192.0.2.7")
+    expect_unlisted("192.0.2.8")
+  })
+}
+
+test "a newly skipped line can't empty the list, however often the file is tried" {
+  (before, refusal) = each(
+    ("", emptying_refusal(1, bad_category, 1)),
+    ("{impossible_date}\n", emptying_refusal(1, bad_date, 2)),
+  )
+  with_server_started_at(noon, "{dated_today}{impossible_date}\n", start => {
+    rename_into_place(before + "complaint a 2027-01-06 192.0.2.7 Malware\n")
+    scenarios.wait(5s)
+    expect start.was_logged(refusal)
+    since = checkpoint()
+    scenarios.reload_config([])
+    scenarios.wait(100ms)
+    expect since.was_logged(refusal)
+    expect_listed("192.0.2.7", "127.0.0.5", one_fresh_malware)
+  })
+}
