@@ -1319,3 +1319,69 @@ test "a newly skipped line can't empty the list, however often the file is tried
     expect_listed("192.0.2.7", "127.0.0.5", one_fresh_malware)
   })
 }
+
+// Each differs from the first in one word, and the last two only in a byte that isn't UTF-8.
+const bad_words: List<Text> = [
+  "complaint z 2027-02-30 203.0.113.9 spam",
+  "complaint z 2027-02-31 203.0.113.9 spam",
+  "complaint z 2027-02-30 ::ffff:203.0.113.9 spam",
+  "complaint z 2027-02-30 203.0.113.9 Spam",
+  "complaint é 2027-02-30 203.0.113.9 spam",
+  "complaint è 2027-02-30 203.0.113.9 spam",
+]
+
+type BadWordsIndex = Int where 0 <= it < 6
+type Layout = plain | tabbed | marked | with_comment | commented_out
+data BadEntry { words: BadWordsIndex, layout: Layout }
+type BadEntries = List<BadEntry> where it.size <= 3
+
+// A file that says this about one sender, and has these bad lines.
+type Standing = accused | not_named | exempted
+data Draft { standing: Standing, bad_entries: BadEntries }
+
+fn Draft.file(self) -> List<u8> {
+  first_line: Text = match @standing {
+    :accused => dated_today
+    :not_named => "# none\n"
+    :exempted => "exempt 192.0.2.7\n"
+  }
+
+  bad_lines = @bad_entries.map(entry => {
+    words = bad_words[entry.words]
+    match entry.layout {
+      :plain => latin1("{words}\n")
+      :tabbed => latin1(" {words.replace(" ", " \t")}\r\n")
+      :marked => concat(["\u{feff}", latin1("{words}\n")])
+      :with_comment => latin1("{words} # to mend\n")
+      :commented_out => latin1("# {words}\n")
+    }
+  })
+
+  latin1(first_line) + bad_lines.flatten()
+}
+
+fn Draft.skipped_words(self) -> Set<BadWordsIndex> {
+  Set.of(@bad_entries.filter(entry => entry.layout is not :commented_out).map(entry => entry.words))
+}
+
+test "a reload is refused just when it would empty the list and has a newly skipped line" (
+  first: Draft,
+  drafts: List<Draft>,
+) {
+  set_time_limit(120s)
+  with_server_started_at(noon, first.file(), _ => {
+    var in_use = copy first
+    for draft in drafts {
+      is_refused = in_use.standing is :accused
+        and draft.standing is :not_named
+        and not in_use.skipped_words().has_all(draft.skipped_words())
+      if not is_refused { in_use = draft }
+
+      since = checkpoint()
+      reload_with(draft.file())
+      expect since.was_logged("the file would empty the list") == is_refused
+      expect since.was_logged("reload: done") == not is_refused
+      expect (look_up("192.0.2.7") == "127.0.0.5") == (in_use.standing is :accused)
+    }
+  })
+}
