@@ -83,13 +83,20 @@ fn load(text: [u8]) -> Frozen<Blocklist> {
   loaded else fail error.other("the server is stopping")
 }
 
-// No malformed file may empty a running server's list, as it would if a script spoiled every date.
-fn refuse_if_skipping_empties(next: Blocklist) {
+// Newly skipped lines mustn't empty a running server's list, as when a script spoils every date.
+fn refuse_if_skipping_empties(next: Blocklist, text: [u8], text_in_use: [u8]) {
+  // A line that's already being skipped never holds back a reload.
+  claim if records.skips_nothing_new(records.lines_of(text), records.lines_of(text_in_use)) {
+    never fails settings.Invalid
+  }
+
   skipped = next.records.skipped
   first_line = skipped.first_lines.first() else return
   in_use = Live.get().records
-  is_emptied = cores.compute(() => next.loses_every_listing(in_use.value))
-    else fail error.other("the server is stopping")
+  is_emptied = cores.compute(() => {
+    next.loses_every_listing(in_use.value) and records.has_newly_skipped_line(text, text_in_use)
+  }) else fail error.other("the server is stopping")
+
   if is_emptied {
     fail settings.invalid(
       "--records",
@@ -138,7 +145,7 @@ fn load_if_ready(watch: Watch, cue: Cue) -> (List<u8>, Frozen<Blocklist>)? {
   if cue is :first_check and text == watch.text_in_use { return none }
 
   list = load(text)
-  refuse_if_skipping_empties(list.value)
+  refuse_if_skipping_empties(list.value, text, watch.text_in_use)
 
   // Appends may come faster than a large file loads, so they mustn't get its load thrown away.
   if not has_only_grown and watch.has_changed() {

@@ -149,6 +149,14 @@ fn without_mark(line: [u8]) -> [u8] { line.strip_prefix("\u{feff}") else line }
 // An editor shows a new line after a lone CR, but a comment would run on past it.
 fn has_lone_cr(line: [u8]) -> Bool { line.trim().has('\r') }
 
+fn words_before_comment(line: [u8]) -> List<[u8]> {
+  claim result == fields_of(line)
+
+  var words = line.words().list()
+  words.truncate(words.find_where(word => word.starts_with("#")) else words.size)
+  words
+}
+
 fn Records.add_line(edit self, line: [u8], number: Int) fails Mistake {
   // No line undoes an earlier one.
   claim every address: Addr {
@@ -208,10 +216,8 @@ fn Records.add_line(edit self, line: [u8], number: Int) fails Mistake {
 
   if has_lone_cr(line) { fail :bad_line_ending }
 
-  words = line.words().list()
-  comment_start = words.find_where(word => word.starts_with("#")) else words.size
-  prove words[..comment_start] == fields_of(line)
-  match words[..comment_start] {
+  words = words_before_comment(line)
+  match words[..] {
     [] => {}
     ["complaint", id, date, address, category] => {
       (id_text, complaint) = parse_complaint(id, date, address, category) catch mistake {
@@ -279,4 +285,29 @@ pub fn parse_file(text: [u8]) -> Records {
     number: earlier.count(byte => byte == '\n') + 1,
     mistake: if has_lone_cr(last_line) { :bad_line_ending } else { :cut_short },
   }
+}
+
+// Returns the line's five words with a space between each, or none if it isn't skipped.
+fn skipped_words(line: [u8]) -> List<u8>? {
+  claim (result is none) == (bad_field_on(line) is none)
+  claim if result is some(joined) { joined == wording_of(line) }
+
+  words = words_before_comment(line)
+  ["complaint", id, date, address, category] = words[..] else return none
+  _ = parse_complaint(id, date, address, category) catch _ { return words.join(" ") }
+  none
+}
+
+// Few reloads need to ask, so this reads both texts again, and `parse` keeps no skipped words.
+pub fn has_newly_skipped_line(text: [u8], text_in_use: [u8]) -> Bool {
+  claim result == not skips_nothing_new(lines_of(text), lines_of(text_in_use))
+  claim never panics
+  claim terminates
+
+  var known = Set<List<u8>>()
+  for part in text_in_use.split('\n') {
+    if skipped_words(without_mark(part)) is some(words) { known.add(words) }
+  }
+
+  text.split('\n').any(part => skipped_words(without_mark(part)) is some(words) and not known.has(words))
 }
