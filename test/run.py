@@ -188,9 +188,13 @@ def check_many_skipped_lines():
         server = subprocess.Popen(COMMAND, stdout=subprocess.PIPE, stderr=log, text=True)
     try:
         port = read_port(server)
-        spoiled_count = replace_with_most_bad_lines("")
+        spoiled_count = 1 + replace_with_most_bad_lines(f"complaint a {TODAY} 192.0.2.1 Malware\n")
         lines = wait_for_log(f"({spoiled_count}), the file would empty the list")
         assert explain(port, "192.0.2.1").startswith("malware: 1 complaint ")
+
+        replace_with_most_bad_lines("")
+        wait_for_log("reload: done")
+        assert explain(port, "192.0.2.1") is None
     finally:
         server.kill()
 
