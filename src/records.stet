@@ -288,7 +288,7 @@ pub fn parse_file(text: [u8]) -> Records {
 }
 
 // Returns the line's five words with a space between each, or none if it isn't skipped.
-fn skipped_words(line: [u8]) -> List<u8>? {
+fn skipped_wording(line: [u8]) -> List<u8>? {
   claim (result is none) == (bad_field_on(line) is none)
   claim if result is some(joined) { joined == wording_of(line) }
 
@@ -298,16 +298,47 @@ fn skipped_words(line: [u8]) -> List<u8>? {
   none
 }
 
+fn skipped_wordings(text: [u8]) -> Set<List<u8>> {
+  claim every wording: List<u8> {
+    result.has(wording) == is_skipped_in(wording, lines_of(text))
+  }
+
+  spec lines = lines_of(text)
+  spec var done = 0
+  var wordings = Set<List<u8>>()
+  for part in text.split('\n') {
+    invariant 0 <= done <= lines.size and _rest.remaining() == text.parts('\n')[done..]
+    invariant every wording: List<u8> {
+      wordings.has(wording) == is_skipped_in(wording, lines[..done])
+    }
+
+    line = without_mark(part)
+    prove line == lines[done]
+    if skipped_wording(line) is some(wording) { wordings.put(wording) }
+    spec done += 1
+  }
+
+  wordings
+}
+
 // Few reloads need to ask, so this reads both texts again, and `parse` keeps no skipped words.
 pub fn has_newly_skipped_line(text: [u8], text_in_use: [u8]) -> Bool {
   claim result == not skips_nothing_new(lines_of(text), lines_of(text_in_use))
   claim never panics
   claim terminates
 
-  var known = Set<List<u8>>()
-  for part in text_in_use.split('\n') {
-    if skipped_words(without_mark(part)) is some(words) { known.add(words) }
+  known = skipped_wordings(text_in_use)
+  spec lines = lines_of(text)
+  spec var done = 0
+  for part in text.split('\n') {
+    invariant 0 <= done <= lines.size and _rest.remaining() == text.parts('\n')[done..]
+    invariant skips_nothing_new(lines[..done], lines_of(text_in_use))
+
+    line = without_mark(part)
+    prove line == lines[done]
+    if skipped_wording(line) is some(wording) and not known.has(wording) { return true }
+    spec done += 1
   }
 
-  text.split('\n').any(part => skipped_words(without_mark(part)) is some(words) and not known.has(words))
+  false
 }

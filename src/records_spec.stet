@@ -158,11 +158,15 @@ spec fn has_skipped_of(records: Records, lines: [List<u8>]) -> Bool {
 spec fn wording_of(line: [u8]) -> [u8] { fields_of(line).join(" ") }
 
 spec fn is_skipped_in(wording: [u8], lines: [List<u8>]) -> Bool {
-  any line in lines { bad_field_on(line) is not none and wording_of(line) == wording }
+  any line in lines {
+    bad_field_on(line) is not none and wording_of(line) == wording
+  }
 }
 
 pub spec fn skips_nothing_new(lines: [List<u8>], lines_in_use: [List<u8>]) -> Bool {
-  every line in lines { bad_field_on(line) is none or is_skipped_in(wording_of(line), lines_in_use) }
+  every line in lines {
+    bad_field_on(line) is none or is_skipped_in(wording_of(line), lines_in_use)
+  }
 }
 
 spec fn date_on(line: [u8], kind: Dated) -> Day? {
