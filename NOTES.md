@@ -1,7 +1,7 @@
 # Notes
 
 ## Open questions
-- **Should a reload be allowed to empty the list by skipping lines?** The ticket on skipped lines says that such a file is always taken up, but rule 7 says that no malformed file empties a running server's list, as it would if a script spoiled every date. Rule 7 is kept: that reload is refused, so its new exemptions wait too. README.md says just when. A file that spoils most of the list, and not all of it, is taken up.
+None.
 
 ## Rules that must always hold
 1. An exempt address is never listed, even inside a listed network. For an IPv4 address, that holds in all three forms: plain, mapped and NAT64.
@@ -10,7 +10,7 @@
 4. The explanation gives the exact number of complaints used.
 5. A listing ends on the day that its explanation gives, unless the evidence changes or a delisting's date comes. Nobody stays listed forever for old complaints.
 6. A repeat offender is never let off sooner than a first offender with the same complaints and delistings.
-7. No datagram, and no malformed file, stops a running server or empties its list.
+7. No datagram or malformed file stops a running server, and no datagram or refused file changes its list. A reload with a newly skipped line never empties the list, unless its exemptions and delistings would free everyone on the old list anyway. That doesn't apply at startup, or when somebody is still listed.
 8. A complaint or a delisting dated in the future changes no answer before its date.
 9. A delisted address is never listed for its own complaints, or counted against its network, until complaints dated after its delisting are enough to list it by themselves.
 10. A delisting never hides new abuse: whenever those later complaints weigh 1000 or more, the address is listed, unless it's exempt.
@@ -19,6 +19,7 @@
 13. No line is skipped silently: the log gives their exact number.
 14. No byte that isn't UTF-8, in a comment or a complaint's four fields, stops the other lines from being read.
 15. A file that's empty, or cut inside a line, is never taken up, whenever it arrives.
+16. A line that's already being skipped never holds back a reload.
 
 ## Other rules
 - The postmaster's id tells complaints apart, so the same report under two ids counts twice.
@@ -28,7 +29,8 @@
 - Any line may begin with a byte order mark, so files from a Windows editor can be joined.
 - SIGHUP, or writing the file again, is a reload even if the text is the same, so it repeats any warning of skipped lines or future dates. The server's own second reading of an untouched file, just after it starts, doesn't. Nor is there a warning if the server can't listen.
 - An exempt or delisted network can't have bits set after its prefix, as 192.0.2.1/24 does.
-- A file that goes missing isn't taken up.
+- A file that goes missing isn't taken up, and a pipe is only read at startup. A reload that fails is logged, and tried again at least once a minute.
+- A file that has shrunk to less than half its size is taken up with a warning.
 - In telling whether a file is empty, white space includes Unicode's, and characters of zero width such as U+200B.
 - 127.0.0.1 is never listed. 127.0.0.2 is always listed as a test entry, unless it's exempt. Both hold in all three forms. A delisting sets aside complaints about 127.0.0.2 like any others, which only matters to its network.
 - Each complaint's weight is rounded down. A tie between categories goes to the more serious one.

@@ -25,9 +25,22 @@ An address that isn't listed has no records.
 
 A comment begins at a word that starts with `#`, and runs to the next LF. It goes on past any form feed or Unicode line separator, even if your editor shows that as a new line.
 
-The server takes up a changed file within a few seconds, or on SIGHUP. **Replace the file by renaming a new one over it,** since a half-written one could lack some exemptions. A complaint with a bad field is skipped (see Skipped lines). If any other line is malformed, the server logs the first one and keeps the last good file, or at startup exits with 2. It also logs and keeps the last good file if the new one changes while it's loading, so leave more time between changes than a load takes (see Size).
-
 Keep the port behind a resolver or a firewall. It has no rate limit, and a UDP sender can be forged.
+
+## Which files are taken up
+
+The server checks its file every 2 seconds. **Append whole lines to it, or else rename a new file over it,** since one that's half rewritten could lack some exemptions.
+
+- **A renamed file** is read at the next check, and SIGHUP has any file read at once.
+- **A file that has only grown,** so that it begins with the whole text of the one in use, is also read at the next check. It's taken up even if the appends go on while it loads. A rewrite that begins with that text can't be told from an append.
+- **Any other edit in place** waits until the file is the same at two checks in a row, and so does anything that's appended after it. If five checks in a row find a change, that's logged.
+- **A load is thrown away if the file changes during it,** unless the file had only grown. So after replacing a file, pause the appends until the log says `reload: done`.
+
+**A refused file** is logged. The server keeps the last good file, or at startup exits with 2. A file is refused if:
+
+- **It's empty,** or has nothing but white space and byte order marks, however it ends. To clear the list, leave a comment in it.
+- **Its last byte isn't LF,** whatever its last line holds. That line is named, with `the last line must end with LF; the file may be cut short`. A mistake that refuses an earlier line is named instead, and a lone CR inside the line keeps its own message. **A cut just after an LF can't be seen,** so a writer that pauses or dies there can still lose exemptions. Append each line in one write, since a script that flushes in the middle of lines can leave the file cut at every check.
+- **A line is malformed,** unless it's a complaint with a bad field, which is skipped. A reload is also refused if newly skipped lines would empty the list. See Skipped lines for both.
 
 ## What gets listed
 
@@ -77,9 +90,11 @@ Each time that the server takes up such a file, it writes the first ten on stand
 
 **A byte that isn't UTF-8** makes a date, an address or a category bad, for the usual reason. It's also the only thing that makes an id bad, with `the id must be UTF-8 text`. In a comment it's ignored, and anywhere else it's that line's usual mistake. No other encoding is decoded, so a UTF-16 file is refused.
 
-**Every other mistake refuses the file:** too few or too many words, an unknown first word, a bad `exempt` or `delist` line, a lone CR, or one id on two different complaints that aren't skipped. The message names the first line with such a mistake, and no line is logged as skipped.
+**Every other mistake refuses the file:** too few or too many words, an unknown first word, a bad `exempt` or `delist` line, a lone CR, a last line with no LF, or one id on two different complaints that aren't skipped. The message names the first line with such a mistake, and no line is logged as skipped.
 
-**Skipping can't empty a running server's list,** as it would if a script spoiled every date. A reload is refused if the file has bad complaint lines and lists nobody, while the list in use has somebody, and still would with the new file's exemptions and delistings. The test entry doesn't count. The log gives the first bad line and the number of them. Mend or delete those lines, or else the file waits until the list in use has run out. At startup there's no list to keep, so such a file loads.
+**A newly skipped line can't empty a running server's list,** as it would if a script spoiled every date. A line is newly skipped if its five words aren't those of any line that's skipped in the file in use. Its place, spacing and comment don't matter. A reload is refused if the file has such a line and lists nobody, while the list in use has somebody, and still would with the new file's exemptions and delistings. The test entry doesn't count. The log gives the first bad line, new or not, and the number of them all. Mend or delete the new ones, or else the file waits until the list in use has run out.
+
+So a line that's already being skipped never holds back a reload. And there's no such refusal at startup, or when somebody is still listed, or when the new exemptions and delistings free everyone on the old list. Then only the log shows what skipping has lost.
 
 ### Lines dated in the future
 
@@ -102,7 +117,7 @@ An exempt network inside ::ffff:0:0/96 or 64:ff9b::/96 is the matching IPv4 netw
 
 ## What's proved, and what's tested
 
-The proofs run from the file's text to the bytes of a reply. **They don't say that a file is taken up.** One that's too large is refused before its lines are read. A reload can also be refused afterwards, as when it has skipped lines and would empty the list. Until a file is taken up, its exemptions and delistings don't apply.
+The proofs run from the file's text to the bytes of a reply. **They don't say that a file is taken up.** One that's too large is refused before its lines are read. A reload can also be refused afterwards, as when it has a newly skipped line and would empty the list. Until a file is taken up, its exemptions and delistings don't apply.
 
 These are the rules in NOTES.md, by number:
 
@@ -112,13 +127,16 @@ These are the rules in NOTES.md, by number:
 4. **Counts.** A TXT record gives the exact number of complaints that add to an offender's weight. For a network, it gives the number of offenders and the sum of their counts.
 5. **Expiry.** With the same records, an address is listed on every day before the date in its TXT record, and on none from then on. That stops at the date of any complaint that's still in the future, which is new evidence. A future delisting can end the listing sooner, but never later. Complaints that are 84 days old list nobody.
 6. **Repeat offenders.** On any day that some of a file's complaints would list an address, all of them together do, given the same delistings. So earlier complaints never get it let off sooner.
-7. **Bad input.** Working out a reply or a list never causes a panic or an endless loop, whatever the datagram or the text. Every reply fits in 512 bytes. Reading a file's lines fails just when two different complaints share an id, or a line is malformed and can't be skipped. Midnight keeps the loaded records. That a bad file doesn't empty the list is only tested.
+7. **Bad input.** Working out a reply or a list never causes a panic or an endless loop, whatever the datagram or the text. Every reply fits in 512 bytes. Reading a file's lines fails just when two different complaints share an id, or a line is malformed and can't be skipped. Midnight keeps the loaded records. That a newly skipped line doesn't empty the list is only tested.
 8. **Future dates.** Taking out the complaints or delistings that are dated after today changes neither who's listed, nor any count, weight, relapse or expiry. Nor does taking out delistings that are 84 days old. That neither changes a category is only tested.
 9. **Second chances.** From a delisting's date, an address that it covers isn't listed for its own complaints, or counted against its network, until its later complaints have weighed 1000 or more by themselves.
 10. **New abuse.** An address is listed whenever the complaints dated after its delisting weigh 1000 or more, unless it's exempt or is 127.0.0.1. That includes any day on which they would list a first offender.
 11. **No harm from a delisting.** Whoever is listed would also be listed without the delistings, and until the same date or a later one.
 12. **Skipped lines.** A file that loads has the same complaints, exemptions and delistings as it would if its skipped lines were blank. Rules 1 to 11 go by those alone, so no listing or count rests on a skipped line.
 13. **No silent skips.** The warning of skipped lines gives the exact number of complaint lines with a bad field. The first ten are found, each with its line number and first bad field. A reload that's refused gives no such warning.
+14. **Stray bytes.** All of these hold for any bytes, UTF-8 or not. No such byte in a comment or a complaint's four fields makes reading the lines fail.
+15. **Empty and cut files.** No list is loaded from a text that's all white space and byte order marks, or whose last byte isn't LF. Every list that a reload puts in use comes from the whole of a text that it read. No other text fails to load, if its lines are valid.
+16. **Old skipped lines.** The check against emptying the list never refuses a file whose skipped lines all have the words of ones skipped in the text in use. Keeping that text up to date is only tested.
 
 It's also proved that nobody is left out. Apart from exempt addresses, 127.0.0.1 and the test entry, an address is listed just when its complaints weigh 1000 or more, or those of 5 addresses in its /24 or /64 do, leaving out any that are set aside. The reply to an ordinary A or TXT query about a listed address has its record, from the list that's in use, worked out for the date on the clock. An ordinary query has one question and no other record but EDNS, so one that's signed with TSIG gets an error. The server sends nothing but replies to the datagrams that it gets.
 
@@ -129,16 +147,18 @@ An IPv4 address is proved to have the same listing in all three forms, and no ot
 The proofs assume that the clock is before the year 9999, which is checked each time that it's read. They don't cover running out of memory or time.
 
 Only tested:
+- When the file is read again, and that a growing one is taken up. It's proved that an edit which isn't known to be finished is only taken up if it begins with the text in use.
+- Which line and message a refusal gives.
 - Reading the file from the disk, putting its list in use, reloading it, and keeping the last good one, including when skipping would empty the list.
 - That each file that's taken up gets its warnings, once and in order. Writing the first ten skipped lines and the future dates to the log, and counting a delisting that's written in several forms as one.
 - Starting and stopping, reading the options, taking each datagram from the socket, and that every reply is sent.
 - Choosing an offender's category, each category's weight, and which code an A record has, including a network's 127.0.0.10. The proofs take the weights and codes from the program itself.
 - The rest of a reply: its id, its copy of the question, its SOA and EDNS records, and which error or empty answer it gives. The TTL is proved to end by midnight, but writing it into the reply is only tested.
 
-Replies are also compared with a slow model of the rules above, over IPv4 in all three forms, IPv6, six networks, exempt networks, overlapping delistings, skipped lines and later days. test/run.py runs the built server on the largest file, with many clients and damaged queries, and signals it while it starts. It also runs one with 100,000 delistings, under the longest zone, and one with 7 million skipped lines.
+Replies are also compared with a slow model of the rules above, over IPv4 in all three forms, IPv6, six networks, exempt networks, overlapping delistings, skipped lines and later days. test/run.py runs the built server on the largest file, with many clients and damaged queries, and signals it while it starts. It also runs one with 100,000 delistings, under the longest zone, one with 7 million skipped lines, one that's emptied during the first load, and one that's appended to while it loads.
 
 ## Size
 
-The file may be up to 128 MiB, which is about 3 million complaints. That takes about 2 seconds to load, and about 1.5 GB of memory during a reload. Lookups go on during a reload. The first one after midnight UTC works out the day's listings, which at that size takes about 2 seconds. Other lookups wait for it, and so does a request to stop. A file that's made to be slow, with a million exemptions, every IPv6 prefix length and a /64 for each complaint, takes about 20 seconds, both to load and at midnight.
+The file may be up to 128 MiB, which is about 3 million complaints. That takes about 2 seconds to load, and about 1.6 GB of memory during a reload. A growing file is loaded in full each time. A reload that has millions of different skipped lines, and would empty the list, takes about 5 seconds more to compare them. Lookups go on during a reload. The first one after midnight UTC works out the day's listings, which at that size takes about 2 seconds. Other lookups wait for it, and so does a request to stop. A file that's made to be slow, with a million exemptions, every IPv6 prefix length and a /64 for each complaint, takes about 20 seconds, both to load and at midnight.
 
 100,000 delistings add little to those times, unless they use many prefix lengths. With every IPv6 length and a /64 for each complaint, the largest file takes about 10 seconds.

@@ -559,7 +559,7 @@ test "the last good file stays in use, and keeps aging, until a bad one is mende
       :every_date_spoiled => scenarios.write_file("records.txt", one_of_each.replace("-", "/"))
       :carriage_returns =>
         scenarios.write_file("records.txt", "# January\n{one_of_each}".replace("\n", "\r"))
-      :not_utf8 => scenarios.write_file("records.txt", [0xff])
+      :not_utf8 => scenarios.write_file("records.txt", [0xff, '\n'])
       :emptied => scenarios.write_file("records.txt", "")
       :removed => scenarios.remove_file("records.txt")
     }
