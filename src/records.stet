@@ -313,7 +313,6 @@ fn skipped_wordings(text: [u8]) -> Set<List<u8>> {
     }
 
     line = without_mark(part)
-    prove line == lines[done]
     if skipped_wording(line) is some(wording) { wordings.put(wording) }
     spec done += 1
   }
@@ -332,10 +331,11 @@ pub fn has_newly_skipped_line(text: [u8], text_in_use: [u8]) -> Bool {
   spec var done = 0
   for part in text.split('\n') {
     invariant 0 <= done <= lines.size and _rest.remaining() == text.parts('\n')[done..]
+
+    // A newly skipped line would have ended the loop.
     invariant skips_nothing_new(lines[..done], lines_of(text_in_use))
 
     line = without_mark(part)
-    prove line == lines[done]
     if skipped_wording(line) is some(wording) and not known.has(wording) { return true }
     spec done += 1
   }
