@@ -256,12 +256,25 @@ pub proof fn repeated_lines_change_nothing(text: [u8], other: [u8]) {
   claim if parse(text) returns records { are_same(parse(other), records) }
 
   prove every a: Records, b: Records {
-    if has_complaints_of(a, lines_of(text)) and has_complaints_of(b, lines_of(other)) {
-      a.complaints == b.complaints
-    }
+    if has_records_of(a, lines_of(other)) and has_records_of(b, lines_of(text)) { are_same(a, b) }
   } by {
-    same_lines_give_same_complaints(a, b, lines_of(text), lines_of(other))
+    same_lines_give_same_records(a, b, lines_of(other), lines_of(text))
   }
+}
+
+proof fn same_lines_give_same_records(
+  a: Records,
+  b: Records,
+  lines: [List<u8>],
+  others: [List<u8>],
+) {
+  require every line in lines { others.has(line) }
+  require every line in others { lines.has(line) }
+  require has_records_of(a, lines), has_records_of(b, others)
+  claim are_same(a, b)
+
+  same_lines_give_same_complaints(a, b, lines, others)
+  same_lines_give_same_complaints(b, a, others, lines)
 }
 
 proof fn same_lines_give_same_complaints(
