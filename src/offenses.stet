@@ -150,6 +150,8 @@ fn find_relapse(history: [Complaint], delisted: Day, today: Day) -> Day? {
   claim if result is some(day) { day <= today and is_relapse(day, history, delisted) }
 
   strikes = strikes_after(history, delisted, today)
+
+  // Later complaints weigh nothing until after the delisting, so the search can start there.
   prove every day: Day { day > delisted or weight_after(history, delisted, day) == 0 }
 
   for day in delisted + 1..today + 1 {
