@@ -135,7 +135,7 @@ These are the rules in NOTES.md, by number:
 12. **Skipped lines.** A file that loads has the same complaints, exemptions and delistings as it would if its skipped lines were blank. Rules 1 to 11 go by those alone, so no listing or count rests on a skipped line.
 13. **No silent skips.** The warning of skipped lines gives the exact number of complaint lines with a bad field. The first ten are found, each with its line number and first bad field. A reload that's refused gives no such warning.
 14. **Stray bytes.** All of these hold for any bytes, UTF-8 or not. No such byte in a comment or a complaint's four fields makes reading the lines fail.
-15. **Empty and cut files.** No list is loaded from a text that's all white space and byte order marks, or whose last byte isn't LF. Every list that a reload puts in use comes from the whole of a text that it read. No other text fails to load, if its lines are valid.
+15. **Empty and cut files.** No list is loaded from a text that's all white space and byte order marks, or whose last byte isn't LF. Every list that a reload puts in use comes from the whole of a text that it read. Parsing refuses no other text whose lines are valid.
 16. **Old skipped lines.** The check against emptying the list never refuses a file whose skipped lines all have the words of ones skipped in the text in use. Keeping that text up to date is only tested.
 
 It's also proved that nobody is left out. Apart from exempt addresses, 127.0.0.1 and the test entry, an address is listed just when its complaints weigh 1000 or more, or those of 5 addresses in its /24 or /64 do, leaving out any that are set aside. The reply to an ordinary A or TXT query about a listed address has its record, from the list that's in use, worked out for the date on the clock. An ordinary query has one question and no other record but EDNS, so one that's signed with TSIG gets an error. The server sends nothing but replies to the datagrams that it gets.
@@ -159,6 +159,6 @@ Replies are also compared with a slow model of the rules above, over IPv4 in all
 
 ## Size
 
-The file may be up to 128 MiB, which is about 3 million complaints. That takes about 2 seconds to load, and about 1.6 GB of memory during a reload. A growing file is loaded in full each time. A reload that has millions of different skipped lines, and would empty the list, takes about 5 seconds more to compare them. Lookups go on during a reload. The first one after midnight UTC works out the day's listings, which at that size takes about 2 seconds. Other lookups wait for it, and so does a request to stop. A file that's made to be slow, with a million exemptions, every IPv6 prefix length and a /64 for each complaint, takes about 20 seconds, both to load and at midnight.
+The file may be up to 128 MiB, which is about 3 million complaints. That takes about 2 seconds to load, and up to about 2 GB of memory during a reload, including the text in use, which is kept. A growing file is loaded in full each time. A reload that has millions of different skipped lines, and would empty the list, takes about 5 seconds more to compare them. Lookups go on during a reload. The first one after midnight UTC works out the day's listings, which at that size takes about 2 seconds. Other lookups wait for it, and so does a request to stop. A file that's made to be slow, with a million exemptions, every IPv6 prefix length and a /64 for each complaint, takes about 20 seconds, both to load and at midnight.
 
 100,000 delistings add little to those times, unless they use many prefix lengths. With every IPv6 length and a /64 for each complaint, the largest file takes about 10 seconds.
