@@ -8,23 +8,19 @@ None.
 2. One address alone can never get its neighbors listed, even if it's written in several forms.
 3. A complaint that's loaded twice counts once, even if its address is written in another form.
 4. The explanation gives the exact number of complaints used.
-5. A listing ends on the day that its explanation gives, unless the evidence changes or a delisting's date comes. Nobody stays listed forever for old complaints.
+5. A listing ends as the day in its explanation begins, in UTC, unless the evidence changes or a delisting's date comes. Nobody stays listed forever for old complaints.
 6. A repeat offender is never let off sooner than a first offender with the same complaints and delistings.
-7. No datagram or malformed file stops a running server, and no datagram or refused file changes its list. A reload with a newly skipped line never empties the list, unless its exemptions and delistings would free everyone on the old list anyway. That doesn't apply at startup, or when somebody is still listed.
+7. No datagram or malformed file stops a running server, and no datagram or refused file changes its list.
 8. A complaint or a delisting dated in the future changes no answer before its date.
-9. A delisted address is never listed for its own complaints, or counted against its network, until complaints dated after its delisting are enough to list it by themselves.
-10. A delisting never hides new abuse: whenever those later complaints weigh 1000 or more, the address is listed, unless it's exempt.
-11. A delisting never gets anyone listed, or keeps anyone listed longer, than the same file without delistings would.
-12. A skipped line never gets anyone listed, and no explanation counts it. A file that's taken up gives the answers that it would if that line were blank.
-13. No line is skipped silently: the log gives their exact number.
-14. No byte that isn't UTF-8, in a comment or a complaint's four fields, stops the other lines from being read.
-15. A file that's empty, or cut inside a line, is never taken up, whenever it arrives.
-16. A line that's already being skipped never holds back a reload.
+9. A delisted address is never listed for its own complaints, or counted against its network, until those dated after its delisting weigh 1000 or more by themselves. Whenever they do, it's listed, unless it's exempt.
+10. A delisting never gets anyone listed, or keeps anyone listed longer, than the same file without delistings would.
+11. A file that's taken up gives the answers that it would if its skipped lines were blank, and the log gives their exact number.
+12. No byte that isn't UTF-8, in a comment or a complaint's four fields, stops the other lines from being read.
+13. A file that's empty, or cut inside a line, is never taken up, whenever it arrives.
+14. A reload with a newly skipped line never empties the list, unless its exemptions and delistings would free everyone on the old list anyway. A line that's already being skipped never holds back a reload.
 
 ## Other rules
-- The postmaster's id tells complaints apart, so the same report under two ids counts twice.
-- An id is any word of UTF-8 text, and its case matters. Giving one id to two different complaints is a mistake in the file, unless one of them is skipped.
-- A file that's replaced more often than it takes to load is never taken up, and nor are its new exemptions, unless it begins with the whole text in use.
+- An id is any word of UTF-8 text, and its case matters. The same report under two ids counts twice.
 - A line ends with LF or CR LF. A CR in the middle of one is a mistake in the file, even on a line that would be skipped. A CR at the very end of the file counts as a cut between CR and LF.
 - Any line may begin with a byte order mark, so files from a Windows editor can be joined.
 - SIGHUP, or writing the file again, is a reload even if the text is the same, so it repeats any warning of skipped lines or future dates. The server's own second reading of an untouched file, just after it starts, doesn't. Nor is there a warning if the server can't listen.
@@ -39,9 +35,8 @@ None.
 - A relapse is worked out from the file that's in use. So deleting the complaints that caused one undoes it, and a complaint that's added late can move it to an earlier day.
 - A network's explanation leaves out complaints about addresses that aren't listed on their own.
 - An offender in a listed network keeps its own code, and its explanation gives both reasons.
-- A listing ends as its expiry date begins, in UTC.
 - Resolvers may keep an answer for 5 minutes, but not past midnight UTC. So a new exemption can take that long to reach a mail server.
 - An unlisted name gets NXDOMAIN, or an empty answer if an address could be below it. That includes an IPv4 address of four single digits, such as 2.0.0.1, whose name is also the start of IPv6 ones.
 - Names outside the zone are refused. An ANY query about an address gets just its A record.
-- The zone has an SOA record, and no NS record, TCP or zone transfers. Every reply fits in 512 bytes.
+- The zone has an SOA record, and no NS record, TCP or zone transfers.
 - A datagram gets no reply if it's itself a reply, has no whole header, or is over 4096 bytes.

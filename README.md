@@ -34,7 +34,7 @@ The server checks its file every 2 seconds. **Append whole lines to it, or else 
 - **A renamed file** is read at the next check, and SIGHUP has any file read at once.
 - **A file that has only grown,** so that it begins with the whole text of the one in use, is also read at the next check. It's taken up even if the appends go on while it loads. A rewrite that begins with that text can't be told from an append.
 - **Any other edit in place** waits until the file is the same at two checks in a row, and so does anything that's appended after it. If five checks in a row find a change, that's logged.
-- **A load is thrown away if the file changes during it,** unless the file had only grown. So after replacing a file, pause the appends until the log says `reload: done`.
+- **A load is thrown away if the file changes during it,** unless the file had only grown. So one that's replaced more often than it takes to load is never taken up. After replacing a file, pause the appends until the log says `reload: done`.
 
 **A refused file** is logged. The server keeps the last good file, or at startup exits with 2. A file is refused if:
 
@@ -127,16 +127,14 @@ These are the rules in NOTES.md, by number:
 4. **Counts.** A TXT record gives the exact number of complaints that add to an offender's weight. For a network, it gives the number of offenders and the sum of their counts.
 5. **Expiry.** With the same records, an address is listed on every day before the date in its TXT record, and on none from then on. That stops at the date of any complaint that's still in the future, which is new evidence. A future delisting can end the listing sooner, but never later. Complaints that are 84 days old list nobody.
 6. **Repeat offenders.** On any day that some of a file's complaints would list an address, all of them together do, given the same delistings. So earlier complaints never get it let off sooner.
-7. **Bad input.** Working out a reply or a list never causes a panic or an endless loop, whatever the datagram or the text. Every reply fits in 512 bytes. Reading a file's lines fails just when two different complaints share an id, or a line is malformed and can't be skipped. Midnight keeps the loaded records. That a newly skipped line doesn't empty the list is only tested.
+7. **Bad input.** Working out a reply or a list never causes a panic or an endless loop, whatever the datagram or the text. Every reply fits in 512 bytes. Reading a file's lines fails just when two different complaints share an id, or a line is malformed and can't be skipped. Midnight keeps the loaded records.
 8. **Future dates.** Taking out the complaints or delistings that are dated after today changes neither who's listed, nor any count, weight, relapse or expiry. Nor does taking out delistings that are 84 days old. That neither changes a category is only tested.
-9. **Second chances.** From a delisting's date, an address that it covers isn't listed for its own complaints, or counted against its network, until its later complaints have weighed 1000 or more by themselves.
-10. **New abuse.** An address is listed whenever the complaints dated after its delisting weigh 1000 or more, unless it's exempt or is 127.0.0.1. That includes any day on which they would list a first offender.
-11. **No harm from a delisting.** Whoever is listed would also be listed without the delistings, and until the same date or a later one.
-12. **Skipped lines.** A file that loads has the same complaints, exemptions and delistings as it would if its skipped lines were blank. Rules 1 to 11 go by those alone, so no listing or count rests on a skipped line.
-13. **No silent skips.** The warning of skipped lines gives the exact number of complaint lines with a bad field. The first ten are found, each with its line number and first bad field. A reload that's refused gives no such warning.
-14. **Stray bytes.** All of these hold for any bytes, UTF-8 or not. No such byte in a comment or a complaint's four fields makes reading the lines fail.
-15. **Empty and cut files.** No list is loaded from a text that's all white space and byte order marks, or whose last byte isn't LF. Every list that a reload puts in use comes from the whole of a text that it read. Parsing refuses no other text whose lines are valid.
-16. **Old skipped lines.** The check against emptying the list never refuses a file whose skipped lines all have the words of ones skipped in the text in use. Keeping that text up to date is only tested.
+9. **Second chances.** From a delisting's date, an address that it covers isn't listed for its own complaints, or counted against its network, until its later complaints have weighed 1000 or more by themselves. It's listed whenever they do, unless it's exempt or is 127.0.0.1. That includes any day on which they would list a first offender.
+10. **No harm from a delisting.** Whoever is listed would also be listed without the delistings, and until the same date or a later one.
+11. **Skipped lines.** A file that loads has the same complaints, exemptions and delistings as it would if its skipped lines were blank. Rules 1 to 10 go by those alone, so no listing or count rests on a skipped line. The warning of skipped lines gives the exact number of complaint lines with a bad field. The first ten are found, each with its line number and first bad field. A reload that's refused gives no such warning.
+12. **Stray bytes.** All of these hold for any bytes, UTF-8 or not. No such byte in a comment or a complaint's four fields makes reading the lines fail.
+13. **Empty and cut files.** No list is loaded from a text that's all white space and byte order marks, or whose last byte isn't LF. Every list that a reload puts in use comes from the whole of a text that it read. Parsing refuses no other text whose lines are valid.
+14. **Emptying the list.** The check against emptying the list never refuses a file whose skipped lines all have the words of ones skipped in the text in use. Keeping that text up to date is only tested, and so is the refusal of a newly skipped line.
 
 It's also proved that nobody is left out. Apart from exempt addresses, 127.0.0.1 and the test entry, an address is listed just when its complaints weigh 1000 or more, or those of 5 addresses in its /24 or /64 do, leaving out any that are set aside. The reply to an ordinary A or TXT query about a listed address has its record, from the list that's in use, worked out for the date on the clock. An ordinary query has one question and no other record but EDNS, so one that's signed with TSIG gets an error. The server sends nothing but replies to the datagrams that it gets.
 
