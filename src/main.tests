@@ -1,5 +1,6 @@
 // These tests run the real main on a simulated network and clock.
 import io
+import sim
 import tasks
 import time
 import server/scenarios { checkpoint, run_command, send_sigterm, udp_connect_to, write_bytes }
@@ -9,18 +10,18 @@ with scenarios
 
 const arguments = "--listen 127.0.0.1:8090 --zone BL.example. --records records.txt"
 
-// Runs `scenario` at noon on 2027-01-06, against a server whose file holds `contents`.
-fn with_server(contents: [u8], scenario: fn()) {
-  scenarios.run(
-    main,
-    settings: arguments.words().list(),
-    files: [("records.txt", contents)],
-    () => {
-      set_clock("2027-01-06T12:00:00Z")
-      udp_connect_to("client", 8090)
-      scenario()
-    },
-  )
+const noon = "2027-01-06T12:00:00Z"
+
+// Runs `scenario` against a server whose file holds `contents`. It's given the point just before
+// the start, from which to read the log.
+fn with_server(contents: [u8], started_at: Str = noon, scenario: fn(scenarios.Checkpoint)) {
+  scenarios.run(main, autostart: false, files: [("records.txt", contents)], () => {
+    set_clock(started_at)
+    start = checkpoint()
+    scenarios.start(arguments.words().map(word => copy word))
+    udp_connect_to("client", 8090)
+    scenario(start)
+  })
 }
 
 fn set_clock(timestamp: Str) {
@@ -38,7 +39,7 @@ fn look_up(address: Str) -> Text { ask(name_of(address)) }
 fn explain(address: Str) -> Text { ask(name_of(address), client.txt) }
 
 test "the standard test address is listed, in both families" {
-  with_server("# none\n", () => {
+  with_server("# none\n", _ => {
     expect ask("2.0.0.127.bl.EXAMPLE") == "127.0.0.2"
     expect look_up("::ffff:127.0.0.2") == "127.0.0.2"
     expect explain("127.0.0.2") == "test entry: 0 complaints; never expires"
@@ -49,7 +50,7 @@ test "the standard test address is listed, in both families" {
 }
 
 test "a name exists if an address could be below it" {
-  with_server("# none\n", () => {
+  with_server("# none\n", _ => {
     expect ask("bl.example", client.soa) == "type 6"
     for start in ["", "127.", "0.0.127.", "1.0.0.2.", "8.B.d.0.1.0.0.2."] {
       expect ask("{start}bl.example") == "NODATA"
@@ -62,7 +63,7 @@ test "a name exists if an address could be below it" {
 }
 
 test "other domains and classes are refused" {
-  with_server("# none\n", () => {
+  with_server("# none\n", _ => {
     expect ask("example") == "REFUSED"
     expect ask("2.0.0.127.xbl.example") == "REFUSED"
     var query = client.query("2.0.0.127.bl.example", client.a)
@@ -72,7 +73,7 @@ test "other domains and classes are refused" {
 }
 
 test "the server outlasts junk, and stops cleanly when it's told to" {
-  with_server("# none\n", () => {
+  with_server("# none\n", _ => {
     expect send([1, 2, 3]).is_empty()
     var padded = client.query("2.0.0.127.bl.example", client.a)
     padded.grow_to(4096, 0)
@@ -108,7 +109,7 @@ const one_of_each = """
   """
 
 test "a listing has a category code and an explanation, which loading twice doesn't change" {
-  with_server(one_of_each.repeat(each(1, 2)), () => {
+  with_server(one_of_each.repeat(each(1, 2)), _ => {
     expect look_up("192.0.2.1") == "127.0.0.2"
     expect look_up("192.0.2.2") == "127.0.0.3"
     expect look_up("2001:db8::a1") == "127.0.0.4"
@@ -129,7 +130,7 @@ fn ttl_of(address: Str) -> u32? {
 }
 
 test "a listing ends as its expiry date begins, even in a resolver's cache" {
-  with_server(one_of_each, () => {
+  with_server(one_of_each, _ => {
     expect ttl_of("192.0.2.1") == 300
     set_clock("2027-01-08T23:59:29.5Z")
     expect ttl_of("192.0.2.1") == 30
@@ -153,7 +154,7 @@ test "the server doesn't start if its file is missing or has a mistake" {
 
 test "an exemption wins, wherever it is in the file" {
   exemptions = "exempt 192.0.2.0/30\nexempt 2001:db8::a1  # a partner\nexempt 127.0.0.2\n"
-  with_server(each(exemptions + one_of_each, one_of_each + exemptions), () => {
+  with_server(each(exemptions + one_of_each, one_of_each + exemptions), _ => {
     for address in ["192.0.2.1", "::ffff:192.0.2.2", "2001:db8::a1", "127.0.0.2"] {
       expect look_up(address) == "NXDOMAIN" and explain(address) == "NXDOMAIN"
     }
@@ -173,7 +174,7 @@ fn neighbors(prefix: Str, count: Size, category: Str = "malware") -> Text {
 }
 
 test "five listed addresses get their network listed, and nothing outside it" {
-  with_server(neighbors("192.0.2.", 5) + neighbors("2001:db8::", 5), () => {
+  with_server(neighbors("192.0.2.", 5) + neighbors("2001:db8::", 5), _ => {
     for address in ["192.0.2.0", "::ffff:192.0.2.255", "2001:db8::ffff:0:0:0"] {
       expect look_up(address) == "127.0.0.10"
     }
@@ -194,21 +195,19 @@ test "a fifth address doesn't count if it's exempt, unlisted or one of the other
     "complaint x 2027-01-06 192.0.2.5 spam\n",
     "complaint x 2027-01-06 ::ffff:192.0.2.4 malware\n",
   )
-  with_server(neighbors("192.0.2.", 4) + fifth, () => {
-    expect look_up("192.0.2.99") == "NXDOMAIN"
-  })
+  with_server(neighbors("192.0.2.", 4) + fifth, _ => { expect look_up("192.0.2.99") == "NXDOMAIN" })
 }
 
 test "no number of complaints about one address gets its neighbors listed" {
   flood = List.filled_by(1000, id => "complaint {id} 2027-01-06 192.0.2.1 malware\n").join("")
-  with_server(flood, () => {
+  with_server(flood, _ => {
     expect explain("192.0.2.1").starts_with("malware: 1000 complaints ")
     expect look_up("192.0.2.2") == "NXDOMAIN"
   })
 }
 
 test "an exempt address isn't listed inside a listed network" {
-  with_server(neighbors("192.0.2.", 6) + neighbors("127.0.0.1", 5) + "exempt 192.0.2.6\n", () => {
+  with_server(neighbors("192.0.2.", 6) + neighbors("127.0.0.1", 5) + "exempt 192.0.2.6\n", _ => {
     expect look_up("192.0.2.6") == "NXDOMAIN"
     expect explain("192.0.2.7").contains(": 5 complaints about 5 listed addresses;")
     expect look_up("127.0.0.1") == "NXDOMAIN" and look_up("127.0.0.3") == "127.0.0.10"
@@ -216,7 +215,7 @@ test "an exempt address isn't listed inside a listed network" {
 }
 
 test "an offender's expiry allows for a network listing that outlasts its own" {
-  with_server(neighbors("192.0.2.", 5) + neighbors("192.0.2.9", 1, "phishing"), () => {
+  with_server(neighbors("192.0.2.", 5) + neighbors("192.0.2.9", 1, "phishing"), _ => {
     expect explain("192.0.2.91").split_text("; ").list() == [
       "phishing: 1 complaint (weight 1500, threshold 1000)",
       "network 192.0.2.0/24: 6 complaints about 6 listed addresses",
@@ -255,7 +254,7 @@ const one_fresh_malware =
 
 test "five unrelated senders behind NAT64 get nobody else listed" {
   senders = ["198.51.100.1", "203.0.113.9", "10.1.1.1", "10.2.2.2", "10.3.3.3"]
-  with_server("exempt 192.0.2.1\n" + malware_from(senders.map(ipv4 => "64:ff9b::{ipv4}")), () => {
+  with_server("exempt 192.0.2.1\n" + malware_from(senders.map(ipv4 => "64:ff9b::{ipv4}")), _ => {
     expect_unlisted("8.8.8.8")
     expect_unlisted("192.0.2.1")
     expect_listed("198.51.100.1", "127.0.0.5", one_fresh_malware)
@@ -269,7 +268,7 @@ test "an address's three forms share one history, in which an id counts once" {
     complaint c 2027-01-06 64:ff9b::c000:207 spam
     complaint a 2027-01-06 64:ff9b::192.0.2.7 spam\n
     """
-  with_server(file, () => {
+  with_server(file, _ => {
     expect_listed(
       "192.0.2.7",
       "127.0.0.2",
@@ -288,7 +287,7 @@ const five_offenders_reason =
   "network 192.0.2.0/24: 6 complaints about 5 listed addresses; expected to expire on 2027-01-14"
 
 test "a sender behind NAT64 counts once, against its IPv4 network" {
-  with_server(four_offenders, () => {
+  with_server(four_offenders, _ => {
     expect_unlisted("192.0.2.99")
     scenarios.reload_config([("records.txt", five_offenders)])
     scenarios.wait(100ms)
@@ -297,14 +296,14 @@ test "a sender behind NAT64 counts once, against its IPv4 network" {
 }
 
 test "an exempt network inside the NAT64 prefix is the matching IPv4 network" {
-  with_server(five_offenders + "exempt 64:ff9b::192.0.2.96/124\n", () => {
+  with_server(five_offenders + "exempt 64:ff9b::192.0.2.96/124\n", _ => {
     expect_unlisted("192.0.2.99")
     expect_listed("192.0.2.112", "127.0.0.10", five_offenders_reason)
   })
 }
 
 test "exempting the whole NAT64 prefix exempts all of IPv4, and no other address" {
-  with_server(five_offenders + malware_from(["64:ff9b::1:0:1"]) + "exempt 64:ff9b::/96\n", () => {
+  with_server(five_offenders + malware_from(["64:ff9b::1:0:1"]) + "exempt 64:ff9b::/96\n", _ => {
     for ipv4 in ["192.0.2.1", "192.0.2.99", "127.0.0.2"] { expect_unlisted(ipv4) }
     expect look_up("64:ff9b::1:0:1") == "127.0.0.5"
   })
@@ -312,7 +311,7 @@ test "exempting the whole NAT64 prefix exempts all of IPv4, and no other address
 
 test "an exempt network that's wider than the NAT64 prefix covers no IPv4 address" {
   exemption = "exempt {each("64:ff9b::/95", "64:ff9b::/64", "::/0")}\n"
-  with_server(five_offenders + malware_from(["64:ff9b::1:0:1"]) + exemption, () => {
+  with_server(five_offenders + malware_from(["64:ff9b::1:0:1"]) + exemption, _ => {
     expect_listed("192.0.2.99", "127.0.0.10", five_offenders_reason)
     expect look_up("64:ff9b::1:0:1") == "NXDOMAIN"
   })
@@ -320,7 +319,7 @@ test "an exempt network that's wider than the NAT64 prefix covers no IPv4 addres
 
 test "every other prefix is ordinary IPv6, even if it has an IPv4 address in it" {
   others = malware_from(["64:ff9b:1::192.0.2.7", "2002:c000:207::", "::192.0.2.7"])
-  with_server(neighbors("64:ff9b::1:0:", 5) + others, () => {
+  with_server(neighbors("64:ff9b::1:0:", 5) + others, _ => {
     expect look_up("64:ff9b::2:0:0") == "127.0.0.10"
     expect explain("64:ff9b::2:0:0")
       == "network 64:ff9b::/64: 5 complaints about 5 listed addresses; expected to expire on 2027-01-14"
@@ -331,14 +330,14 @@ test "every other prefix is ordinary IPv6, even if it has an IPv4 address in it"
 }
 
 test "the two test addresses are the same behind NAT64" {
-  with_server(malware_from(["64:ff9b::127.0.0.1"]), () => {
+  with_server(malware_from(["64:ff9b::127.0.0.1"]), _ => {
     expect_unlisted("127.0.0.1")
     expect_listed("127.0.0.2", "127.0.0.2", "test entry: 0 complaints; never expires")
   })
 }
 
 test "changes to the file are taken up, and reading it again adds nothing" {
-  with_server(one_of_each, () => {
+  with_server(one_of_each, _ => {
     scenarios.reload_config([("records.txt", "{one_of_each}exempt 192.0.2.4\n")])
     scenarios.wait(100ms)
     expect look_up("192.0.2.4") == "NXDOMAIN"
@@ -351,22 +350,10 @@ test "changes to the file are taken up, and reading it again adds nothing" {
   })
 }
 
-// Like `with_server`, but the clock is right from the start, and `scenario` is given that point.
-fn with_server_started_at(timestamp: Str, contents: [u8], scenario: fn(scenarios.Checkpoint)) {
-  scenarios.run(main, autostart: false, files: [("records.txt", contents)], () => {
-    set_clock(timestamp)
-    start = checkpoint()
-    scenarios.start(arguments.words().map(word => copy word))
-    udp_connect_to("client", 8090)
-    scenario(start)
-  })
-}
-
 fn warnings_since(since: scenarios.Checkpoint) -> List<Text> {
   since.log_lines().filter(line => line.contains("future") or line.contains("skipped"))
 }
 
-const noon = "2027-01-06T12:00:00Z"
 const dated_today = "complaint a 2027-01-06 192.0.2.7 malware\n"
 const mistyped_year = dated_today + """
   complaint b 2027-01-07 192.0.2.7 malware
@@ -376,7 +363,7 @@ const mistyped_year = dated_today + """
 const mistyped_year_warning = "future-dated complaints: 2; the latest is 2072-01-06, on line 3"
 
 test "complaints dated in the future are reported once at startup, and wait for their dates" {
-  with_server_started_at(noon, mistyped_year, start => {
+  with_server(mistyped_year, start => {
     expect warnings_since(start) == [mistyped_year_warning]
     expect explain("192.0.2.7") == one_fresh_malware and look_up("192.0.2.8") == "NXDOMAIN"
     scenarios.wait(10s)
@@ -389,7 +376,7 @@ test "complaints dated in the future are reported once at startup, and wait for 
 }
 
 test "complaints dated in the future are reported on a reload, if the file is taken up" {
-  with_server_started_at(noon, mistyped_year, _ => {
+  with_server(mistyped_year, _ => {
     since = checkpoint()
     scenarios.write_file("records.txt", dated_today)
     scenarios.wait(5s)
@@ -404,14 +391,14 @@ test "complaints dated in the future are reported on a reload, if the file is ta
 }
 
 test "the server's first check of its file doesn't report it again, even after midnight" {
-  with_server_started_at("2027-01-06T23:59:59Z", mistyped_year, start => {
+  with_server(mistyped_year, started_at: "2027-01-06T23:59:59Z", start => {
     scenarios.wait(10s)
     expect warnings_since(start) == [mistyped_year_warning]
   })
 }
 
 test "a server that can't listen has taken up no file, and gives no warnings" {
-  with_server_started_at(noon, mistyped_year + unknown_category, _ => {
+  with_server(mistyped_year + unknown_category, _ => {
     result = run_command(arguments)
     expect result.exit_code == 1 and not result.stderr.contains("future")
     expect not result.stderr.contains("skipped")
@@ -511,7 +498,7 @@ test "whatever happens, each file that's taken up has its warnings given once" (
   events: List<Event>,
 ) {
   set_time_limit(120s)
-  with_server_started_at(noon, file_of(first_lines), start => {
+  with_server(file_of(first_lines), start => {
     var lines = copy first_lines, is_spoiled = false
     var today = time.Date.parse("2027-01-06") else panic("not a date")
     var expected = warnings_for(lines, today)
@@ -551,7 +538,7 @@ test "whatever happens, each file that's taken up has its warnings given once" (
 type Mishap = mistyped | every_date_spoiled | carriage_returns | not_utf8 | emptied | removed
 
 test "the last good file stays in use, and keeps aging, until a bad one is mended" {
-  with_server(one_of_each, () => {
+  with_server(one_of_each, _ => {
     scenarios.wait(5s)
     since = checkpoint()
     match each(Mishap.all) {
@@ -576,9 +563,13 @@ test "the last good file stays in use, and keeps aging, until a bad one is mende
 }
 
 test "lookups that race with a reload and a new date see one whole file, and don't undo the reload" {
-  with_server(neighbors("192.0.2.", 6), () => {
+  with_server(neighbors("192.0.2.", 6), _ => {
     for index in 0..3 { udp_connect_to("client-{index}", 8090) }
     set_clock("2027-01-07T00:00:00Z")
+
+    // The simulation may freeze the whole server at a file operation, for longer than a client
+    // waits.
+    sim.set_max_delay(100ms)
     simulate(only: [], () => {
       _ = tasks.all(
         () => scenarios.reload_config([
@@ -607,7 +598,7 @@ test "a file that's slow to work through is still served after midnight" {
     file += "complaint {id} 2027-01-06 2001:{id / 1000}:{id % 1000}::1 malware\n"
   }
 
-  with_server(file, () => {
+  with_server(file, _ => {
     set_clock("2027-01-07T00:00:00Z")
     expect explain("2001:0:1::1").starts_with("malware: 1 complaint (weight 1857,")
   })
@@ -624,7 +615,7 @@ const malformed_delistings: List<(Text, Text)> = [
 
 test "a malformed delisting stops the server from starting, and isn't taken up on a reload" {
   (line, reason) = each(malformed_delistings)
-  with_server(dated_today, () => {
+  with_server(dated_today, _ => {
     since = checkpoint()
     scenarios.reload_config([("records.txt", "{line}\n")])
     scenarios.wait(5s)
@@ -636,7 +627,7 @@ test "a malformed delisting stops the server from starting, and isn't taken up o
 }
 
 test "a file may hold just a delisting, which leaves the test entry listed" {
-  with_server("delist 2027-01-06 0.0.0.0/0\n", () => {
+  with_server("delist 2027-01-06 0.0.0.0/0\n", _ => {
     expect_listed("127.0.0.2", "127.0.0.2", "test entry: 0 complaints; never expires")
     expect_unlisted("127.0.0.1")
   })
@@ -660,13 +651,13 @@ fn complaints_about(address: Str, entries: [(Int, Str)]) -> Text {
 const two_days_of_malware = complaints_about("192.0.2.7", [(-1, "malware"), (0, "malware")])
 
 test "a delisted address isn't listed in any form, whichever form is delisted" {
-  with_server(two_days_of_malware + "delist {day(0)} {each(forms_of("192.0.2.7"))}\n", () => {
+  with_server(two_days_of_malware + "delist {day(0)} {each(forms_of("192.0.2.7"))}\n", _ => {
     expect_unlisted("192.0.2.7")
   })
 }
 
 test "an address relapses when its later complaints are enough to list it" {
-  with_server(two_days_of_malware + "delist {day(-1)} 192.0.2.7\n", () => {
+  with_server(two_days_of_malware + "delist {day(-1)} 192.0.2.7\n", _ => {
     expect_listed(
       "192.0.2.7",
       "127.0.0.5",
@@ -677,7 +668,7 @@ test "an address relapses when its later complaints are enough to list it" {
 
 test "a delisted network that's wider than an IPv4 prefix covers no IPv4 address" {
   file = two_days_of_malware + malware_from(["64:ff9b::1:0:1"])
-  with_server(file + "delist {day(0)} {each("64:ff9b::/95", "::/0")}\n", () => {
+  with_server(file + "delist {day(0)} {each("64:ff9b::/95", "::/0")}\n", _ => {
     expect look_up("64:ff9b::192.0.2.7") == "127.0.0.5" and look_up("64:ff9b::1:0:1") == "NXDOMAIN"
   })
 }
@@ -686,11 +677,11 @@ const nearly_relapsed = "delist {day(-4)} 192.0.2.7\n"
   + complaints_about("192.0.2.7", [(-6, "malware"), (-5, "malware"), (-1, "spam"), (0, "spam")])
 
 test "new complaints that are too light by themselves don't bring back the old ones" {
-  with_server(nearly_relapsed, () => expect_unlisted("192.0.2.7"))
+  with_server(nearly_relapsed, _ => expect_unlisted("192.0.2.7"))
 }
 
 test "after a relapse, the old complaints count toward the category, the count and the expiry" {
-  with_server(nearly_relapsed + complaints_about("192.0.2.7", [(0, "spam")]), () => {
+  with_server(nearly_relapsed + complaints_about("192.0.2.7", [(0, "spam")]), _ => {
     expect_listed(
       "192.0.2.7",
       "127.0.0.5",
@@ -703,7 +694,7 @@ const relapsed_last_week = "delist {day(-8)} 192.0.2.7\n"
   + complaints_about("192.0.2.7", List.filled(3, (-9, "malware")) + List.filled(3, (-7, "spam")))
 
 test "a relapse lasts after the new complaints have faded" {
-  with_server(relapsed_last_week, () => {
+  with_server(relapsed_last_week, _ => {
     expect_listed(
       "192.0.2.7",
       "127.0.0.5",
@@ -714,14 +705,14 @@ test "a relapse lasts after the new complaints have faded" {
 
 test "a later delisting sets the complaints aside again, even if it's wider" {
   later = "delist {day(-1)} 192.0.2.0/24\n"
-  with_server(each(later + relapsed_last_week, relapsed_last_week + later), () => {
+  with_server(each(later + relapsed_last_week, relapsed_last_week + later), _ => {
     expect_unlisted("192.0.2.7")
   })
 }
 
 test "a complaint that's set aside still makes a later one last longer" {
   file = complaints_about("192.0.2.7", [(-30, "malware"), (0, "malware")])
-  with_server(file + "delist {day(-29)} 192.0.2.7\n", () => {
+  with_server(file + "delist {day(-29)} 192.0.2.7\n", _ => {
     expect explain("192.0.2.7")
       == "malware: 1 complaint (weight 2000, threshold 1000); expected to expire on {day(11)}"
   })
@@ -732,7 +723,7 @@ fn six_offenders(prefix: Str, days: Int) -> Text {
 }
 
 test "a delisted address doesn't count against its network, but is still listed with it" {
-  with_server(six_offenders("192.0.2.", -1) + "delist {day(0)} 192.0.2.1\n", () => {
+  with_server(six_offenders("192.0.2.", -1) + "delist {day(0)} 192.0.2.1\n", _ => {
     expect_listed(
       "192.0.2.1",
       "127.0.0.10",
@@ -742,7 +733,7 @@ test "a delisted address doesn't count against its network, but is still listed 
 }
 
 test "a network's listing ends when too many of its offenders are delisted" {
-  with_server(six_offenders("192.0.2.", -1) + "delist {day(0)} 64:ff9b::192.0.2.0/126\n", () => {
+  with_server(six_offenders("192.0.2.", -1) + "delist {day(0)} 64:ff9b::192.0.2.0/126\n", _ => {
     expect_unlisted("192.0.2.1")
     expect_unlisted("192.0.2.99")
     expect explain("192.0.2.4")
@@ -756,7 +747,7 @@ const one_of_six_relapsing =
 const its_relapse = "malware: 2 complaints (weight 3214, threshold 1000); relapsed {day(0)}"
 
 test "each address in a delisted network relapses on its own" {
-  with_server(one_of_six_relapsing + "delist {day(-1)} 2001:db8::/48\n", () => {
+  with_server(one_of_six_relapsing + "delist {day(-1)} 2001:db8::/48\n", _ => {
     expect look_up("2001:db8::2") == "NXDOMAIN" and look_up("2001:db8::1") == "127.0.0.5"
     expect explain("2001:db8::1") == "{its_relapse}; expected to expire on {day(11)}"
   })
@@ -764,7 +755,7 @@ test "each address in a delisted network relapses on its own" {
 
 test "a relapse comes before the network in an explanation, and an exemption still wins" {
   file = one_of_six_relapsing + "delist {day(-1)} 2001:db8::1\n"
-  with_server(file, () => {
+  with_server(file, _ => {
     network = "network 2001:db8::/64: 7 complaints about 6 listed addresses"
     expect explain("2001:db8::1") == "{its_relapse}; {network}; expected to expire on {day(11)}"
     scenarios.reload_config([("records.txt", file + "exempt 2001:db8::1\n")])
@@ -780,7 +771,7 @@ const future_delistings = dated_today + """
   """
 
 test "delistings dated in the future are reported once, and wait for their dates" {
-  with_server_started_at(noon, future_delistings, start => {
+  with_server(future_delistings, start => {
     expect explain("192.0.2.7") == one_fresh_malware
     scenarios.wait(10s)
     set_clock("2027-01-07T00:00:00Z")
@@ -792,7 +783,7 @@ test "delistings dated in the future are reported once, and wait for their dates
 }
 
 test "future delistings are reported after future complaints, wherever they are in the file" {
-  with_server_started_at(noon, "delist 2027-01-07 ::/0\n{mistyped_year}", start => {
+  with_server("delist 2027-01-07 ::/0\n{mistyped_year}", start => {
     expect warnings_since(start) == [
       "future-dated complaints: 2; the latest is 2072-01-06, on line 4",
       "future-dated delistings: 1; the latest is 2027-01-07, on line 1",
@@ -813,7 +804,7 @@ test "complaints with a bad field are skipped and reported once, and the rest ar
     complaint c 2027-01-06 192.0.2.7 spamtrap
     complaint d 2027-02-30 192.0.2.7 malware\n
     """
-  with_server_started_at(noon, file, start => {
+  with_server(file, start => {
     expect_listed(
       "192.0.2.7",
       "127.0.0.3",
@@ -836,7 +827,7 @@ test "a skipped line holds back no new complaint or exemption, and SIGHUP report
     complaint d 2027-01-06 2001:db8::1 phishing\n
     """
   warnings: List<Text> = ["skipped line 3: {bad_address}", "skipped complaint lines: 1"]
-  with_server_started_at(noon, file, start => {
+  with_server(file, start => {
     scenarios.write_file("records.txt", file + additions)
     scenarios.wait(10s)
     expect warnings_since(start) == warnings
@@ -857,7 +848,7 @@ test "a skipped line doesn't use up its id, or lengthen a lifetime" {
     complaint a 2027-01-06 192.0.2.7 malware
     complaint a 2027-01-06 192.0.2.256 spam\n
     """
-  with_server_started_at(noon, file, start => {
+  with_server(file, start => {
     expect_listed("192.0.2.7", "127.0.0.5", one_fresh_malware)
     expect warnings_since(start) == [
       "skipped line 1: {bad_category}",
@@ -870,7 +861,7 @@ test "a skipped line doesn't use up its id, or lengthen a lifetime" {
 test "the first ten skipped lines are named, and a repeated line counts each time" {
   count = each(10, 11, 12)
   file = dated_today + "complaint b 06/01/2027 mail.example.org virus\n".repeat(count)
-  with_server_started_at(noon, file, start => {
+  with_server(file, start => {
     named = List.filled_by(10, index => "skipped line {index + 2}: {bad_date}")
     expect warnings_since(start) == named + ["skipped complaint lines: {count}"]
     expect_listed("192.0.2.7", "127.0.0.5", one_fresh_malware)
@@ -882,7 +873,7 @@ test "skipped lines are reported before future dates, and don't count among them
     complaint b 2099-01-01 192.0.2.7 virus
     complaint c 2072-01-06 192.0.2.7 spam\n
     """
-  with_server_started_at(noon, file, start => {
+  with_server(file, start => {
     expect warnings_since(start) == [
       "skipped line 2: {bad_category}",
       "skipped complaint lines: 1",
@@ -908,7 +899,7 @@ const other_mistakes: List<(Text, Text)> = [
 
 test "any other mistake still refuses the file, and no line is reported as skipped" {
   (line, reason) = each(other_mistakes)
-  with_server_started_at(noon, malware_from(["192.0.2.99"]), start => {
+  with_server(malware_from(["192.0.2.99"]), start => {
     scenarios.reload_config([("records.txt", "{dated_today}{unknown_category}{line}\n")])
     scenarios.wait(5s)
     expect start.was_logged("line 3: {reason}") and warnings_since(start).is_empty()
@@ -932,7 +923,7 @@ test "a reload is refused if skipping would empty the list, until that list has 
     "complaint light 2027-01-06 192.0.2.7 spam\n",
     "complaint test 2027-01-06 127.0.0.2 malware\n",
   )
-  with_server_started_at(noon, dated_today, start => {
+  with_server(dated_today, start => {
     scenarios.reload_config([("records.txt", unknown_category + rest)])
     scenarios.wait(10s)
     expect start.was_logged(
@@ -948,7 +939,7 @@ test "a reload is refused if skipping would empty the list, until that list has 
 
 test "an old delisting doesn't let skipping empty the list of a sender who has relapsed" {
   delisting = "delist {day(-1)} 192.0.2.7\n"
-  with_server_started_at(noon, delisting + dated_today, start => {
+  with_server(delisting + dated_today, start => {
     scenarios.reload_config([("records.txt", delisting + unknown_category)])
     scenarios.wait(10s)
     expect warnings_since(start).is_empty() and explain("192.0.2.7") == one_fresh_malware
@@ -962,7 +953,7 @@ test "a skipped line doesn't hold back a file that frees the last sender, or lis
     "exempt 192.0.2.7\n",
     "complaint c 2027-01-06 192.0.2.8 malware\n",
   )
-  with_server_started_at(noon, dated_today, start => {
+  with_server(dated_today, start => {
     scenarios.reload_config([("records.txt", unknown_category + rest)])
     scenarios.wait(10s)
     expect warnings_since(start) == warnings_for_one_skip(1)
@@ -971,7 +962,7 @@ test "a skipped line doesn't hold back a file that frees the last sender, or lis
 }
 
 test "a file of nothing but skipped lines is taken up where there's no list to empty" {
-  with_server_started_at(noon, unknown_category, start => {
+  with_server(unknown_category, start => {
     scenarios.wait(10s)
     expect warnings_since(start) == warnings_for_one_skip(1)
     expect_unlisted("192.0.2.7")
@@ -979,7 +970,7 @@ test "a file of nothing but skipped lines is taken up where there's no list to e
 }
 
 test "a list that's already empty isn't kept from a file with skipped lines" {
-  with_server_started_at(noon, each("# none yet\n", "{dated_today}exempt 192.0.2.7\n"), start => {
+  with_server(each("# none yet\n", "{dated_today}exempt 192.0.2.7\n"), start => {
     scenarios.reload_config([("records.txt", unknown_category)])
     scenarios.wait(10s)
     expect warnings_since(start) == warnings_for_one_skip(1)
@@ -1021,7 +1012,7 @@ test "a byte that isn't UTF-8 gets its complaint skipped, and is ignored in a co
   file = latin1(text)
   is_reload = each(false, true)
   first_file = if is_reload { latin1(two_senders) } else { file }
-  with_server_started_at(noon, first_file, start => {
+  with_server(first_file, start => {
     if is_reload { reload_with(file) }
     expect warnings_since(start) == [
       "skipped line 2: {bad_category}",
@@ -1036,7 +1027,7 @@ test "a byte that isn't UTF-8 gets its complaint skipped, and is ignored in a co
 }
 
 test "an id may be any UTF-8, and other bytes in an exemption are named with their line" {
-  with_server("complaint é1 2027-01-06 192.0.2.7 malware\n", () => {
+  with_server("complaint é1 2027-01-06 192.0.2.7 malware\n", _ => {
     expect_refused(latin1("{dated_today}exempt müller.example\n"), "line 2: {bad_network}")
     expect_listed("192.0.2.7", "127.0.0.5", one_fresh_malware)
   })
@@ -1066,7 +1057,7 @@ test "wherever a stray byte is, it's judged as part of its own line" (byte: Stra
   var line = concat([place.before, place.word, place.after, "\n"])
   line.insert(place.before.size + offset % (place.word.size + 1), byte)
   file = concat([dated_today, line, second_sender])
-  with_server_started_at(noon, dated_today, start => {
+  with_server(dated_today, start => {
     match place {
       :id | :id_and_date | :date | :address | :category => {
         reload_with(file)
@@ -1091,7 +1082,7 @@ const lone_cr = "a line must end with LF or CR LF, and not with CR alone"
 const two_senders = dated_today + second_sender
 
 test "a file that's cut inside a line is refused, until that line is finished" {
-  with_server(two_senders + "exempt 192.0.2.7\n", () => {
+  with_server(two_senders + "exempt 192.0.2.7\n", _ => {
     for last in [
       "complaint c 2027-01-06 192.0.2.9 malw",
       "exem",
@@ -1111,7 +1102,7 @@ test "a file that's cut inside a line is refused, until that line is finished" {
 }
 
 test "only an earlier line's mistake, or a lone CR, is named in place of a cut" {
-  with_server(dated_today, () => {
+  with_server(dated_today, _ => {
     expect_refused("exempt everyone\nexem", "line 1: {bad_network}")
     expect_refused("# January\rexempt 192.0.2.7\r", "line 1: {lone_cr}")
     expect_refused("exempt 192.0.2.7\r", "line 1: {cut_short}")
@@ -1125,14 +1116,14 @@ const empty_file = "the file is empty; to clear the list, leave a comment in it"
 test "a file of white space and byte order marks is refused as empty, however it ends" {
   contents =
     each("", "\n", " \r\n", "\u{feff}", "\n\t", " \u{feff}\u{feff}\r\u{feff}\n", "\u{a0}\u{b}\n")
-  with_server(dated_today, () => {
+  with_server(dated_today, _ => {
     expect_refused(contents, empty_file)
     expect_listed("192.0.2.7", "127.0.0.5", one_fresh_malware)
   })
 }
 
 test "a file of just a comment lists nobody, at startup and on a reload" {
-  with_server("# none\n", () => {
+  with_server("# none\n", _ => {
     expect_unlisted("192.0.2.7")
     reload_with(two_senders)
     expect look_up("192.0.2.7") == "127.0.0.5"
@@ -1148,7 +1139,7 @@ fn rename_into_place(contents: [u8]) { io.save("records.txt", contents) }
 
 test "a renamed file is taken up at the next check, and one that's edited at the check after" {
   is_renamed = each(false, true)
-  with_server_started_at(noon, dated_today, start => {
+  with_server(dated_today, start => {
     scenarios.wait(3s)
     if is_renamed {
       rename_into_place(second_sender)
@@ -1164,7 +1155,7 @@ test "a renamed file is taken up at the next check, and one that's edited at the
 }
 
 test "a refused file is tried again after 2, 4 and 8 seconds, and so on up to a minute" {
-  with_server_started_at(noon, dated_today, start => {
+  with_server(dated_today, start => {
     reload_with("exempt everyone\n")
     scenarios.wait(15s)
     expect start.log_lines() == List.filled(4, "{not_reloaded}: --records: line 1: {bad_network}")
@@ -1176,7 +1167,7 @@ test "a refused file is tried again after 2, 4 and 8 seconds, and so on up to a 
 }
 
 test "a file that has shrunk to less than half is taken up with a warning" {
-  with_server_started_at(noon, two_senders + two_senders, start => {
+  with_server(two_senders + two_senders, start => {
     reload_with(two_senders)
     reload_with("# none\n")
     expect start.log_lines() == [
@@ -1189,7 +1180,7 @@ test "a file that has shrunk to less than half is taken up with a warning" {
 
 test "a file that's being rewritten in place isn't taken up until the writer pauses" {
   seconds = each(6, 30)
-  with_server_started_at(noon, dated_today + "exempt 192.0.2.7\n", start => {
+  with_server(dated_today + "exempt 192.0.2.7\n", start => {
     scenarios.wait(4s)
     var file = copy two_senders
     for _ in 0..2 * seconds {
@@ -1213,7 +1204,7 @@ fn append_in_place(text: Str) {
 }
 
 test "a file that only grows is taken up while the appends go on" {
-  with_server_started_at(noon, dated_today, _ => {
+  with_server(dated_today, _ => {
     scenarios.wait(4s)
     append_in_place("exempt 192.0.2.7\n")
     for count in 1..=7 {
@@ -1240,7 +1231,7 @@ test "with no pause in the edits, what extends the file in use is soon listed, a
   bursts: Bursts,
 ) {
   set_time_limit(120s)
-  with_server_started_at(noon, dated_today, _ => {
+  with_server(dated_today, _ => {
     var additions = List<Addition>(), extends_file_in_use = true, edit_count = 0
     for burst in bursts {
       for _ in 0..burst.count {
@@ -1293,7 +1284,7 @@ test "a line that's already being skipped doesn't hold back a file that clears t
       "skipped line 1: {bad_date}\nskipped line 2: {bad_date}\nskipped complaint lines: 2",
     ),
   )
-  with_server_started_at(noon, "{two_senders}{impossible_date}\n", _ => {
+  with_server("{two_senders}{impossible_date}\n", _ => {
     since = checkpoint()
     rename_into_place(file)
     scenarios.wait(5s)
@@ -1308,7 +1299,7 @@ test "a newly skipped line can't empty the list, however often the file is tried
     ("", emptying_refusal(1, bad_category, 1)),
     ("{impossible_date}\n", emptying_refusal(1, bad_date, 2)),
   )
-  with_server_started_at(noon, "{dated_today}{impossible_date}\n", start => {
+  with_server("{dated_today}{impossible_date}\n", start => {
     rename_into_place(before + "complaint a 2027-01-06 192.0.2.7 Malware\n")
     scenarios.wait(5s)
     expect start.was_logged(refusal)
@@ -1369,7 +1360,7 @@ test "a reload is refused just when it would empty the list and has a newly skip
   drafts: List<Draft>,
 ) {
   set_time_limit(120s)
-  with_server_started_at(noon, first.file(), _ => {
+  with_server(first.file(), _ => {
     var in_use = copy first
     for draft in drafts {
       is_refused = in_use.standing is :accused
