@@ -163,18 +163,9 @@ test "an exemption wins, wherever it is in the file" {
   })
 }
 
-// One complaint about each of `count` addresses, which begin with `prefix` and count up from 1.
-fn neighbors(prefix: Str, count: Size, category: Str = "malware") -> Text {
-  List
-    .filled_by(count, index => {
-      address = "{prefix}{index + 1}"
-      "complaint {category}-{address} 2027-01-06 {address} {category}\n"
-    })
-    .join("")
-}
-
 test "five listed addresses get their network listed, and nothing outside it" {
-  with_server(neighbors("192.0.2.", 5) + neighbors("2001:db8::", 5), _ => {
+  file = complaints_about(numbered("192.0.2.", 5)) + complaints_about(numbered("2001:db8::", 5))
+  with_server(file, _ => {
     for address in ["192.0.2.0", "::ffff:192.0.2.255", "2001:db8::ffff:0:0:0"] {
       expect look_up(address) == "127.0.0.10"
     }
@@ -195,11 +186,13 @@ test "a fifth address doesn't count if it's exempt, unlisted or one of the other
     "complaint x 2027-01-06 192.0.2.5 spam\n",
     "complaint x 2027-01-06 ::ffff:192.0.2.4 malware\n",
   )
-  with_server(neighbors("192.0.2.", 4) + fifth, _ => { expect look_up("192.0.2.99") == "NXDOMAIN" })
+  with_server(complaints_about(numbered("192.0.2.", 4)) + fifth, _ => {
+    expect look_up("192.0.2.99") == "NXDOMAIN"
+  })
 }
 
 test "no number of complaints about one address gets its neighbors listed" {
-  flood = List.filled_by(1000, id => "complaint {id} 2027-01-06 192.0.2.1 malware\n").join("")
+  flood = complaints_about(["192.0.2.1"], List.filled(1000, (0, "malware")))
   with_server(flood, _ => {
     expect explain("192.0.2.1").starts_with("malware: 1000 complaints ")
     expect look_up("192.0.2.2") == "NXDOMAIN"
@@ -207,7 +200,10 @@ test "no number of complaints about one address gets its neighbors listed" {
 }
 
 test "an exempt address isn't listed inside a listed network" {
-  with_server(neighbors("192.0.2.", 6) + neighbors("127.0.0.1", 5) + "exempt 192.0.2.6\n", _ => {
+  file = complaints_about(numbered("192.0.2.", 6))
+    + complaints_about(numbered("127.0.0.1", 5))
+    + "exempt 192.0.2.6\n"
+  with_server(file, _ => {
     expect look_up("192.0.2.6") == "NXDOMAIN"
     expect explain("192.0.2.7").contains(": 5 complaints about 5 listed addresses;")
     expect look_up("127.0.0.1") == "NXDOMAIN" and look_up("127.0.0.3") == "127.0.0.10"
@@ -215,7 +211,9 @@ test "an exempt address isn't listed inside a listed network" {
 }
 
 test "an offender's expiry allows for a network listing that outlasts its own" {
-  with_server(neighbors("192.0.2.", 5) + neighbors("192.0.2.9", 1, "phishing"), _ => {
+  file =
+    complaints_about(numbered("192.0.2.", 5)) + complaints_about(["192.0.2.91"], [(0, "phishing")])
+  with_server(file, _ => {
     expect explain("192.0.2.91").split_text("; ").list() == [
       "phishing: 1 complaint (weight 1500, threshold 1000)",
       "network 192.0.2.0/24: 6 complaints about 6 listed addresses",
@@ -245,16 +243,13 @@ fn expect_unlisted(ipv4: Str) {
   }
 }
 
-fn malware_from(addresses: [Text]) -> Text {
-  addresses.map(address => "complaint {address} 2027-01-06 {address} malware\n").join("")
-}
-
 const one_fresh_malware =
   "malware: 1 complaint (weight 2000, threshold 1000); expected to expire on 2027-01-14"
 
 test "five unrelated senders behind NAT64 get nobody else listed" {
   senders = ["198.51.100.1", "203.0.113.9", "10.1.1.1", "10.2.2.2", "10.3.3.3"]
-  with_server("exempt 192.0.2.1\n" + malware_from(senders.map(ipv4 => "64:ff9b::{ipv4}")), _ => {
+  file = "exempt 192.0.2.1\n" + complaints_about(senders.map(ipv4 => "64:ff9b::{ipv4}"))
+  with_server(file, _ => {
     expect_unlisted("8.8.8.8")
     expect_unlisted("192.0.2.1")
     expect_listed("198.51.100.1", "127.0.0.5", one_fresh_malware)
@@ -278,10 +273,10 @@ test "an address's three forms share one history, in which an id counts once" {
 }
 
 // 192.0.2.1 is here in two forms.
-const four_offenders =
-  neighbors("192.0.2.", 3) + malware_from(["64:ff9b::192.0.2.1", "64:ff9b::192.0.2.4"])
+const four_offenders = complaints_about(numbered("192.0.2.", 3))
+  + complaints_about(["64:ff9b::192.0.2.1", "64:ff9b::192.0.2.4"])
 
-const five_offenders = four_offenders + malware_from(["64:ff9b::192.0.2.5"])
+const five_offenders = four_offenders + complaints_about(["64:ff9b::192.0.2.5"])
 
 const five_offenders_reason =
   "network 192.0.2.0/24: 6 complaints about 5 listed addresses; expected to expire on 2027-01-14"
@@ -303,7 +298,8 @@ test "an exempt network inside the NAT64 prefix is the matching IPv4 network" {
 }
 
 test "exempting the whole NAT64 prefix exempts all of IPv4, and no other address" {
-  with_server(five_offenders + malware_from(["64:ff9b::1:0:1"]) + "exempt 64:ff9b::/96\n", _ => {
+  file = five_offenders + complaints_about(["64:ff9b::1:0:1"]) + "exempt 64:ff9b::/96\n"
+  with_server(file, _ => {
     for ipv4 in ["192.0.2.1", "192.0.2.99", "127.0.0.2"] { expect_unlisted(ipv4) }
     expect look_up("64:ff9b::1:0:1") == "127.0.0.5"
   })
@@ -311,15 +307,15 @@ test "exempting the whole NAT64 prefix exempts all of IPv4, and no other address
 
 test "an exempt network that's wider than the NAT64 prefix covers no IPv4 address" {
   exemption = "exempt {each("64:ff9b::/95", "64:ff9b::/64", "::/0")}\n"
-  with_server(five_offenders + malware_from(["64:ff9b::1:0:1"]) + exemption, _ => {
+  with_server(five_offenders + complaints_about(["64:ff9b::1:0:1"]) + exemption, _ => {
     expect_listed("192.0.2.99", "127.0.0.10", five_offenders_reason)
     expect look_up("64:ff9b::1:0:1") == "NXDOMAIN"
   })
 }
 
 test "every other prefix is ordinary IPv6, even if it has an IPv4 address in it" {
-  others = malware_from(["64:ff9b:1::192.0.2.7", "2002:c000:207::", "::192.0.2.7"])
-  with_server(neighbors("64:ff9b::1:0:", 5) + others, _ => {
+  others = complaints_about(["64:ff9b:1::192.0.2.7", "2002:c000:207::", "::192.0.2.7"])
+  with_server(complaints_about(numbered("64:ff9b::1:0:", 5)) + others, _ => {
     expect look_up("64:ff9b::2:0:0") == "127.0.0.10"
     expect explain("64:ff9b::2:0:0")
       == "network 64:ff9b::/64: 5 complaints about 5 listed addresses; expected to expire on 2027-01-14"
@@ -330,7 +326,7 @@ test "every other prefix is ordinary IPv6, even if it has an IPv4 address in it"
 }
 
 test "the two test addresses are the same behind NAT64" {
-  with_server(malware_from(["64:ff9b::127.0.0.1"]), _ => {
+  with_server(complaints_about(["64:ff9b::127.0.0.1"]), _ => {
     expect_unlisted("127.0.0.1")
     expect_listed("127.0.0.2", "127.0.0.2", "test entry: 0 complaints; never expires")
   })
@@ -434,7 +430,7 @@ type Event =
 // A file with a bad complaint ends with this, which outlasts any other listing. So skipping never
 // empties the list, which has tests of its own.
 const lasting_offender =
-  complaints_about("198.51.100.1", List.filled_by(10, age => (-age, "malware")))
+  complaints_about(["198.51.100.1"], List.filled_by(10, age => (-age, "malware")))
 
 fn file_of(lines: [Line]) -> Text {
   ending = if lines.any(line => line is :bad_complaint(_)) {
@@ -563,7 +559,8 @@ test "the last good file stays in use, and keeps aging, until a bad one is mende
 }
 
 test "lookups that race with a reload and a new date see one whole file, and don't undo the reload" {
-  with_server(neighbors("192.0.2.", 6), _ => {
+  file = complaints_about(numbered("192.0.2.", 6))
+  with_server(file, _ => {
     for index in 0..3 { udp_connect_to("client-{index}", 8090) }
     set_clock("2027-01-07T00:00:00Z")
 
@@ -572,9 +569,7 @@ test "lookups that race with a reload and a new date see one whole file, and don
     sim.set_max_delay(100ms)
     simulate(only: [], () => {
       _ = tasks.all(
-        () => scenarios.reload_config([
-          ("records.txt", neighbors("192.0.2.", 6) + "exempt 192.0.2.6\n"),
-        ]),
+        () => scenarios.reload_config([("records.txt", file + "exempt 192.0.2.6\n")]),
         () => tasks.map_index(3, index => {
           reply = write_bytes("client-{index}", client.query(name_of("192.0.2.99"), client.txt), 1s)
           text = client.summary(reply.bytes())
@@ -638,17 +633,24 @@ fn day(days: Int) -> time.Date {
   time.Date.parse("2027-01-06")?.plus_days(days) else panic("the year is 2027")
 }
 
-// A complaint for each pair of a date, as `day` counts them, and a category.
-fn complaints_about(address: Str, entries: [(Int, Str)]) -> Text {
-  var file = ""
-  for index, (days, category) in entries {
-    file += "complaint {address}#{index}{category} {day(days)} {address} {category}\n"
-  }
-
-  file
+// `count` addresses, which begin with `prefix` and count up from 1.
+fn numbered(prefix: Str, count: Size) -> List<Text> {
+  List.filled_by(count, index => "{prefix}{index + 1}")
 }
 
-const two_days_of_malware = complaints_about("192.0.2.7", [(-1, "malware"), (0, "malware")])
+// Each address gets a complaint for each pair of a date, as `day` counts them, and a category.
+fn complaints_about(addresses: [Text], entries: [(Int, Str)] = [(0, "malware")]) -> Text {
+  var lines = ""
+  for address in addresses {
+    for index, (days, category) in entries {
+      lines += "complaint {address}#{index}{category} {day(days)} {address} {category}\n"
+    }
+  }
+
+  lines
+}
+
+const two_days_of_malware = complaints_about(["192.0.2.7"], [(-1, "malware"), (0, "malware")])
 
 test "a delisted address isn't listed in any form, whichever form is delisted" {
   with_server(two_days_of_malware + "delist {day(0)} {each(forms_of("192.0.2.7"))}\n", _ => {
@@ -667,21 +669,21 @@ test "an address relapses when its later complaints are enough to list it" {
 }
 
 test "a delisted network that's wider than an IPv4 prefix covers no IPv4 address" {
-  file = two_days_of_malware + malware_from(["64:ff9b::1:0:1"])
+  file = two_days_of_malware + complaints_about(["64:ff9b::1:0:1"])
   with_server(file + "delist {day(0)} {each("64:ff9b::/95", "::/0")}\n", _ => {
     expect look_up("64:ff9b::192.0.2.7") == "127.0.0.5" and look_up("64:ff9b::1:0:1") == "NXDOMAIN"
   })
 }
 
 const nearly_relapsed = "delist {day(-4)} 192.0.2.7\n"
-  + complaints_about("192.0.2.7", [(-6, "malware"), (-5, "malware"), (-1, "spam"), (0, "spam")])
+  + complaints_about(["192.0.2.7"], [(-6, "malware"), (-5, "malware"), (-1, "spam"), (0, "spam")])
 
 test "new complaints that are too light by themselves don't bring back the old ones" {
   with_server(nearly_relapsed, _ => expect_unlisted("192.0.2.7"))
 }
 
 test "after a relapse, the old complaints count toward the category, the count and the expiry" {
-  with_server(nearly_relapsed + complaints_about("192.0.2.7", [(0, "spam")]), _ => {
+  with_server(nearly_relapsed + complaints_about(["192.0.2.7"], [(0, "spam")]), _ => {
     expect_listed(
       "192.0.2.7",
       "127.0.0.5",
@@ -691,7 +693,7 @@ test "after a relapse, the old complaints count toward the category, the count a
 }
 
 const relapsed_last_week = "delist {day(-8)} 192.0.2.7\n"
-  + complaints_about("192.0.2.7", List.filled(3, (-9, "malware")) + List.filled(3, (-7, "spam")))
+  + complaints_about(["192.0.2.7"], List.filled(3, (-9, "malware")) + List.filled(3, (-7, "spam")))
 
 test "a relapse lasts after the new complaints have faded" {
   with_server(relapsed_last_week, _ => {
@@ -711,19 +713,17 @@ test "a later delisting sets the complaints aside again, even if it's wider" {
 }
 
 test "a complaint that's set aside still makes a later one last longer" {
-  file = complaints_about("192.0.2.7", [(-30, "malware"), (0, "malware")])
+  file = complaints_about(["192.0.2.7"], [(-30, "malware"), (0, "malware")])
   with_server(file + "delist {day(-29)} 192.0.2.7\n", _ => {
     expect explain("192.0.2.7")
       == "malware: 1 complaint (weight 2000, threshold 1000); expected to expire on {day(11)}"
   })
 }
 
-fn six_offenders(prefix: Str, days: Int) -> Text {
-  List.filled_by(6, index => complaints_about("{prefix}{index + 1}", [(days, "malware")])).join("")
-}
+const six_offenders = complaints_about(numbered("192.0.2.", 6), [(-1, "malware")])
 
 test "a delisted address doesn't count against its network, but is still listed with it" {
-  with_server(six_offenders("192.0.2.", -1) + "delist {day(0)} 192.0.2.1\n", _ => {
+  with_server(six_offenders + "delist {day(0)} 192.0.2.1\n", _ => {
     expect_listed(
       "192.0.2.1",
       "127.0.0.10",
@@ -733,7 +733,7 @@ test "a delisted address doesn't count against its network, but is still listed 
 }
 
 test "a network's listing ends when too many of its offenders are delisted" {
-  with_server(six_offenders("192.0.2.", -1) + "delist {day(0)} 64:ff9b::192.0.2.0/126\n", _ => {
+  with_server(six_offenders + "delist {day(0)} 64:ff9b::192.0.2.0/126\n", _ => {
     expect_unlisted("192.0.2.1")
     expect_unlisted("192.0.2.99")
     expect explain("192.0.2.4")
@@ -741,8 +741,8 @@ test "a network's listing ends when too many of its offenders are delisted" {
   })
 }
 
-const one_of_six_relapsing =
-  six_offenders("2001:db8::", -2) + complaints_about("2001:db8::1", [(0, "phishing")])
+const one_of_six_relapsing = complaints_about(numbered("2001:db8::", 6), [(-2, "malware")])
+  + complaints_about(["2001:db8::1"], [(0, "phishing")])
 
 const its_relapse = "malware: 2 complaints (weight 3214, threshold 1000); relapsed {day(0)}"
 
@@ -899,7 +899,7 @@ const other_mistakes: List<(Text, Text)> = [
 
 test "any other mistake still refuses the file, and no line is reported as skipped" {
   (line, reason) = each(other_mistakes)
-  with_server(malware_from(["192.0.2.99"]), start => {
+  with_server(complaints_about(["192.0.2.99"]), start => {
     scenarios.reload_config([("records.txt", "{dated_today}{unknown_category}{line}\n")])
     scenarios.wait(5s)
     expect start.was_logged("line 3: {reason}") and warnings_since(start).is_empty()
@@ -1237,7 +1237,7 @@ test "with no pause in the edits, what extends the file in use is soon listed, a
       for _ in 0..burst.count {
         edit_count += 1
         address = "10.0.{edit_count}.1"
-        line = malware_from([address])
+        line = complaints_about([address])
         longer_file = line + "# padding\n".repeat(10 * edit_count)
         match burst.kind {
           :appended => append_in_place(line)
