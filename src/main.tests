@@ -42,7 +42,7 @@ test "the standard test address is listed, in both families" {
   with_server("# none\n", _ => {
     expect ask("2.0.0.127.bl.EXAMPLE") == "127.0.0.2"
     expect look_up("::ffff:127.0.0.2") == "127.0.0.2"
-    expect explain("127.0.0.2") == "test entry: 0 complaints; never expires"
+    expect explain("127.0.0.2") == test_entry
     expect ask("2.0.0.127.bl.example", client.mx) == "NODATA"
     expect look_up("127.0.0.1") == "NXDOMAIN"
     expect look_up("::ffff:127.0.0.1") == "NXDOMAIN"
@@ -118,8 +118,7 @@ test "a listing has a category code and an explanation, which loading twice does
     expect look_up("127.0.0.1") == "NXDOMAIN"
     expect explain("192.0.2.1")
       == "spam: 3 complaints (weight 1200, threshold 1000); expected to expire on 2027-01-09"
-    expect explain("192.0.2.4")
-      == "malware: 1 complaint (weight 2000, threshold 1000); expected to expire on 2027-01-14"
+    expect explain("192.0.2.4") == one_fresh_malware
     expect explain("192.0.2.5") == "NXDOMAIN"
   })
 }
@@ -146,9 +145,9 @@ test "a listing ends as its expiry date begins, even in a resolver's cache" {
 test "the server doesn't start if its file is missing or has a mistake" {
   scenarios.run(main, autostart: false, () => {
     expect run_command(arguments).exit_code == 2
-    scenarios.write_file("records.txt", "\ndelist yesterday 192.0.2.1\n")
+    write_in_place("\ndelist yesterday 192.0.2.1\n")
     result = run_command(arguments)
-    expect result.exit_code == 2 and result.stderr.contains("line 2: the date must be")
+    expect result.exit_code == 2 and result.stderr.contains("line 2: {bad_date}")
   })
 }
 
@@ -243,6 +242,8 @@ fn expect_unlisted(ipv4: Str) {
   }
 }
 
+const test_entry = "test entry: 0 complaints; never expires"
+
 const one_fresh_malware =
   "malware: 1 complaint (weight 2000, threshold 1000); expected to expire on 2027-01-14"
 
@@ -284,8 +285,7 @@ const five_offenders_reason =
 test "a sender behind NAT64 counts once, against its IPv4 network" {
   with_server(four_offenders, _ => {
     expect_unlisted("192.0.2.99")
-    scenarios.reload_config([("records.txt", five_offenders)])
-    scenarios.wait(100ms)
+    reload_with(five_offenders)
     expect_listed("192.0.2.99", "127.0.0.10", five_offenders_reason)
   })
 }
@@ -328,18 +328,17 @@ test "every other prefix is ordinary IPv6, even if it has an IPv4 address in it"
 test "the two test addresses are the same behind NAT64" {
   with_server(complaints_about(["64:ff9b::127.0.0.1"]), _ => {
     expect_unlisted("127.0.0.1")
-    expect_listed("127.0.0.2", "127.0.0.2", "test entry: 0 complaints; never expires")
+    expect_listed("127.0.0.2", "127.0.0.2", test_entry)
   })
 }
 
 test "changes to the file are taken up, and reading it again adds nothing" {
   with_server(one_of_each, _ => {
-    scenarios.reload_config([("records.txt", "{one_of_each}exempt 192.0.2.4\n")])
-    scenarios.wait(100ms)
+    reload_with("{one_of_each}exempt 192.0.2.4\n")
     expect look_up("192.0.2.4") == "NXDOMAIN"
     expect explain("192.0.2.1").starts_with("spam: 3 complaints ")
 
-    scenarios.write_file("records.txt", "{one_of_each}complaint a4 2027-01-06 192.0.2.1 spam\n")
+    write_in_place("{one_of_each}complaint a4 2027-01-06 192.0.2.1 spam\n")
     scenarios.wait(5s)
     expect look_up("192.0.2.4") == "127.0.0.5"
     expect explain("192.0.2.1").starts_with("spam: 4 complaints ")
@@ -374,13 +373,13 @@ test "complaints dated in the future are reported once at startup, and wait for 
 test "complaints dated in the future are reported on a reload, if the file is taken up" {
   with_server(mistyped_year, _ => {
     since = checkpoint()
-    scenarios.write_file("records.txt", dated_today)
+    write_in_place(dated_today)
     scenarios.wait(5s)
     expect since.was_logged("reload: done")
-    scenarios.write_file("records.txt", "{mistyped_year}exempt everyone\n")
+    write_in_place("{mistyped_year}exempt everyone\n")
     scenarios.wait(5s)
-    expect since.was_logged("line 5: expected an address") and warnings_since(since).is_empty()
-    scenarios.write_file("records.txt", mistyped_year)
+    expect since.was_logged("line 5: {bad_network}") and warnings_since(since).is_empty()
+    write_in_place(mistyped_year)
     scenarios.wait(10s)
     expect warnings_since(since) == [mistyped_year_warning]
   })
@@ -453,7 +452,8 @@ fn file_of(lines: [Line]) -> Text {
     + "\n{ending}"
 }
 
-// What taking up a file should log, from the ticket's words.
+// What taking up a file should log: its skipped lines, then its future complaints, and then its
+// future delistings.
 fn warnings_for(lines: [Line], today: time.Date) -> List<Text> {
   complaint_ids = lines.map(line => if line is :complaint(id, _) { some(id) } else { none })
   delisting_ids = lines.map(line => if line is :delisting(id, _) { some(id) } else { none })
@@ -503,15 +503,11 @@ test "whatever happens, each file that's taken up has its warnings given once" (
       match event {
         :written(next, has_sighup) => {
           lines = next
-          if has_sighup {
-            scenarios.reload_config([("records.txt", file_of(lines))])
-          } else {
-            scenarios.write_file("records.txt", file_of(lines))
-          }
+          if has_sighup { reload_with(file_of(lines)) } else { write_in_place(file_of(lines)) }
         }
-        :written_again => scenarios.write_file("records.txt", file_of(lines))
-        :spoiled => scenarios.write_file("records.txt", file_of(lines) + "exempt everyone\n")
-        :sighup => scenarios.reload_config([])
+        :written_again => write_in_place(file_of(lines))
+        :spoiled => write_in_place(file_of(lines) + "exempt everyone\n")
+        :sighup => send_sighup()
         :new_day => {
           today = today.plus_days(1) else panic("the year is 2027")
           set_clock("{today}T00:00:00Z")
@@ -538,12 +534,11 @@ test "the last good file stays in use, and keeps aging, until a bad one is mende
     scenarios.wait(5s)
     since = checkpoint()
     match each(Mishap.all) {
-      :mistyped => scenarios.write_file("records.txt", "exempt 192.0.2.4\nexempt everyone\n")
-      :every_date_spoiled => scenarios.write_file("records.txt", one_of_each.replace("-", "/"))
-      :carriage_returns =>
-        scenarios.write_file("records.txt", "# January\n{one_of_each}".replace("\n", "\r"))
-      :not_utf8 => scenarios.write_file("records.txt", [0xff, '\n'])
-      :emptied => scenarios.write_file("records.txt", "")
+      :mistyped => write_in_place("exempt 192.0.2.4\nexempt everyone\n")
+      :every_date_spoiled => write_in_place(one_of_each.replace("-", "/"))
+      :carriage_returns => write_in_place("# January\n{one_of_each}".replace("\n", "\r"))
+      :not_utf8 => write_in_place([0xff, '\n'])
+      :emptied => write_in_place("")
       :removed => scenarios.remove_file("records.txt")
     }
 
@@ -552,7 +547,7 @@ test "the last good file stays in use, and keeps aging, until a bad one is mende
     set_clock("2027-01-09T00:00:00Z")
     expect look_up("192.0.2.4") == "127.0.0.5" and look_up("192.0.2.1") == "NXDOMAIN"
 
-    scenarios.write_file("records.txt", "# no complaints\n")
+    write_in_place("# no complaints\n")
     scenarios.wait(10s)
     expect look_up("192.0.2.4") == "NXDOMAIN"
   })
@@ -600,30 +595,23 @@ test "a file that's slow to work through is still served after midnight" {
 }
 
 const malformed_delistings: List<(Text, Text)> = [
-  (
-    "delist 192.0.2.7",
-    "expected `complaint ID DATE ADDRESS CATEGORY`, `exempt NETWORK` or `delist DATE NETWORK`",
-  ),
-  ("delist 2027-02-30 192.0.2.7", "the date must be a real one"),
-  ("delist 2027-01-06 192.0.2.7/24", "expected an address, or a network with no bits set"),
+  ("delist 192.0.2.7", unknown_line),
+  ("delist 2027-02-30 192.0.2.7", bad_date),
+  ("delist 2027-01-06 192.0.2.7/24", bad_network),
 ]
 
 test "a malformed delisting stops the server from starting, and isn't taken up on a reload" {
   (line, reason) = each(malformed_delistings)
   with_server(dated_today, _ => {
-    since = checkpoint()
-    scenarios.reload_config([("records.txt", "{line}\n")])
+    expect_refused("{line}\n", "line 1: {reason}")
     scenarios.wait(5s)
-    expect since.was_logged("line 1: {reason}") and explain("192.0.2.7") == one_fresh_malware
-
-    result = run_command(arguments)
-    expect result.exit_code == 2 and result.stderr.contains("line 1: {reason}")
+    expect explain("192.0.2.7") == one_fresh_malware
   })
 }
 
 test "a file may hold just a delisting, which leaves the test entry listed" {
   with_server("delist 2027-01-06 0.0.0.0/0\n", _ => {
-    expect_listed("127.0.0.2", "127.0.0.2", "test entry: 0 complaints; never expires")
+    expect_listed("127.0.0.2", "127.0.0.2", test_entry)
     expect_unlisted("127.0.0.1")
   })
 }
@@ -758,8 +746,7 @@ test "a relapse comes before the network in an explanation, and an exemption sti
   with_server(file, _ => {
     network = "network 2001:db8::/64: 7 complaints about 6 listed addresses"
     expect explain("2001:db8::1") == "{its_relapse}; {network}; expected to expire on {day(11)}"
-    scenarios.reload_config([("records.txt", file + "exempt 2001:db8::1\n")])
-    scenarios.wait(100ms)
+    reload_with(file + "exempt 2001:db8::1\n")
     expect look_up("2001:db8::1") == "NXDOMAIN"
   })
 }
@@ -828,7 +815,7 @@ test "a skipped line holds back no new complaint or exemption, and SIGHUP report
     """
   warnings: List<Text> = ["skipped line 3: {bad_address}", "skipped complaint lines: 1"]
   with_server(file, start => {
-    scenarios.write_file("records.txt", file + additions)
+    write_in_place(file + additions)
     scenarios.wait(10s)
     expect warnings_since(start) == warnings
     expect_listed("192.0.2.7", "127.0.0.5", one_fresh_malware)
@@ -836,7 +823,7 @@ test "a skipped line holds back no new complaint or exemption, and SIGHUP report
     expect look_up("2001:db8::1") == "127.0.0.4"
     expect explain("2001:db8::1")
       == "phishing: 1 complaint (weight 1500, threshold 1000); expected to expire on {day(5)}"
-    scenarios.reload_config([])
+    send_sighup()
     scenarios.wait(10s)
     expect warnings_since(start) == warnings + warnings
   })
@@ -891,23 +878,16 @@ const other_mistakes: List<(Text, Text)> = [
   ("complain c 2027-01-06 192.0.2.7 spam", unknown_line),
   ("exempt 192.0.2.7/24", bad_network),
   ("delist 2027-02-30 192.0.2.7", bad_date),
-  (
-    "complaint a 2027-01-06 192.0.2.8 malware",
-    "an earlier line gives this id to a different complaint",
-  ),
+  ("complaint a 2027-01-06 192.0.2.8 malware", reused_id),
 ]
 
 test "any other mistake still refuses the file, and no line is reported as skipped" {
   (line, reason) = each(other_mistakes)
   with_server(complaints_about(["192.0.2.99"]), start => {
-    scenarios.reload_config([("records.txt", "{dated_today}{unknown_category}{line}\n")])
+    expect_refused("{dated_today}{unknown_category}{line}\n", "line 3: {reason}")
     scenarios.wait(5s)
-    expect start.was_logged("line 3: {reason}") and warnings_since(start).is_empty()
+    expect warnings_since(start).is_empty()
     expect look_up("192.0.2.99") == "127.0.0.5" and look_up("192.0.2.7") == "NXDOMAIN"
-
-    result = run_command(arguments)
-    expect result.exit_code == 2 and result.stderr.contains("line 3: {reason}")
-    expect not result.stderr.contains("skipped")
   })
 }
 
@@ -924,11 +904,9 @@ test "a reload is refused if skipping would empty the list, until that list has 
     "complaint test 2027-01-06 127.0.0.2 malware\n",
   )
   with_server(dated_today, start => {
-    scenarios.reload_config([("records.txt", unknown_category + rest)])
+    reload_with(unknown_category + rest)
     scenarios.wait(10s)
-    expect start.was_logged(
-      "line 1: {bad_category}; without its bad complaint lines (1), the file would empty the list"
-    )
+    expect start.was_logged(emptying_refusal(1, bad_category, 1))
     expect warnings_since(start).is_empty() and explain("192.0.2.7") == one_fresh_malware
 
     set_clock("{day(8)}T00:00:00Z")
@@ -940,7 +918,7 @@ test "a reload is refused if skipping would empty the list, until that list has 
 test "an old delisting doesn't let skipping empty the list of a sender who has relapsed" {
   delisting = "delist {day(-1)} 192.0.2.7\n"
   with_server(delisting + dated_today, start => {
-    scenarios.reload_config([("records.txt", delisting + unknown_category)])
+    reload_with(delisting + unknown_category)
     scenarios.wait(10s)
     expect warnings_since(start).is_empty() and explain("192.0.2.7") == one_fresh_malware
   })
@@ -954,7 +932,7 @@ test "a skipped line doesn't hold back a file that frees the last sender, or lis
     "complaint c 2027-01-06 192.0.2.8 malware\n",
   )
   with_server(dated_today, start => {
-    scenarios.reload_config([("records.txt", unknown_category + rest)])
+    reload_with(unknown_category + rest)
     scenarios.wait(10s)
     expect warnings_since(start) == warnings_for_one_skip(1)
     expect_unlisted("192.0.2.7")
@@ -971,18 +949,23 @@ test "a file of nothing but skipped lines is taken up where there's no list to e
 
 test "a list that's already empty isn't kept from a file with skipped lines" {
   with_server(each("# none yet\n", "{dated_today}exempt 192.0.2.7\n"), start => {
-    scenarios.reload_config([("records.txt", unknown_category)])
+    reload_with(unknown_category)
     scenarios.wait(10s)
     expect warnings_since(start) == warnings_for_one_skip(1)
   })
 }
 
 const second_sender = "complaint b 2027-01-06 192.0.2.8 malware\n"
+const reused_id = "an earlier line gives this id to a different complaint"
 const bad_id = "the id must be UTF-8 text"
 const bad_network = "expected an address, or a network with no bits set after its prefix"
 
 fn latin1(text: Str) -> List<u8> { text.char_list().map(char => u8(Int(char))) }
 
+fn write_in_place(contents: [u8]) { scenarios.write_file("records.txt", contents) }
+fn send_sighup() { scenarios.reload_config([]) }
+
+// Writes the file, sends SIGHUP, and gives the server time to read it.
 fn reload_with(contents: [u8]) {
   scenarios.reload_config([("records.txt", contents)])
   scenarios.wait(100ms)
@@ -1094,7 +1077,7 @@ test "a file that's cut inside a line is refused, until that line is finished" {
       expect_unlisted("192.0.2.7")
     }
 
-    scenarios.write_file("records.txt", two_senders + "exempt 192.0.0.0/24\r\n")
+    write_in_place(two_senders + "exempt 192.0.0.0/24\r\n")
     scenarios.wait(5s)
     expect_listed("192.0.2.7", "127.0.0.5", one_fresh_malware)
     expect_listed("192.0.2.8", "127.0.0.5", one_fresh_malware)
@@ -1144,7 +1127,7 @@ test "a renamed file is taken up at the next check, and one that's edited at the
     if is_renamed {
       rename_into_place(second_sender)
     } else {
-      scenarios.write_file("records.txt", second_sender)
+      write_in_place(second_sender)
       scenarios.wait(2s)
     }
 
@@ -1184,7 +1167,7 @@ test "a file that's being rewritten in place isn't taken up until the writer pau
     scenarios.wait(4s)
     var file = copy two_senders
     for _ in 0..2 * seconds {
-      scenarios.write_file("records.txt", file)
+      write_in_place(file)
       scenarios.wait(500ms)
       expect look_up("192.0.2.7") == "NXDOMAIN"
       file += "# more to come\n"
@@ -1192,7 +1175,7 @@ test "a file that's being rewritten in place isn't taken up until the writer pau
 
     expect start.log_lines().count(line => line.contains("a file keeps changing"))
       == if seconds == 6 { 0 } else { 1 }
-    scenarios.write_file("records.txt", file + "exempt 192.0.2.7\n")
+    write_in_place(file + "exempt 192.0.2.7\n")
     scenarios.wait(5s)
     expect look_up("192.0.2.7") == "NXDOMAIN" and look_up("192.0.2.8") == "127.0.0.5"
   })
@@ -1200,7 +1183,7 @@ test "a file that's being rewritten in place isn't taken up until the writer pau
 
 fn append_in_place(text: Str) {
   contents = scenarios.read_file("records.txt") else panic("the file is there")
-  scenarios.write_file("records.txt", contents + text)
+  write_in_place(contents + text)
 }
 
 test "a file that only grows is taken up while the appends go on" {
@@ -1241,7 +1224,7 @@ test "with no pause in the edits, what extends the file in use is soon listed, a
         longer_file = line + "# padding\n".repeat(10 * edit_count)
         match burst.kind {
           :appended => append_in_place(line)
-          :rewritten => scenarios.write_file("records.txt", longer_file)
+          :rewritten => write_in_place(longer_file)
           :rewritten_with_sighup => reload_with(longer_file)
         }
 
@@ -1304,7 +1287,7 @@ test "a newly skipped line can't empty the list, however often the file is tried
     scenarios.wait(5s)
     expect start.was_logged(refusal)
     since = checkpoint()
-    scenarios.reload_config([])
+    send_sighup()
     scenarios.wait(100ms)
     expect since.was_logged(refusal)
     expect_listed("192.0.2.7", "127.0.0.5", one_fresh_malware)
