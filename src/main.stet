@@ -253,7 +253,7 @@ fn serve(socket: net.Socket, zone: Zone) -> Bool {
 }
 
 // The exit code is 2 for a bad option or file, and 1 for any other failure.
-fn main() -> u8 {
+pub fn main() -> u8 {
   _ = Reload.wait(-1)  // Until this call, SIGHUP ends the process. It returns at once.
 
   Options { listen, zone, records: file } = cli.read<Options>("blocklist") catch e {

@@ -1,42 +1,25 @@
 // These tests run the real main on a simulated network and clock.
-import io
 import sim
 import tasks
 import time
 import server/scenarios { checkpoint, run_command, send_sigterm, udp_connect_to, write_bytes }
 import ./client { name_of }
+import ./scenes/messages {
+  bad_address, bad_category, bad_date, bad_id, bad_network, cut_short, empty_file, emptying_refusal,
+  lone_cr, mistyped_year_warning, not_reloaded, one_fresh_malware, reused_id, test_entry,
+  unknown_line, warnings_for_one_skip,
+}
+import ./scenes/samples {
+  complaints_about, dated_today, day, latin1, mistyped_year, numbered, one_of_each, second_sender,
+  two_senders, unknown_category,
+}
+import ./scenes/server {
+  append_in_place, arguments, ask, expect_listed, expect_refused, expect_unlisted, explain,
+  forms_of, look_up, reload_with, rename_into_place, send, send_sighup, set_clock, warnings_since,
+  with_server, write_in_place,
+}
 
 with scenarios
-
-const arguments = "--listen 127.0.0.1:8090 --zone BL.example. --records records.txt"
-
-const noon = "2027-01-06T12:00:00Z"
-
-// Runs `scenario` against a server whose file holds `contents`. It's given the point just before
-// the start, from which to read the log.
-fn with_server(contents: [u8], started_at: Str = noon, scenario: fn(scenarios.Checkpoint)) {
-  scenarios.run(main, autostart: false, files: [("records.txt", contents)], () => {
-    set_clock(started_at)
-    start = checkpoint()
-    scenarios.start(arguments.words().map(word => copy word))
-    udp_connect_to("client", 8090)
-    scenario(start)
-  })
-}
-
-fn set_clock(timestamp: Str) {
-  moment = time.parse(timestamp) else panic("not a timestamp")
-  scenarios.move_clock(moment - Moment.from_ms(checkpoint().at))
-}
-
-fn send(datagram: [u8]) -> List<u8> { write_bytes("client", datagram, 1s).bytes() }
-
-fn ask(name: Str, type_code: u16 = client.a) -> Text {
-  client.summary(send(client.query(name, type_code)))
-}
-
-fn look_up(address: Str) -> Text { ask(name_of(address)) }
-fn explain(address: Str) -> Text { ask(name_of(address), client.txt) }
 
 test "the standard test address is listed, in both families" {
   with_server("# none\n", _ => {
@@ -95,18 +78,6 @@ test "a zone has to be a domain, with room for an IPv6 address" {
     }
   })
 }
-
-const one_of_each = """
-  complaint a1 2027-01-06 192.0.2.1 spam
-  complaint a2 2027-01-06 192.0.2.1 spam
-  complaint a3 2027-01-06 192.0.2.1 spam
-  complaint b1 2027-01-06 192.0.2.2 spamtrap
-  complaint b2 2027-01-06 192.0.2.2 spam
-  complaint c1 2027-01-06 2001:db8::a1 phishing
-  complaint d1 2027-01-06 192.0.2.4 malware
-  complaint e1 2027-01-06 192.0.2.5 spamtrap
-  complaint f1 2027-01-06 127.0.0.1 malware\n
-  """
 
 test "a listing has a category code and an explanation, which loading twice doesn't change" {
   with_server(one_of_each.repeat(each(1, 2)), _ => {
@@ -225,28 +196,6 @@ test "an offender's expiry allows for a network listing that outlasts its own" {
   })
 }
 
-fn forms_of(ipv4: Str) -> List<Text> { [ipv4, "::ffff:{ipv4}", "64:ff9b::{ipv4}"] }
-
-// Expects the same A and TXT records for all three forms of an IPv4 address.
-fn expect_listed(ipv4: Str, code: Str, explanation: Str) {
-  for address in forms_of(ipv4) {
-    expect look_up(address) == code and explain(address) == explanation
-  }
-}
-
-fn expect_unlisted(ipv4: Str) {
-  for address in forms_of(ipv4) {
-    // The name of four single digits is also the start of IPv6 names.
-    outcome = if address.size == "8.8.8.8".size { "NODATA" } else { "NXDOMAIN" }
-    expect look_up(address) == outcome and explain(address) == outcome
-  }
-}
-
-const test_entry = "test entry: 0 complaints; never expires"
-
-const one_fresh_malware =
-  "malware: 1 complaint (weight 2000, threshold 1000); expected to expire on 2027-01-14"
-
 test "five unrelated senders behind NAT64 get nobody else listed" {
   senders = ["198.51.100.1", "203.0.113.9", "10.1.1.1", "10.2.2.2", "10.3.3.3"]
   file = "exempt 192.0.2.1\n" + complaints_about(senders.map(ipv4 => "64:ff9b::{ipv4}"))
@@ -344,18 +293,6 @@ test "changes to the file are taken up, and reading it again adds nothing" {
     expect explain("192.0.2.1").starts_with("spam: 4 complaints ")
   })
 }
-
-fn warnings_since(since: scenarios.Checkpoint) -> List<Text> {
-  since.log_lines().filter(line => line.contains("future") or line.contains("skipped"))
-}
-
-const dated_today = "complaint a 2027-01-06 192.0.2.7 malware\n"
-const mistyped_year = dated_today + """
-  complaint b 2027-01-07 192.0.2.7 malware
-  complaint c 2072-01-06 192.0.2.8 malware
-  complaint c 2072-01-06 192.0.2.8 malware\n
-  """
-const mistyped_year_warning = "future-dated complaints: 2; the latest is 2072-01-06, on line 3"
 
 test "complaints dated in the future are reported once at startup, and wait for their dates" {
   with_server(mistyped_year, start => {
@@ -616,28 +553,6 @@ test "a file may hold just a delisting, which leaves the test entry listed" {
   })
 }
 
-// The date that's `days` after the one on which `with_server` runs.
-fn day(days: Int) -> time.Date {
-  time.Date.parse("2027-01-06")?.plus_days(days) else panic("the year is 2027")
-}
-
-// `count` addresses, which begin with `prefix` and count up from 1.
-fn numbered(prefix: Str, count: Size) -> List<Text> {
-  List.filled_by(count, index => "{prefix}{index + 1}")
-}
-
-// Each address gets a complaint for each pair of a date, as `day` counts them, and a category.
-fn complaints_about(addresses: [Text], entries: [(Int, Str)] = [(0, "malware")]) -> Text {
-  var lines = ""
-  for address in addresses {
-    for index, (days, category) in entries {
-      lines += "complaint {address}#{index}{category} {day(days)} {address} {category}\n"
-    }
-  }
-
-  lines
-}
-
 const two_days_of_malware = complaints_about(["192.0.2.7"], [(-1, "malware"), (0, "malware")])
 
 test "a delisted address isn't listed in any form, whichever form is delisted" {
@@ -778,11 +693,6 @@ test "future delistings are reported after future complaints, wherever they are 
   })
 }
 
-const bad_date = "the date must be a real one, written as YYYY-MM-DD"
-const bad_address = "the address must be a single IPv4 or IPv6 address"
-const bad_category = "the category must be spam, spamtrap, phishing or malware"
-const unknown_category = "complaint b 2027-01-06 192.0.2.7 virus\n"
-
 test "complaints with a bad field are skipped and reported once, and the rest are loaded" {
   file = """
     complaint a 2027-01-06 192.0.2.7 spam
@@ -869,9 +779,6 @@ test "skipped lines are reported before future dates, and don't count among them
   })
 }
 
-const unknown_line =
-  "expected `complaint ID DATE ADDRESS CATEGORY`, `exempt NETWORK` or `delist DATE NETWORK`"
-
 const other_mistakes: List<(Text, Text)> = [
   ("complaint c 2027-01-06 spam", unknown_line),
   ("complaint c 2027-01-06 192.0.2.7 spam twice", unknown_line),
@@ -889,10 +796,6 @@ test "any other mistake still refuses the file, and no line is reported as skipp
     expect warnings_since(start).is_empty()
     expect look_up("192.0.2.99") == "127.0.0.5" and look_up("192.0.2.7") == "NXDOMAIN"
   })
-}
-
-fn warnings_for_one_skip(line_number: Int) -> List<Text> {
-  ["skipped line {line_number}: {bad_category}", "skipped complaint lines: 1"]
 }
 
 test "a reload is refused if skipping would empty the list, until that list has run out" {
@@ -953,34 +856,6 @@ test "a list that's already empty isn't kept from a file with skipped lines" {
     scenarios.wait(10s)
     expect warnings_since(start) == warnings_for_one_skip(1)
   })
-}
-
-const second_sender = "complaint b 2027-01-06 192.0.2.8 malware\n"
-const reused_id = "an earlier line gives this id to a different complaint"
-const bad_id = "the id must be UTF-8 text"
-const bad_network = "expected an address, or a network with no bits set after its prefix"
-
-fn latin1(text: Str) -> List<u8> { text.char_list().map(char => u8(Int(char))) }
-
-fn write_in_place(contents: [u8]) { scenarios.write_file("records.txt", contents) }
-fn send_sighup() { scenarios.reload_config([]) }
-
-// Writes the file, sends SIGHUP, and gives the server time to read it.
-fn reload_with(contents: [u8]) {
-  scenarios.reload_config([("records.txt", contents)])
-  scenarios.wait(100ms)
-}
-
-// Expects the file to be refused by the running server, and at another's startup.
-fn expect_refused(contents: [u8], message: Str) {
-  since = checkpoint()
-  reload_with(contents)
-  expect since.was_logged(message) and not since.was_logged("reload: done")
-  expect warnings_since(since).is_empty()
-
-  result = run_command(arguments)
-  expect result.exit_code == 2 and result.stderr.contains(message)
-  expect not result.stderr.contains("skipped")
 }
 
 test "a byte that isn't UTF-8 gets its complaint skipped, and is ignored in a comment" {
@@ -1060,10 +935,6 @@ test "wherever a stray byte is, it's judged as part of its own line" (byte: Stra
   })
 }
 
-const cut_short = "the last line must end with LF; the file may be cut short"
-const lone_cr = "a line must end with LF or CR LF, and not with CR alone"
-const two_senders = dated_today + second_sender
-
 test "a file that's cut inside a line is refused, until that line is finished" {
   with_server(two_senders + "exempt 192.0.2.7\n", _ => {
     for last in [
@@ -1094,8 +965,6 @@ test "only an earlier line's mistake, or a lone CR, is named in place of a cut" 
   })
 }
 
-const empty_file = "the file is empty; to clear the list, leave a comment in it"
-
 test "a file of white space and byte order marks is refused as empty, however it ends" {
   contents =
     each("", "\n", " \r\n", "\u{feff}", "\n\t", " \u{feff}\u{feff}\r\u{feff}\n", "\u{a0}\u{b}\n")
@@ -1115,10 +984,6 @@ test "a file of just a comment lists nobody, at startup and on a reload" {
     expect_unlisted("192.0.2.8")
   })
 }
-
-const not_reloaded = "reload: failed, so the last good value is kept"
-
-fn rename_into_place(contents: [u8]) { io.save("records.txt", contents) }
 
 test "a renamed file is taken up at the next check, and one that's edited at the check after" {
   is_renamed = each(false, true)
@@ -1179,11 +1044,6 @@ test "a file that's being rewritten in place isn't taken up until the writer pau
     scenarios.wait(5s)
     expect look_up("192.0.2.7") == "NXDOMAIN" and look_up("192.0.2.8") == "127.0.0.5"
   })
-}
-
-fn append_in_place(text: Str) {
-  contents = scenarios.read_file("records.txt") else panic("the file is there")
-  write_in_place(contents + text)
 }
 
 test "a file that only grows is taken up while the appends go on" {
@@ -1251,10 +1111,6 @@ test "with no pause in the edits, what extends the file in use is soon listed, a
 }
 
 const impossible_date = "complaint z 2027-02-30 203.0.113.9 spam"
-
-fn emptying_refusal(line_number: Int, reason: Str, count: Int) -> Text {
-  "line {line_number}: {reason}; without its bad complaint lines ({count}), the file would empty the list"
-}
 
 test "a line that's already being skipped doesn't hold back a file that clears the list" {
   (file, warnings) = each(
