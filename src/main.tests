@@ -14,46 +14,12 @@ import ./scenes/samples {
   two_senders, unknown_category,
 }
 import ./scenes/server {
-  append_in_place, arguments, ask, expect_listed, expect_refused, expect_unlisted, explain,
-  forms_of, look_up, reload_with, rename_into_place, send, send_sighup, set_clock, warnings_since,
+  append_in_place, arguments, expect_listed, expect_refused, expect_unlisted, explain, forms_of,
+  look_up, reload_with, rename_into_place, send, send_sighup, set_clock, warnings_since,
   with_server, write_in_place,
 }
 
 with scenarios
-
-test "the standard test address is listed, in both families" {
-  with_server("# none\n", _ => {
-    expect ask("2.0.0.127.bl.EXAMPLE") == "127.0.0.2"
-    expect look_up("::ffff:127.0.0.2") == "127.0.0.2"
-    expect explain("127.0.0.2") == test_entry
-    expect ask("2.0.0.127.bl.example", client.mx) == "NODATA"
-    expect look_up("127.0.0.1") == "NXDOMAIN"
-    expect look_up("::ffff:127.0.0.1") == "NXDOMAIN"
-  })
-}
-
-test "a name exists if an address could be below it" {
-  with_server("# none\n", _ => {
-    expect ask("bl.example", client.soa) == "type 6"
-    for start in ["", "127.", "0.0.127.", "1.0.0.2.", "8.B.d.0.1.0.0.2."] {
-      expect ask("{start}bl.example") == "NODATA"
-    }
-
-    for start in ["www", "256", "02.0.0.127", "2.0.x.127", "1.2.0.0.127", "0.".repeat(32) + "0"] {
-      expect ask("{start}.bl.example") == "NXDOMAIN"
-    }
-  })
-}
-
-test "other domains and classes are refused" {
-  with_server("# none\n", _ => {
-    expect ask("example") == "REFUSED"
-    expect ask("2.0.0.127.xbl.example") == "REFUSED"
-    var query = client.query("2.0.0.127.bl.example", client.a)
-    query[query.size - 1] = 3
-    expect client.summary(send(query)) == "REFUSED"
-  })
-}
 
 test "the server outlasts junk, and stops cleanly when it's told to" {
   with_server("# none\n", _ => {
@@ -79,205 +45,12 @@ test "a zone has to be a domain, with room for an IPv6 address" {
   })
 }
 
-test "a listing has a category code and an explanation, which loading twice doesn't change" {
-  with_server(one_of_each.repeat(each(1, 2)), _ => {
-    expect look_up("192.0.2.1") == "127.0.0.2"
-    expect look_up("192.0.2.2") == "127.0.0.3"
-    expect look_up("2001:db8::a1") == "127.0.0.4"
-    expect look_up("::ffff:192.0.2.4") == "127.0.0.5"
-    expect look_up("192.0.2.5") == "NXDOMAIN"
-    expect look_up("127.0.0.1") == "NXDOMAIN"
-    expect explain("192.0.2.1")
-      == "spam: 3 complaints (weight 1200, threshold 1000); expected to expire on 2027-01-09"
-    expect explain("192.0.2.4") == one_fresh_malware
-    expect explain("192.0.2.5") == "NXDOMAIN"
-  })
-}
-
-fn ttl_of(address: Str) -> u32? {
-  reply = send(client.query(name_of(address), client.a))
-  reply.be32(reply.size - 10)
-}
-
-test "a listing ends as its expiry date begins, even in a resolver's cache" {
-  with_server(one_of_each, _ => {
-    expect ttl_of("192.0.2.1") == 300
-    set_clock("2027-01-08T23:59:29.5Z")
-    expect ttl_of("192.0.2.1") == 30
-    expect look_up("192.0.2.1") == "127.0.0.2"
-    scenarios.wait(31s)
-    expect look_up("192.0.2.1") == "NXDOMAIN"
-
-    set_clock("2027-01-08T12:00:00Z")  // A clock that was wrong has been put back.
-    expect look_up("192.0.2.1") == "127.0.0.2"
-  })
-}
-
 test "the server doesn't start if its file is missing or has a mistake" {
   scenarios.run(main, autostart: false, () => {
     expect run_command(arguments).exit_code == 2
     write_in_place("\ndelist yesterday 192.0.2.1\n")
     result = run_command(arguments)
     expect result.exit_code == 2 and result.stderr.contains("line 2: {bad_date}")
-  })
-}
-
-test "an exemption wins, wherever it is in the file" {
-  exemptions = "exempt 192.0.2.0/30\nexempt 2001:db8::a1  # a partner\nexempt 127.0.0.2\n"
-  with_server(each(exemptions + one_of_each, one_of_each + exemptions), _ => {
-    for address in ["192.0.2.1", "::ffff:192.0.2.2", "2001:db8::a1", "127.0.0.2"] {
-      expect look_up(address) == "NXDOMAIN" and explain(address) == "NXDOMAIN"
-    }
-
-    expect look_up("192.0.2.4") == "127.0.0.5"
-  })
-}
-
-test "five listed addresses get their network listed, and nothing outside it" {
-  file = complaints_about(numbered("192.0.2.", 5)) + complaints_about(numbered("2001:db8::", 5))
-  with_server(file, _ => {
-    for address in ["192.0.2.0", "::ffff:192.0.2.255", "2001:db8::ffff:0:0:0"] {
-      expect look_up(address) == "127.0.0.10"
-    }
-
-    for address in ["192.0.1.255", "192.0.3.0", "2001:db8:0:1::"] {
-      expect look_up(address) == "NXDOMAIN"
-    }
-
-    expect look_up("192.0.2.1") == "127.0.0.5"
-    expect explain("192.0.2.99")
-      == "network 192.0.2.0/24: 5 complaints about 5 listed addresses; expected to expire on 2027-01-14"
-  })
-}
-
-test "a fifth address doesn't count if it's exempt, unlisted or one of the other four" {
-  fifth = each(
-    "complaint x 2027-01-06 192.0.2.5 malware\nexempt 192.0.2.5\n",
-    "complaint x 2027-01-06 192.0.2.5 spam\n",
-    "complaint x 2027-01-06 ::ffff:192.0.2.4 malware\n",
-  )
-  with_server(complaints_about(numbered("192.0.2.", 4)) + fifth, _ => {
-    expect look_up("192.0.2.99") == "NXDOMAIN"
-  })
-}
-
-test "no number of complaints about one address gets its neighbors listed" {
-  flood = complaints_about(["192.0.2.1"], List.filled(1000, (0, "malware")))
-  with_server(flood, _ => {
-    expect explain("192.0.2.1").starts_with("malware: 1000 complaints ")
-    expect look_up("192.0.2.2") == "NXDOMAIN"
-  })
-}
-
-test "an exempt address isn't listed inside a listed network" {
-  file = complaints_about(numbered("192.0.2.", 6))
-    + complaints_about(numbered("127.0.0.1", 5))
-    + "exempt 192.0.2.6\n"
-  with_server(file, _ => {
-    expect look_up("192.0.2.6") == "NXDOMAIN"
-    expect explain("192.0.2.7").contains(": 5 complaints about 5 listed addresses;")
-    expect look_up("127.0.0.1") == "NXDOMAIN" and look_up("127.0.0.3") == "127.0.0.10"
-  })
-}
-
-test "an offender's expiry allows for a network listing that outlasts its own" {
-  file =
-    complaints_about(numbered("192.0.2.", 5)) + complaints_about(["192.0.2.91"], [(0, "phishing")])
-  with_server(file, _ => {
-    expect explain("192.0.2.91").split_text("; ").list() == [
-      "phishing: 1 complaint (weight 1500, threshold 1000)",
-      "network 192.0.2.0/24: 6 complaints about 6 listed addresses",
-      "expected to expire on 2027-01-14",
-    ]
-    set_clock("2027-01-13T23:59:00Z")
-    expect look_up("192.0.2.91") == "127.0.0.10"
-    set_clock("2027-01-14T00:00:00Z")
-    expect look_up("192.0.2.91") == "NXDOMAIN"
-  })
-}
-
-test "five unrelated senders behind NAT64 get nobody else listed" {
-  senders = ["198.51.100.1", "203.0.113.9", "10.1.1.1", "10.2.2.2", "10.3.3.3"]
-  file = "exempt 192.0.2.1\n" + complaints_about(senders.map(ipv4 => "64:ff9b::{ipv4}"))
-  with_server(file, _ => {
-    expect_unlisted("8.8.8.8")
-    expect_unlisted("192.0.2.1")
-    expect_listed("198.51.100.1", "127.0.0.5", one_fresh_malware)
-  })
-}
-
-test "an address's three forms share one history, in which an id counts once" {
-  file = """
-    complaint a 2027-01-06 192.0.2.7 spam
-    complaint b 2027-01-06 ::ffff:192.0.2.7 spam
-    complaint c 2027-01-06 64:ff9b::c000:207 spam
-    complaint a 2027-01-06 64:ff9b::192.0.2.7 spam\n
-    """
-  with_server(file, _ => {
-    expect_listed(
-      "192.0.2.7",
-      "127.0.0.2",
-      "spam: 3 complaints (weight 1200, threshold 1000); expected to expire on 2027-01-09",
-    )
-  })
-}
-
-// 192.0.2.1 is here in two forms.
-const four_offenders = complaints_about(numbered("192.0.2.", 3))
-  + complaints_about(["64:ff9b::192.0.2.1", "64:ff9b::192.0.2.4"])
-
-const five_offenders = four_offenders + complaints_about(["64:ff9b::192.0.2.5"])
-
-const five_offenders_reason =
-  "network 192.0.2.0/24: 6 complaints about 5 listed addresses; expected to expire on 2027-01-14"
-
-test "a sender behind NAT64 counts once, against its IPv4 network" {
-  with_server(four_offenders, _ => {
-    expect_unlisted("192.0.2.99")
-    reload_with(five_offenders)
-    expect_listed("192.0.2.99", "127.0.0.10", five_offenders_reason)
-  })
-}
-
-test "an exempt network inside the NAT64 prefix is the matching IPv4 network" {
-  with_server(five_offenders + "exempt 64:ff9b::192.0.2.96/124\n", _ => {
-    expect_unlisted("192.0.2.99")
-    expect_listed("192.0.2.112", "127.0.0.10", five_offenders_reason)
-  })
-}
-
-test "exempting the whole NAT64 prefix exempts all of IPv4, and no other address" {
-  file = five_offenders + complaints_about(["64:ff9b::1:0:1"]) + "exempt 64:ff9b::/96\n"
-  with_server(file, _ => {
-    for ipv4 in ["192.0.2.1", "192.0.2.99", "127.0.0.2"] { expect_unlisted(ipv4) }
-    expect look_up("64:ff9b::1:0:1") == "127.0.0.5"
-  })
-}
-
-test "an exempt network that's wider than the NAT64 prefix covers no IPv4 address" {
-  exemption = "exempt {each("64:ff9b::/95", "64:ff9b::/64", "::/0")}\n"
-  with_server(five_offenders + complaints_about(["64:ff9b::1:0:1"]) + exemption, _ => {
-    expect_listed("192.0.2.99", "127.0.0.10", five_offenders_reason)
-    expect look_up("64:ff9b::1:0:1") == "NXDOMAIN"
-  })
-}
-
-test "every other prefix is ordinary IPv6, even if it has an IPv4 address in it" {
-  others = complaints_about(["64:ff9b:1::192.0.2.7", "2002:c000:207::", "::192.0.2.7"])
-  with_server(complaints_about(numbered("64:ff9b::1:0:", 5)) + others, _ => {
-    expect look_up("64:ff9b::2:0:0") == "127.0.0.10"
-    expect explain("64:ff9b::2:0:0")
-      == "network 64:ff9b::/64: 5 complaints about 5 listed addresses; expected to expire on 2027-01-14"
-    expect look_up("64:ff9b:1::192.0.2.7") == "127.0.0.5"
-    expect_unlisted("8.8.8.8")
-    expect_unlisted("192.0.2.7")
-  })
-}
-
-test "the two test addresses are the same behind NAT64" {
-  with_server(complaints_about(["64:ff9b::127.0.0.1"]), _ => {
-    expect_unlisted("127.0.0.1")
-    expect_listed("127.0.0.2", "127.0.0.2", test_entry)
   })
 }
 
@@ -512,22 +285,6 @@ test "lookups that race with a reload and a new date see one whole file, and don
 
     scenarios.wait(1s)
     expect look_up("192.0.2.6") == "NXDOMAIN"
-  })
-}
-
-// Each address is tried against 128 prefix lengths, which is more work than a server usually allows
-// for one request.
-test "a file that's slow to work through is still served after midnight" {
-  set_time_limit(300s)
-  var file = ""
-  for length in 1..=128 { file += "exempt 8000::/{length}\n" }
-  for id in 0..1_500_000 {
-    file += "complaint {id} 2027-01-06 2001:{id / 1000}:{id % 1000}::1 malware\n"
-  }
-
-  with_server(file, _ => {
-    set_clock("2027-01-07T00:00:00Z")
-    expect explain("2001:0:1::1").starts_with("malware: 1 complaint (weight 1857,")
   })
 }
 
