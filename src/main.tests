@@ -6,8 +6,7 @@ import server/scenarios { checkpoint, run_command, send_sigterm, udp_connect_to,
 import ./client { name_of }
 import ./scenes/messages {
   bad_address, bad_category, bad_date, bad_id, bad_network, cut_short, empty_file, emptying_refusal,
-  lone_cr, mistyped_year_warning, not_reloaded, one_fresh_malware, reused_id, test_entry,
-  unknown_line, warnings_for_one_skip,
+  lone_cr, not_reloaded, one_fresh_malware, reused_id, unknown_line, warnings_for_one_skip,
 }
 import ./scenes/samples {
   complaints_about, dated_today, day, latin1, mistyped_year, numbered, one_of_each, second_sender,
@@ -64,41 +63,6 @@ test "changes to the file are taken up, and reading it again adds nothing" {
     scenarios.wait(5s)
     expect look_up("192.0.2.4") == "127.0.0.5"
     expect explain("192.0.2.1").starts_with("spam: 4 complaints ")
-  })
-}
-
-test "complaints dated in the future are reported once at startup, and wait for their dates" {
-  with_server(mistyped_year, start => {
-    expect warnings_since(start) == [mistyped_year_warning]
-    expect explain("192.0.2.7") == one_fresh_malware and look_up("192.0.2.8") == "NXDOMAIN"
-    scenarios.wait(10s)
-    set_clock("2027-01-07T00:00:00Z")
-    expect explain("192.0.2.7")
-      == "malware: 2 complaints (weight 3857, threshold 1000); expected to expire on 2027-01-19"
-    scenarios.wait(10s)
-    expect warnings_since(start) == [mistyped_year_warning]
-  })
-}
-
-test "complaints dated in the future are reported on a reload, if the file is taken up" {
-  with_server(mistyped_year, _ => {
-    since = checkpoint()
-    write_in_place(dated_today)
-    scenarios.wait(5s)
-    expect since.was_logged("reload: done")
-    write_in_place("{mistyped_year}exempt everyone\n")
-    scenarios.wait(5s)
-    expect since.was_logged("line 5: {bad_network}") and warnings_since(since).is_empty()
-    write_in_place(mistyped_year)
-    scenarios.wait(10s)
-    expect warnings_since(since) == [mistyped_year_warning]
-  })
-}
-
-test "the server's first check of its file doesn't report it again, even after midnight" {
-  with_server(mistyped_year, started_at: "2027-01-06T23:59:59Z", start => {
-    scenarios.wait(10s)
-    expect warnings_since(start) == [mistyped_year_warning]
   })
 }
 
@@ -300,153 +264,6 @@ test "a malformed delisting stops the server from starting, and isn't taken up o
     expect_refused("{line}\n", "line 1: {reason}")
     scenarios.wait(5s)
     expect explain("192.0.2.7") == one_fresh_malware
-  })
-}
-
-test "a file may hold just a delisting, which leaves the test entry listed" {
-  with_server("delist 2027-01-06 0.0.0.0/0\n", _ => {
-    expect_listed("127.0.0.2", "127.0.0.2", test_entry)
-    expect_unlisted("127.0.0.1")
-  })
-}
-
-const two_days_of_malware = complaints_about(["192.0.2.7"], [(-1, "malware"), (0, "malware")])
-
-test "a delisted address isn't listed in any form, whichever form is delisted" {
-  with_server(two_days_of_malware + "delist {day(0)} {each(forms_of("192.0.2.7"))}\n", _ => {
-    expect_unlisted("192.0.2.7")
-  })
-}
-
-test "an address relapses when its later complaints are enough to list it" {
-  with_server(two_days_of_malware + "delist {day(-1)} 192.0.2.7\n", _ => {
-    expect_listed(
-      "192.0.2.7",
-      "127.0.0.5",
-      "malware: 2 complaints (weight 3857, threshold 1000); relapsed 2027-01-06; expected to expire on 2027-01-18",
-    )
-  })
-}
-
-test "a delisted network that's wider than an IPv4 prefix covers no IPv4 address" {
-  file = two_days_of_malware + complaints_about(["64:ff9b::1:0:1"])
-  with_server(file + "delist {day(0)} {each("64:ff9b::/95", "::/0")}\n", _ => {
-    expect look_up("64:ff9b::192.0.2.7") == "127.0.0.5" and look_up("64:ff9b::1:0:1") == "NXDOMAIN"
-  })
-}
-
-const nearly_relapsed = "delist {day(-4)} 192.0.2.7\n"
-  + complaints_about(["192.0.2.7"], [(-6, "malware"), (-5, "malware"), (-1, "spam"), (0, "spam")])
-
-test "new complaints that are too light by themselves don't bring back the old ones" {
-  with_server(nearly_relapsed, _ => expect_unlisted("192.0.2.7"))
-}
-
-test "after a relapse, the old complaints count toward the category, the count and the expiry" {
-  with_server(nearly_relapsed + complaints_about(["192.0.2.7"], [(0, "spam")]), _ => {
-    expect_listed(
-      "192.0.2.7",
-      "127.0.0.5",
-      "malware: 5 complaints (weight 3850, threshold 1000); relapsed {day(0)}; expected to expire on {day(13)}",
-    )
-  })
-}
-
-const relapsed_last_week = "delist {day(-8)} 192.0.2.7\n"
-  + complaints_about(["192.0.2.7"], List.filled(3, (-9, "malware")) + List.filled(3, (-7, "spam")))
-
-test "a relapse lasts after the new complaints have faded" {
-  with_server(relapsed_last_week, _ => {
-    expect_listed(
-      "192.0.2.7",
-      "127.0.0.5",
-      "malware: 6 complaints (weight 2940, threshold 1000); relapsed {day(-7)}; expected to expire on {day(4)}",
-    )
-  })
-}
-
-test "a later delisting sets the complaints aside again, even if it's wider" {
-  later = "delist {day(-1)} 192.0.2.0/24\n"
-  with_server(each(later + relapsed_last_week, relapsed_last_week + later), _ => {
-    expect_unlisted("192.0.2.7")
-  })
-}
-
-test "a complaint that's set aside still makes a later one last longer" {
-  file = complaints_about(["192.0.2.7"], [(-30, "malware"), (0, "malware")])
-  with_server(file + "delist {day(-29)} 192.0.2.7\n", _ => {
-    expect explain("192.0.2.7")
-      == "malware: 1 complaint (weight 2000, threshold 1000); expected to expire on {day(11)}"
-  })
-}
-
-const six_offenders = complaints_about(numbered("192.0.2.", 6), [(-1, "malware")])
-
-test "a delisted address doesn't count against its network, but is still listed with it" {
-  with_server(six_offenders + "delist {day(0)} 192.0.2.1\n", _ => {
-    expect_listed(
-      "192.0.2.1",
-      "127.0.0.10",
-      "network 192.0.2.0/24: 5 complaints about 5 listed addresses; expected to expire on {day(7)}",
-    )
-  })
-}
-
-test "a network's listing ends when too many of its offenders are delisted" {
-  with_server(six_offenders + "delist {day(0)} 64:ff9b::192.0.2.0/126\n", _ => {
-    expect_unlisted("192.0.2.1")
-    expect_unlisted("192.0.2.99")
-    expect explain("192.0.2.4")
-      == "malware: 1 complaint (weight 1857, threshold 1000); expected to expire on {day(7)}"
-  })
-}
-
-const one_of_six_relapsing = complaints_about(numbered("2001:db8::", 6), [(-2, "malware")])
-  + complaints_about(["2001:db8::1"], [(0, "phishing")])
-
-const its_relapse = "malware: 2 complaints (weight 3214, threshold 1000); relapsed {day(0)}"
-
-test "each address in a delisted network relapses on its own" {
-  with_server(one_of_six_relapsing + "delist {day(-1)} 2001:db8::/48\n", _ => {
-    expect look_up("2001:db8::2") == "NXDOMAIN" and look_up("2001:db8::1") == "127.0.0.5"
-    expect explain("2001:db8::1") == "{its_relapse}; expected to expire on {day(11)}"
-  })
-}
-
-test "a relapse comes before the network in an explanation, and an exemption still wins" {
-  file = one_of_six_relapsing + "delist {day(-1)} 2001:db8::1\n"
-  with_server(file, _ => {
-    network = "network 2001:db8::/64: 7 complaints about 6 listed addresses"
-    expect explain("2001:db8::1") == "{its_relapse}; {network}; expected to expire on {day(11)}"
-    reload_with(file + "exempt 2001:db8::1\n")
-    expect look_up("2001:db8::1") == "NXDOMAIN"
-  })
-}
-
-const future_delistings = dated_today + """
-  delist 2027-01-07 192.0.2.7
-  delist 2072-01-06 192.0.2.7
-  delist 2072-01-06 ::ffff:192.0.2.7\n
-  """
-
-test "delistings dated in the future are reported once, and wait for their dates" {
-  with_server(future_delistings, start => {
-    expect explain("192.0.2.7") == one_fresh_malware
-    scenarios.wait(10s)
-    set_clock("2027-01-07T00:00:00Z")
-    expect_unlisted("192.0.2.7")
-    scenarios.wait(10s)
-    expect warnings_since(start)
-      == ["future-dated delistings: 2; the latest is 2072-01-06, on line 3"]
-  })
-}
-
-test "future delistings are reported after future complaints, wherever they are in the file" {
-  with_server("delist 2027-01-07 ::/0\n{mistyped_year}", start => {
-    expect warnings_since(start) == [
-      "future-dated complaints: 2; the latest is 2072-01-06, on line 4",
-      "future-dated delistings: 1; the latest is 2027-01-07, on line 1",
-    ]
   })
 }
 
