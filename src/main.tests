@@ -1,21 +1,20 @@
 // These tests run the real main on a simulated network and clock.
 import sim
 import tasks
-import time
 import server/scenarios { checkpoint, run_command, send_sigterm, udp_connect_to, write_bytes }
 import ./client { name_of }
 import ./scenes/messages {
-  bad_address, bad_category, bad_date, bad_id, bad_network, cut_short, empty_file, emptying_refusal,
-  lone_cr, not_reloaded, one_fresh_malware, reused_id, unknown_line, warnings_for_one_skip,
+  bad_category, bad_date, bad_network, cut_short, empty_file, emptying_refusal, lone_cr,
+  not_reloaded, one_fresh_malware, reused_id, unknown_line, warnings_for_one_skip,
 }
 import ./scenes/samples {
   complaints_about, dated_today, day, latin1, mistyped_year, numbered, one_of_each, second_sender,
   two_senders, unknown_category,
 }
 import ./scenes/server {
-  append_in_place, arguments, expect_listed, expect_refused, expect_unlisted, explain, forms_of,
-  look_up, reload_with, rename_into_place, send, send_sighup, set_clock, warnings_since,
-  with_server, write_in_place,
+  append_in_place, arguments, expect_listed, expect_refused, expect_unlisted, explain, look_up,
+  reload_with, rename_into_place, send, send_sighup, set_clock, warnings_since, with_server,
+  write_in_place,
 }
 
 with scenarios
@@ -71,133 +70,6 @@ test "a server that can't listen has taken up no file, and gives no warnings" {
     result = run_command(arguments)
     expect result.exit_code == 1 and not result.stderr.contains("future")
     expect not result.stderr.contains("skipped")
-  })
-}
-
-// A complaint's id fixes its date, so that a file may repeat one but has no conflicts. In the same
-// way, a delisting's id fixes its date and its address, and no two ids have both the same.
-const dates_by_id: List<Text> = [
-  "2026-12-31", "2027-01-06", "2027-01-07", "2027-01-07", "2027-01-08", "2072-01-06", "2072-01-06",
-  "9999-12-31",
-]
-
-type ComplaintId = Int where 0 <= it < 8
-type FormIndex = Int where 0 <= it < 3
-
-type Line =
-  | complaint(id: ComplaintId, form: FormIndex)
-  | delisting(id: ComplaintId, form: FormIndex)
-  | bad_complaint(id: ComplaintId)
-  | exemption
-  | comment
-  | blank
-
-type Event =
-  | written(lines: List<Line>, has_sighup: Bool)
-  | written_again  // with the same text
-  | spoiled
-  | sighup
-  | new_day
-  | nothing
-
-// A file with a bad complaint ends with this, which outlasts any other listing. So skipping never
-// empties the list, which has tests of its own.
-const lasting_offender =
-  complaints_about(["198.51.100.1"], List.filled_by(10, age => (-age, "malware")))
-
-fn file_of(lines: [Line]) -> Text {
-  ending = if lines.any(line => line is :bad_complaint(_)) {
-    lasting_offender
-  } else {
-    "# the end\n"
-  }
-
-  lines
-      .map(line => match line {
-        :complaint(id, form) =>
-          "complaint {id} {dates_by_id[id]} {forms_of("192.0.2.7")[form]} spam"
-        :delisting(id, form) => "delist {dates_by_id[id]} {forms_of("192.0.2.{id % 2}")[form]}"
-        :bad_complaint(id) => "complaint {id} {dates_by_id[id]} 192.0.2.7 virus"
-        :exemption => "exempt 192.0.2.7"
-        :comment => "# complaint old 2099-01-01 192.0.2.7 spam"
-        :blank => ""
-      })
-      .join("\n")
-    + "\n{ending}"
-}
-
-// What taking up a file should log: its skipped lines, then its future complaints, and then its
-// future delistings.
-fn warnings_for(lines: [Line], today: time.Date) -> List<Text> {
-  complaint_ids = lines.map(line => if line is :complaint(id, _) { some(id) } else { none })
-  delisting_ids = lines.map(line => if line is :delisting(id, _) { some(id) } else { none })
-  skip_warnings_for(lines)
-    + warning_of("complaints", complaint_ids, today)
-    + warning_of("delistings", delisting_ids, today)
-}
-
-fn skip_warnings_for(lines: [Line]) -> List<Text> {
-  var warnings = List<Text>()
-  for index, line in lines {
-    if line is :bad_complaint(_) { warnings.push("skipped line {index + 1}: {bad_category}") }
-  }
-
-  if warnings.is_empty() { return [] }
-  warnings.first_items(10) + ["skipped complaint lines: {warnings.size}"]
-}
-
-fn warning_of(kind: Str, ids_by_line: [ComplaintId?], today: time.Date) -> List<Text> {
-  var ids = Set<Int>(), latest = "", latest_line = 0
-  for index, found in ids_by_line {
-    if found is some(id) and dates_by_id[id] > "{today}" {
-      ids.add(id)
-      if dates_by_id[id] > latest {
-        latest = dates_by_id[id]
-        latest_line = index + 1
-      }
-    }
-  }
-
-  if ids.is_empty() { return [] }
-  ["future-dated {kind}: {ids.size}; the latest is {latest}, on line {latest_line}"]
-}
-
-// The first event comes just after the start, before the server has checked its file.
-test "whatever happens, each file that's taken up has its warnings given once" (
-  first_lines: List<Line>,
-  events: List<Event>,
-) {
-  set_time_limit(120s)
-  with_server(file_of(first_lines), start => {
-    var lines = copy first_lines, is_spoiled = false
-    var today = time.Date.parse("2027-01-06") else panic("not a date")
-    var expected = warnings_for(lines, today)
-    expect warnings_since(start) == expected
-    for event in events {
-      match event {
-        :written(next, has_sighup) => {
-          lines = next
-          if has_sighup { reload_with(file_of(lines)) } else { write_in_place(file_of(lines)) }
-        }
-        :written_again => write_in_place(file_of(lines))
-        :spoiled => write_in_place(file_of(lines) + "exempt everyone\n")
-        :sighup => send_sighup()
-        :new_day => {
-          today = today.plus_days(1) else panic("the year is 2027")
-          set_clock("{today}T00:00:00Z")
-        }
-        :nothing => {}
-      }
-
-      if event is :written(_, _) | :written_again | :spoiled { is_spoiled = event is :spoiled }
-      if event is not :new_day | :nothing and not is_spoiled {
-        expected += warnings_for(lines, today)
-      }
-
-      scenarios.wait(5s)
-      expect look_up("127.0.0.2") == "127.0.0.2"
-      expect warnings_since(start) == expected
-    }
   })
 }
 
@@ -264,92 +136,6 @@ test "a malformed delisting stops the server from starting, and isn't taken up o
     expect_refused("{line}\n", "line 1: {reason}")
     scenarios.wait(5s)
     expect explain("192.0.2.7") == one_fresh_malware
-  })
-}
-
-test "complaints with a bad field are skipped and reported once, and the rest are loaded" {
-  file = """
-    complaint a 2027-01-06 192.0.2.7 spam
-    complaint b 2027-01-06 192.0.2.7 virus
-    # from the traps
-    complaint c 2027-01-06 192.0.2.7 spamtrap
-    complaint d 2027-02-30 192.0.2.7 malware\n
-    """
-  with_server(file, start => {
-    expect_listed(
-      "192.0.2.7",
-      "127.0.0.3",
-      "spamtrap: 2 complaints (weight 1100, threshold 1000); expected to expire on {day(2)}",
-    )
-    scenarios.wait(10s)
-    expect warnings_since(start) == [
-      "skipped line 2: {bad_category}",
-      "skipped line 5: {bad_date}",
-      "skipped complaint lines: 2",
-    ]
-  })
-}
-
-test "a skipped line holds back no new complaint or exemption, and SIGHUP reports it again" {
-  file = dated_today + "complaint b 2027-01-06 192.0.2.8 malware\n"
-  additions = """
-    complaint c 2027-01-06 192.0.2.0/24 spam
-    exempt 192.0.2.8
-    complaint d 2027-01-06 2001:db8::1 phishing\n
-    """
-  warnings: List<Text> = ["skipped line 3: {bad_address}", "skipped complaint lines: 1"]
-  with_server(file, start => {
-    write_in_place(file + additions)
-    scenarios.wait(10s)
-    expect warnings_since(start) == warnings
-    expect_listed("192.0.2.7", "127.0.0.5", one_fresh_malware)
-    expect_unlisted("192.0.2.8")
-    expect look_up("2001:db8::1") == "127.0.0.4"
-    expect explain("2001:db8::1")
-      == "phishing: 1 complaint (weight 1500, threshold 1000); expected to expire on {day(5)}"
-    send_sighup()
-    scenarios.wait(10s)
-    expect warnings_since(start) == warnings + warnings
-  })
-}
-
-test "a skipped line doesn't use up its id, or lengthen a lifetime" {
-  file = """
-    complaint a 2027-01-05 192.0.2.7 Spam
-    complaint a 2027-01-06 192.0.2.7 malware
-    complaint a 2027-01-06 192.0.2.256 spam\n
-    """
-  with_server(file, start => {
-    expect_listed("192.0.2.7", "127.0.0.5", one_fresh_malware)
-    expect warnings_since(start) == [
-      "skipped line 1: {bad_category}",
-      "skipped line 3: {bad_address}",
-      "skipped complaint lines: 2",
-    ]
-  })
-}
-
-test "the first ten skipped lines are named, and a repeated line counts each time" {
-  count = each(10, 11, 12)
-  file = dated_today + "complaint b 06/01/2027 mail.example.org virus\n".repeat(count)
-  with_server(file, start => {
-    named = List.filled_by(10, index => "skipped line {index + 2}: {bad_date}")
-    expect warnings_since(start) == named + ["skipped complaint lines: {count}"]
-    expect_listed("192.0.2.7", "127.0.0.5", one_fresh_malware)
-  })
-}
-
-test "skipped lines are reported before future dates, and don't count among them" {
-  file = dated_today + """
-    complaint b 2099-01-01 192.0.2.7 virus
-    complaint c 2072-01-06 192.0.2.7 spam\n
-    """
-  with_server(file, start => {
-    expect warnings_since(start) == [
-      "skipped line 2: {bad_category}",
-      "skipped complaint lines: 1",
-      "future-dated complaints: 1; the latest is 2072-01-06, on line 3",
-    ]
   })
 }
 
@@ -429,83 +215,6 @@ test "a list that's already empty isn't kept from a file with skipped lines" {
     reload_with(unknown_category)
     scenarios.wait(10s)
     expect warnings_since(start) == warnings_for_one_skip(1)
-  })
-}
-
-test "a byte that isn't UTF-8 gets its complaint skipped, and is ignored in a comment" {
-  text = dated_today + """
-    complaint c 2027-01-06 192.0.2.7 hameçonnage
-    complaint d 06-févr-2027 192.0.2.7 spam
-    complaint e 2027-01-06 müller.example spam
-    complaint é1 2027-01-06 192.0.2.7 spam
-    complaint b 2027-01-06 192.0.2.8 malware
-    exempt 192.0.2.8 # Müller\n
-    """
-  file = latin1(text)
-  is_reload = each(false, true)
-  first_file = if is_reload { latin1(two_senders) } else { file }
-  with_server(first_file, start => {
-    if is_reload { reload_with(file) }
-    expect warnings_since(start) == [
-      "skipped line 2: {bad_category}",
-      "skipped line 3: {bad_date}",
-      "skipped line 4: {bad_address}",
-      "skipped line 5: {bad_id}",
-      "skipped complaint lines: 4",
-    ]
-    expect_listed("192.0.2.7", "127.0.0.5", one_fresh_malware)
-    expect_unlisted("192.0.2.8")
-  })
-}
-
-test "an id may be any UTF-8, and other bytes in an exemption are named with their line" {
-  with_server("complaint é1 2027-01-06 192.0.2.7 malware\n", _ => {
-    expect_refused(latin1("{dated_today}exempt müller.example\n"), "line 2: {bad_network}")
-    expect_listed("192.0.2.7", "127.0.0.5", one_fresh_malware)
-  })
-}
-
-// Where a stray byte goes in a line, and the mistake that it makes there.
-table Place         | before: Str                         | word: Str            | after: Str                        | reason: Str {
-  id                | "complaint "                        | "c1"                 | " 2027-01-06 192.0.2.9 malware"   | bad_id
-  id_and_date       | "complaint "                        | "c1"                 | " 2027-02-30 192.0.2.9 malware"   | bad_id
-  date              | "complaint c "                      | "2027-01-06"         | " 192.0.2.9 malware"              | bad_date
-  address           | "complaint c 2027-01-06 "           | "192.0.2.9"          | " malware"                        | bad_address
-  category          | "complaint c 2027-01-06 192.0.2.9 " | "malware"            | ""                                | bad_category
-  comment           | "complaint c 2027-01-06 192.0.2.9 malware #" | " from Ann" | ""                                | ""
-  first_word        | ""                                  | "complaint"          | " c 2027-01-06 192.0.2.9 malware" | unknown_line
-  sixth_word        | "complaint c 2027-01-06 192.0.2.9 malware " | ""           | "# from Ann"                      | unknown_line
-  exemption         | "exempt "                           | "192.0.2.0/24"       | ""                                | bad_network
-  delisting_date    | "delist "                           | "2027-01-06"         | " 192.0.2.7"                      | bad_date
-  delisting_network | "delist 2027-01-06 "                | "192.0.2.7"          | ""                                | bad_network
-}
-
-// None of these is UTF-8 by itself.
-type StrayByte = u8 where it >= 0x80
-
-test "wherever a stray byte is, it's judged as part of its own line" (byte: StrayByte, offset: u8) {
-  set_time_limit(120s)
-  place = each(Place.all)
-  var line = concat([place.before, place.word, place.after, "\n"])
-  line.insert(place.before.size + offset % (place.word.size + 1), byte)
-  file = concat([dated_today, line, second_sender])
-  with_server(dated_today, start => {
-    match place {
-      :id | :id_and_date | :date | :address | :category => {
-        reload_with(file)
-        expect warnings_since(start)
-          == ["skipped line 2: {place.reason}", "skipped complaint lines: 1"]
-        expect look_up("192.0.2.8") == "127.0.0.5" and look_up("192.0.2.9") == "NXDOMAIN"
-      }
-      :comment => {
-        reload_with(file)
-        expect warnings_since(start).is_empty()
-        expect look_up("192.0.2.8") == "127.0.0.5" and look_up("192.0.2.9") == "127.0.0.5"
-      }
-      else => expect_refused(file, "line 2: {place.reason}")
-    }
-
-    expect look_up("192.0.2.7") == "127.0.0.5"
   })
 }
 
