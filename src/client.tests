@@ -3,9 +3,11 @@ import addr
 import cursor
 
 pub const a: u16 = 1
+pub const ns: u16 = 2
 pub const soa: u16 = 6
 pub const mx: u16 = 15
 pub const txt: u16 = 16
+pub const any_type: u16 = 255
 
 pub fn name_of(address: Str) -> Text {
   name = (addr.parse(address) else panic("not an address")).reverse_dns_name()
@@ -42,6 +44,28 @@ pub fn summary(reply: [u8]) -> Text {
   body = input.bytes(input.be16())
   if type_code == a { return body.map(byte => "{byte}").join(".") }
   if type_code == txt { body[1..][..body[0]].utf8_lossy() } else { "type {type_code}" }
+}
+
+// Returns the types of a reply's answers, and those of its authority records.
+pub fn record_types(reply: [u8]) -> (List<u16>, List<u16>) {
+  var header = cursor.new(reply[6..12])
+  var input = cursor.new(reply[12..])
+  _ = input.bytes_until(0)
+  _ = input.bytes(4)  // the rest of the question
+  answers = read_types(edit input, header.be16())
+  (answers, read_types(edit input, header.be16()))
+}
+
+fn read_types(edit input: cursor.Cursor, count: u16) -> List<u16> {
+  var types = List<u16>()
+  for _ in 0..count {
+    _ = input.bytes(2)  // the record's owner
+    types.push(input.be16())
+    _ = input.bytes(6)  // the class and the TTL
+    _ = input.bytes(input.be16())
+  }
+
+  types
 }
 
 // Adds an EDNS record with a cookie, as resolvers do.

@@ -70,6 +70,26 @@ test "a relapse lasts after the new complaints have faded" {
   })
 }
 
+test "a late complaint can move a relapse earlier, and deleting its causes undoes it" {
+  delisted = "complaint a {day(-3)} 192.0.2.7 malware\ndelist {day(-2)} 192.0.2.7\n"
+  relapsed = delisted + "complaint b {day(0)} 192.0.2.7 phishing\n"
+  with_server(relapsed, _ => {
+    expect_listed(
+      "192.0.2.7",
+      "127.0.0.5",
+      "malware: 2 complaints (weight 3071, threshold 1000); relapsed {day(0)}; expected to expire on {day(10)}",
+    )
+    reload_with(relapsed + "complaint c {day(-1)} 192.0.2.7 phishing\n")
+    expect_listed(
+      "192.0.2.7",
+      "127.0.0.4",
+      "phishing: 3 complaints (weight 4499, threshold 1000); relapsed {day(-1)}; expected to expire on {day(16)}",
+    )
+    reload_with(delisted)
+    expect_unlisted("192.0.2.7")
+  })
+}
+
 test "a later delisting sets the complaints aside again, even if it's wider" {
   later = "delist {day(-1)} 192.0.2.0/24\n"
   with_server(each(later + relapsed_last_week, relapsed_last_week + later), _ => {
@@ -103,6 +123,21 @@ test "a network's listing ends when too many of its offenders are delisted" {
     expect_unlisted("192.0.2.99")
     expect explain("192.0.2.4")
       == "malware: 1 complaint (weight 1857, threshold 1000); expected to expire on {day(7)}"
+  })
+}
+
+test "the test entry counts against its network until it's delisted, and keeps its own answer" {
+  file = complaints_about(List.filled_by(5, index => "127.0.0.{index + 2}"))
+  with_server(file, _ => {
+    expect_listed(
+      "127.0.0.99",
+      "127.0.0.10",
+      "network 127.0.0.0/24: 5 complaints about 5 listed addresses; expected to expire on {day(8)}",
+    )
+    expect_listed("127.0.0.2", "127.0.0.2", test_entry)
+    reload_with(file + "delist {day(0)} 127.0.0.2\n")
+    expect_unlisted("127.0.0.99")
+    expect_listed("127.0.0.2", "127.0.0.2", test_entry)
   })
 }
 

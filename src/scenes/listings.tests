@@ -2,7 +2,7 @@
 import server/scenarios
 import ../client { name_of }
 import ./messages { one_fresh_malware }
-import ./samples { one_of_each }
+import ./samples { dated_today, day, one_of_each }
 import ./server { explain, look_up, send, set_clock, with_server }
 
 with scenarios
@@ -19,6 +19,18 @@ test "a listing has a category code and an explanation, which loading twice does
       == "spam: 3 complaints (weight 1200, threshold 1000); expected to expire on 2027-01-09"
     expect explain("192.0.2.4") == one_fresh_malware
     expect explain("192.0.2.5") == "NXDOMAIN"
+  })
+}
+
+test "ids that differ only in case are separate complaints" {
+  file = """
+    complaint a 2027-01-06 192.0.2.7 spam
+    complaint A 2027-01-06 192.0.2.7 spamtrap\n
+    """
+  with_server(file, _ => {
+    expect look_up("192.0.2.7") == "127.0.0.3"
+    expect explain("192.0.2.7")
+      == "spamtrap: 2 complaints (weight 1100, threshold 1000); expected to expire on {day(2)}"
   })
 }
 
@@ -49,6 +61,14 @@ test "an exemption wins, wherever it is in the file" {
     }
 
     expect look_up("192.0.2.4") == "127.0.0.5"
+  })
+}
+
+test "a comment runs on past a form feed or a Unicode line separator, and hides an exemption" {
+  with_server(dated_today + "# note{each("\u{c}", "\u{2028}")}exempt 192.0.2.7\n", start => {
+    expect look_up("192.0.2.7") == "127.0.0.5" and explain("192.0.2.7") == one_fresh_malware
+    scenarios.wait(10s)
+    expect start.log_lines().is_empty()
   })
 }
 

@@ -2,6 +2,7 @@
 import server/scenarios
 import ../client
 import ./messages { test_entry }
+import ./samples { dated_today }
 import ./server { ask, explain, look_up, send, with_server }
 
 with scenarios
@@ -27,6 +28,22 @@ test "a name exists if an address could be below it" {
     for start in ["www", "256", "02.0.0.127", "2.0.x.127", "1.2.0.0.127", "0.".repeat(32) + "0"] {
       expect ask("{start}.bl.example") == "NXDOMAIN"
     }
+  })
+}
+
+test "ANY gets just an address's A record, or the zone's SOA" {
+  with_server(dated_today, _ => {
+    listed = send(client.query("7.2.0.192.bl.example", client.any_type))
+    expect client.summary(listed) == "127.0.0.5" and client.record_types(listed).0 == [client.a]
+    expect ask("8.2.0.192.bl.example", client.any_type) == "NXDOMAIN"
+    expect client.record_types(send(client.query("bl.example", client.any_type))).0 == [client.soa]
+  })
+}
+
+test "the zone has no NS record" {
+  with_server(dated_today, _ => {
+    reply = send(client.query("bl.example", client.ns))
+    expect client.summary(reply) == "NODATA" and client.record_types(reply).1 == [client.soa]
   })
 }
 

@@ -71,6 +71,15 @@ test "any other mistake still refuses the file, and no line is reported as skipp
   })
 }
 
+test "a file in UTF-16 is refused" {
+  var file: List<u8> = [0xff, 0xfe]
+  for byte in dated_today.bytes { file.put_le16(byte) }
+  with_server(dated_today, _ => {
+    expect_refused(file, "line 1: {unknown_line}")
+    expect_listed("192.0.2.7", "127.0.0.5", one_fresh_malware)
+  })
+}
+
 test "a file that's cut inside a line is refused, until that line is finished" {
   with_server(two_senders + "exempt 192.0.2.7\n", _ => {
     for last in [
@@ -102,8 +111,16 @@ test "only an earlier line's mistake, or a lone CR, is named in place of a cut" 
 }
 
 test "a file of white space and byte order marks is refused as empty, however it ends" {
-  contents =
-    each("", "\n", " \r\n", "\u{feff}", "\n\t", " \u{feff}\u{feff}\r\u{feff}\n", "\u{a0}\u{b}\n")
+  contents = each(
+    "",
+    "\n",
+    " \r\n",
+    "\u{feff}",
+    "\n\t",
+    " \u{feff}\u{feff}\r\u{feff}\n",
+    "\u{a0}\u{b}\n",
+    "\u{200b}\n",
+  )
   with_server(dated_today, _ => {
     expect_refused(contents, empty_file)
     expect_listed("192.0.2.7", "127.0.0.5", one_fresh_malware)
