@@ -240,6 +240,26 @@ def check_oversized_file_at_startup():
         assert server.wait(60) == 2
 
 
+def check_size_limit_on_reload():
+    complaint = f"complaint a {TODAY} 192.0.2.7 malware\n"
+
+    def reload_with_exemption(server, size):
+        replace_file(f"{complaint}exempt 192.0.2.7\n#".ljust(size - 1, "x") + "\n")
+        server.send_signal(signal.SIGHUP)
+
+    replace_file(complaint)
+    with running_server() as server:
+        port = read_port(server)
+        reload_with_exemption(server, MAX_FILE_SIZE + 1)
+        wait_for_log("it's too large")
+        assert log_lines_with("reload: failed") and not log_lines_with("reload: done"), read_log()
+        assert explain(port, "192.0.2.7").startswith("malware: 1 complaint ")
+
+        reload_with_exemption(server, MAX_FILE_SIZE)
+        wait_for_log("reload: done")
+        assert explain(port, "192.0.2.7") is None
+
+
 def write_largest_file_with_delistings(prefix):
     """Has 100,000 delistings, half of them for one wide network on different dates. Every other
     address in the /64 at `prefix` relapses. Returns how many do."""
@@ -305,6 +325,7 @@ CHECKS = [
     check_appends_during_loads,
     check_largest_file,
     check_oversized_file_at_startup,
+    check_size_limit_on_reload,
     check_many_delistings,
     check_many_skipped_lines,
 ]
