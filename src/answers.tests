@@ -252,7 +252,7 @@ test "every code and explanation agrees with the model" {
   for _ in 0..400 {
     var model = random_model(edit rng, first_day)
     if has_delistings { model.pardons = random_pardons(edit rng, first_day) }
-    loaded = Frozen.of(records.parse(model.file(edit rng)))
+    loaded = Frozen.of(records.parse_lines(model.file(edit rng)))
     for today in [first_day, first_day + 1 + rng.below(40)] {
       list = Blocklist(loaded, Today(today))
       for host in 0..host_count {
@@ -279,8 +279,8 @@ test "lines dated in the future change no answer, not even a category" (seed: u6
 }
 
 fn expect_same_answers(model: Model, other: Model, today: Today, edit rng: random.Rng) {
-  list = Blocklist(Frozen.of(records.parse(model.file(edit rng))), today)
-  other_list = Blocklist(Frozen.of(records.parse(other.file(edit rng))), today)
+  list = Blocklist(Frozen.of(records.parse_lines(model.file(edit rng))), today)
+  other_list = Blocklist(Frozen.of(records.parse_lines(other.file(edit rng))), today)
   for host in 0..host_count {
     address = address_text(host, random_form(edit rng))
     for type_code in [client.a, client.txt] {
@@ -294,7 +294,7 @@ test "day by day, a listing lasts until the date that it gave, and never returns
   set_time_limit(120s)
   var rng = random.new(seed)
   model = each_random_model(edit rng, first_day).as_of(first_day)
-  loaded = Frozen.of(records.parse(model.file(edit rng)))
+  loaded = Frozen.of(records.parse_lines(model.file(edit rng)))
   addresses = List.filled_by(host_count, host => address_text(host, random_form(edit rng)))
   first_list = Blocklist(loaded, first_day)
   expiries = addresses.map(address => promised_expiry(first_list, address))
@@ -347,7 +347,7 @@ test "skipped lines change no answer, and each of them is counted" (seed: u64) {
   bad_lines = random_model(edit rng, first_day).file(edit rng).lines().flat_map(spoiled_copies)
   var lines = model.file(edit rng).lines().map(line => copy line) + bad_lines
   rng.shuffle(edit lines)
-  loaded = Frozen.of(records.parse(lines.join("\n")))
+  loaded = Frozen.of(records.parse_lines(lines.join("\n")))
   expect loaded.skipped.count == bad_lines.size
 
   list = Blocklist(loaded, first_day)

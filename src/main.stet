@@ -10,7 +10,6 @@ import io
 import net
 import serving
 import settings
-import system
 import tasks
 import time
 import ./answers
@@ -45,7 +44,7 @@ fn blocklist_in(text: [u8], today: Today) -> Blocklist {
   claim never panics
   claim terminates
   claim if succeeds { records.is_whole_file(text) }
-  claim if succeeds { identical(result.records.value, records.parse(text)) }
+  claim if succeeds { identical(result.records.value, records.parse_lines(text)) }
 
   // No address that an `exempt` line covers is listed, whatever the other lines say.
   claim if succeeds {
@@ -56,28 +55,19 @@ fn blocklist_in(text: [u8], today: Today) -> Blocklist {
     }
   }
 
-  Blocklist(Frozen.of(records.parse_file(text)), today)
-}
-
-fn describe(line: records.BadLine) -> LogLine {
-  "line {line.number}: {system.unquoted_line(line.mistake.message)}"
+  Blocklist(Frozen.of(records.parse_whole_file(text)), today)
 }
 
 // A large file takes seconds to work through, so that's done on another thread.
 fn load(text: [u8]) -> Frozen<Blocklist> {
   // A list comes from all of a file's text, which isn't empty or cut inside a line.
   claim if succeeds {
-    records.is_whole_file(text) and identical(result.records.value, records.parse(text))
+    records.is_whole_file(text) and identical(result.records.value, records.parse_lines(text))
   }
 
   today = complaints.day_of(Clock.now())
   loaded = cores.compute(() => Frozen.of(blocklist_in(text, today))) catch e {
-    reason: LogLine = match e {
-      records.EmptyFile(_) => "the file is empty; to clear the list, leave a comment in it"
-      records.BadLine(line) => describe(line)
-    }
-
-    fail settings.invalid("--records", reason)
+    fail settings.invalid("--records", "{e}")
   }
 
   loaded else fail error.other("the server is stopping")
@@ -100,7 +90,7 @@ fn refuse_if_skipping_empties(next: Blocklist, text: [u8], text_in_use: [u8]) {
   if is_emptied {
     fail settings.invalid(
       "--records",
-      "{describe(first_line)}; without its bad complaint lines ({skipped.count}), the file would empty the list",
+      "{first_line}; without its bad complaint lines ({skipped.count}), the file would empty the list",
     )
   }
 }
@@ -117,7 +107,7 @@ fn warn_of_skipped_lines(skipped: records.Skipped) {
     any Log.line(logged) returned _ { logged == "skipped complaint lines: {skipped.count}" }
   }
 
-  for line in skipped.first_lines { Log.line("skipped {describe(line)}") }
+  for line in skipped.first_lines { Log.line("skipped {line}") }
   if skipped.count > 0 { Log.line("skipped complaint lines: {skipped.count}") }
 }
 
@@ -172,7 +162,7 @@ fn follow_file(edit watch: Watch) {
   claim before Live.replace(list) {
     last io.read returned contents
       and records.is_whole_file(contents)
-      and identical(list.records.value, records.parse(contents))
+      and identical(list.records.value, records.parse_lines(contents))
   }
 
   // A load that fails or is thrown away gets no warning.

@@ -2,6 +2,7 @@
 part records_spec
 
 import addr { Addr, Net }
+import system
 import time
 import ./complaints { Category, Complaint, Day }
 import ./delistings { Delisting }
@@ -38,6 +39,9 @@ fn Records.latest(self, kind: Dated) -> Latest? {
   }
 }
 
+// Returns this file's exemptions and delistings, with another file's complaints. When a reload
+// would list nobody, that shows whether they'd have freed everyone anyway, or complaints have been
+// lost.
 pub fn Records.with_complaints_of(self, other: Records) -> Records {
   Records { ..self, complaints: other.complaints, latest_complaint: other.latest_complaint }
 }
@@ -63,6 +67,7 @@ pub fn Records.future_dated(self, kind: Dated, today: Day) -> FutureDated? {
   FutureDated { count, latest }
 }
 
+// What can be wrong with a line.
 pub table Mistake | message: Str {
   unknown_line    | "expected `complaint ID DATE ADDRESS CATEGORY`, `exempt NETWORK` or `delist DATE NETWORK`"
   bad_id          | "the id must be UTF-8 text"
@@ -76,6 +81,19 @@ pub table Mistake | message: Str {
 }
 
 pub data BadLine { number: Int, mistake: Mistake }
+
+pub BadLine is Shown {
+  fn text(self) -> LogLine { "line {@number}: {system.unquoted_line(@mistake.message)}" }
+}
+
+// The file has nothing but white space and byte order marks, so no line is to blame.
+pub data EmptyFile {}
+
+pub EmptyFile is Shown {
+  fn text(self) -> LogLine {
+    "the file is empty; to clear the list, leave a comment in it"
+  }
+}
 
 const max_skipped_lines_named = 10
 
@@ -233,8 +251,9 @@ fn Records.add_line(edit self, line: [u8], number: Int) fails Mistake {
   }
 }
 
+// Judges each line by itself and the earlier ones, so it accepts a text that's empty or cut short.
 // The text needn't be UTF-8, so that a stray byte only affects its own line.
-pub fn parse(text: [u8]) -> Records fails BadLine {
+pub fn parse_lines(text: [u8]) -> Records fails BadLine {
   claim succeeds == is_valid(lines_of(text))
   claim if succeeds { has_exemptions_of(result, lines_of(text)) }
   claim if succeeds { has_complaints_of(result, lines_of(text)) }
@@ -266,20 +285,17 @@ pub fn parse(text: [u8]) -> Records fails BadLine {
   records
 }
 
-// The file has nothing but white space and byte order marks.
-pub data EmptyFile {}
-
-// Like `parse`, but the text has to be a whole file.
-pub fn parse_file(text: [u8]) -> Records {
+// Like `parse_lines`, but refuses a file that's empty, or cut inside its last line.
+pub fn parse_whole_file(text: [u8]) -> Records {
   claim succeeds == (is_whole_file(text) and is_valid(lines_of(text)))
-  claim if succeeds { identical(result, parse(text)) }
+  claim if succeeds { identical(result, parse_lines(text)) }
 
   if text.utf8() is some(decoded) and decoded.is_blank() { fail EmptyFile {} }
-  if text.ends_with("\n") { return parse(text) }
+  if text.ends_with("\n") { return parse_lines(text) }
 
   // A mistake on an earlier line is named instead.
   earlier = text[..(text.find_last('\n') else -1) + 1]
-  _ = parse(earlier)
+  _ = parse_lines(earlier)
   last_line = without_mark(text[earlier.size..])
   fail BadLine {
     number: earlier.count(byte => byte == '\n') + 1,
@@ -320,7 +336,8 @@ fn skipped_wordings(text: [u8]) -> Set<List<u8>> {
   wordings
 }
 
-// Few reloads need to ask, so this reads both texts again, and `parse` keeps no skipped words.
+// Few reloads need to ask, so this reads both texts again, and `parse_lines` keeps no skipped
+// words.
 pub fn has_newly_skipped_line(text: [u8], text_in_use: [u8]) -> Bool {
   claim result == not skips_nothing_new(lines_of(text), lines_of(text_in_use))
   claim never panics

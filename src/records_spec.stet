@@ -201,12 +201,12 @@ spec fn has_latest_of(records: Records, lines: [List<u8>]) -> Bool {
 
 // No line that's dated in the future goes unnoticed, and no other file raises an alarm.
 pub proof fn future_dates_are_noticed(text: [u8], kind: Dated, today: Day) {
-  claim if parse(text) returns records {
+  claim if parse_lines(text) returns records {
     (records.future_dated(kind, today) is not none)
       == any line in lines_of(text) { is_dated_after(line, kind, today) }
   }
 
-  claim if parse(text) returns records and records.future_dated(kind, today) is some(future) {
+  claim if parse_lines(text) returns records and records.future_dated(kind, today) is some(future) {
     is_latest_of(future.latest, kind, lines_of(text))
   }
 }
@@ -218,7 +218,7 @@ spec fn delists(line: [u8], address: Addr, day: Day) -> Bool {
 // A `delist` line covers the addresses that an `exempt` line would. Of those that cover an address
 // and are dated today or earlier, the latest applies.
 pub proof fn latest_delist_line_applies(text: [u8], address: Addr, today: Day) {
-  claim if parse(text) returns records {
+  claim if parse_lines(text) returns records {
     found = delistings.delisted_on(address, records.delistings, today)
     (found is not some(day)
         or (day <= today and any line in lines_of(text) { delists(line, address, day) }))
@@ -253,7 +253,7 @@ spec fn are_same(a: Records, b: Records) -> Bool {
 pub proof fn repeated_lines_change_nothing(text: [u8], other: [u8]) {
   require every line in lines_of(text) { lines_of(other).has(line) }
   require every line in lines_of(other) { lines_of(text).has(line) }
-  claim if parse(text) returns records { are_same(parse(other), records) }
+  claim if parse_lines(text) returns records { are_same(parse_lines(other), records) }
 
   prove every a: Records, b: Records {
     if has_records_of(a, lines_of(other)) and has_records_of(b, lines_of(text)) { are_same(a, b) }
@@ -291,7 +291,7 @@ proof fn same_lines_give_same_complaints(
 // Any file that loads can be followed by an exact copy of itself.
 pub proof fn loading_twice_changes_nothing(text: [u8], twice: [u8]) {
   require twice == text + ['\n'] + text
-  claim if parse(text) returns records { are_same(parse(twice), records) }
+  claim if parse_lines(text) returns records { are_same(parse_lines(twice), records) }
 
   repeated_lines_change_nothing(text, twice)
 }
@@ -305,7 +305,7 @@ spec fn is_blanked(lines: [List<u8>], blanked: [List<u8>]) -> Bool {
 // A file that loads has the records that it would if its skipped lines were blank.
 pub proof fn skipped_lines_change_nothing(text: [u8], blanked: [u8]) {
   require is_blanked(lines_of(text), lines_of(blanked))
-  claim if parse(text) returns records { are_same(parse(blanked), records) }
+  claim if parse_lines(text) returns records { are_same(parse_lines(blanked), records) }
 
   blanking_keeps_validity(lines_of(text), lines_of(blanked))
   prove every a: Records, b: Records {
