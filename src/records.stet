@@ -164,6 +164,32 @@ fn parse_delisting(date: [u8], network: [u8]) -> Delisting fails Mistake {
 // Files that have been joined may each begin with a byte order mark.
 fn without_mark(line: [u8]) -> [u8] { line.strip_prefix("\u{feff}") else line }
 
+// A text's lines, each without its LF and its byte order mark. They're found one at a time, since a
+// list of them could take many times the memory that the text does.
+type Lines { parts: ByteParts }
+
+fn Lines.new(text: [u8]) -> Lines {
+  claim result.remaining() == lines_of(text)
+
+  Lines { parts: text.split('\n') }
+}
+
+spec fn Lines.remaining(self) -> List<List<u8>> {
+  @parts.remaining().map(line => line.strip_prefix("\u{feff}") else line)
+}
+
+Lines is Iterator {
+  fn next(edit self) -> [u8]? {
+    claim if result is some(line) {
+      (old self).remaining() == [line] + @remaining()
+    } else {
+      (old self).remaining().size == 0
+    }
+
+    without_mark(try @parts.next())
+  }
+}
+
 // An editor shows a new line after a lone CR, but a comment would run on past it.
 fn has_lone_cr(line: [u8]) -> Bool { line.trim().has('\r') }
 
@@ -173,6 +199,31 @@ fn words_before_comment(line: [u8]) -> List<[u8]> {
   var words = line.words().list()
   words.truncate(words.find_where(word => word.starts_with("#")) else words.size)
   words
+}
+
+// What a line is. A complaint's fields have been read, since they decide whether it's skipped.
+type LineKind =
+  | blank
+  | complaint(id: Str, complaint: Complaint)
+  | skipped(Mistake)
+  | exemption(network: [u8])
+  | delisting(date: [u8], network: [u8])
+  | unknown
+
+fn kind_of(words: [[u8]]) -> LineKind {
+  match words {
+    [] => :blank
+    ["complaint", id, date, address, category] => {
+      (id_text, complaint) = parse_complaint(id, date, address, category) catch mistake {
+        return :skipped(mistake)
+      }
+
+      :complaint(id_text, complaint)
+    }
+    ["exempt", network] => :exemption(network)
+    ["delist", date, network] => :delisting(date, network)
+    else => :unknown
+  }
 }
 
 fn Records.add_line(edit self, line: [u8], number: Int) fails Mistake {
@@ -235,19 +286,13 @@ fn Records.add_line(edit self, line: [u8], number: Int) fails Mistake {
   if has_lone_cr(line) { fail :bad_line_ending }
 
   words = words_before_comment(line)
-  match words[..] {
-    [] => {}
-    ["complaint", id, date, address, category] => {
-      (id_text, complaint) = parse_complaint(id, date, address, category) catch mistake {
-        @skipped.add(BadLine { number, mistake })
-        return
-      }
-
-      @add_complaint(id_text, complaint, number)
-    }
-    ["exempt", network] => @exemptions.add(addr.parse_net(network) else fail :bad_network)
-    ["delist", date, network] => @add_delisting(parse_delisting(date, network), number)
-    else => fail :unknown_line
+  match kind_of(words) {
+    :blank => {}
+    :complaint(id, complaint) => @add_complaint(id, complaint, number)
+    :skipped(mistake) => @skipped.add(BadLine { number, mistake })
+    :exemption(network) => @exemptions.add(addr.parse_net(network) else fail :bad_network)
+    :delisting(date, network) => @add_delisting(parse_delisting(date, network), number)
+    :unknown => fail :unknown_line
   }
 }
 
@@ -265,8 +310,8 @@ pub fn parse_lines(text: [u8]) -> Records fails BadLine {
 
   spec lines = lines_of(text)
   var records = Records {}, number = 0
-  for part in text.split('\n') {
-    invariant 0 <= number <= lines.size and _rest.remaining() == text.parts('\n')[number..]
+  for line in Lines(text) {
+    invariant 0 <= number <= lines.size and _rest.remaining() == lines[number..]
     invariant is_valid(lines[..number])  // A mistake would have ended the loop.
 
     // The records have just what the lines so far say.
@@ -276,7 +321,6 @@ pub fn parse_lines(text: [u8]) -> Records fails BadLine {
     invariant has_latest_of(records, lines[..number])      // A tie keeps the earlier line.
     invariant has_skipped_of(records, lines[..number])     // A repeated line counts each time.
 
-    line = without_mark(part)
     prove line == lines[number]
     number += 1
     records.add_line(line, number) catch mistake { fail BadLine { number, mistake } }
@@ -309,9 +353,7 @@ fn skipped_wording(line: [u8]) -> List<u8>? {
   claim if result is some(joined) { joined == wording_of(line) }
 
   words = words_before_comment(line)
-  ["complaint", id, date, address, category] = words[..] else return none
-  _ = parse_complaint(id, date, address, category) catch _ { return words.join(" ") }
-  none
+  if kind_of(words) is :skipped(_) { words.join(" ") } else { none }
 }
 
 fn skipped_wordings(text: [u8]) -> Set<List<u8>> {
@@ -322,13 +364,12 @@ fn skipped_wordings(text: [u8]) -> Set<List<u8>> {
   spec lines = lines_of(text)
   spec var done = 0
   var wordings = Set<List<u8>>()
-  for part in text.split('\n') {
-    invariant 0 <= done <= lines.size and _rest.remaining() == text.parts('\n')[done..]
+  for line in Lines(text) {
+    invariant 0 <= done <= lines.size and _rest.remaining() == lines[done..]
     invariant every wording: List<u8> {
       wordings.has(wording) == is_skipped_in(wording, lines[..done])
     }
 
-    line = without_mark(part)
     if skipped_wording(line) is some(wording) { wordings.put(wording) }
     spec done += 1
   }
@@ -346,13 +387,12 @@ pub fn has_newly_skipped_line(text: [u8], text_in_use: [u8]) -> Bool {
   known = skipped_wordings(text_in_use)
   spec lines = lines_of(text)
   spec var done = 0
-  for part in text.split('\n') {
-    invariant 0 <= done <= lines.size and _rest.remaining() == text.parts('\n')[done..]
+  for line in Lines(text) {
+    invariant 0 <= done <= lines.size and _rest.remaining() == lines[done..]
 
     // A newly skipped line would have ended the loop.
     invariant skips_nothing_new(lines[..done], lines_of(text_in_use))
 
-    line = without_mark(part)
     if skipped_wording(line) is some(wording) and not known.has(wording) { return true }
     spec done += 1
   }
