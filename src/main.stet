@@ -11,16 +11,15 @@ import net
 import serving
 import settings
 import tasks
-import time
-import ./answers
 import ./blocklist { Blocklist }
 import ./complaints { Today }
+import ./datagrams
 import ./live { Live }
 import ./records
+import ./warnings
 import ./watching { Cue, Watch }
 import ./zone { Zone }
 
-const max_datagram_size = 4096
 const changes_before_warning = 5
 
 // Every datagram that's sent is a reply of at most 512 bytes, and only `handle_datagram` sends any.
@@ -30,7 +29,7 @@ claim never uses network except [
   net.listen_udp,
   net.LocalPort.of_socket,
   Udp.receive,
-  handle_datagram,
+  datagrams.handle_datagram,
 ]
 
 // Answers DNS blocklist lookups over UDP.
@@ -95,32 +94,6 @@ fn refuse_if_skipping_empties(next: Blocklist, text: [u8], text_in_use: [u8]) {
   }
 }
 
-// Call this as a file is taken up, and not in `load`, whose work may be thrown away.
-fn log_warnings(list: Blocklist) {
-  warn_of_skipped_lines(list.records.skipped)
-  warn_of_future_dates(list)
-}
-
-fn warn_of_skipped_lines(skipped: records.Skipped) {
-  // No line is skipped silently.
-  claim if skipped.count > 0 {
-    any Log.line(logged) returned _ { logged == "skipped complaint lines: {skipped.count}" }
-  }
-
-  for line in skipped.first_lines { Log.line("skipped {line}") }
-  if skipped.count > 0 { Log.line("skipped complaint lines: {skipped.count}") }
-}
-
-fn warn_of_future_dates(list: Blocklist) {
-  for kind in records.Dated.all {
-    future = list.records.future_dated(kind, list.day) else continue
-    date = time.Date.from_day_number(future.latest.day)
-    Log.line(
-      "future-dated {kind}: {future.count}; the latest is {date}, on line {future.latest.line_number}"
-    )
-  }
-}
-
 // Returns the file's text and its list, or none if there's nothing to take up yet.
 fn load_if_ready(watch: Watch, cue: Cue) -> (List<u8>, Frozen<Blocklist>)? {
   // An edit that may be unfinished never loses any of the text in use.
@@ -166,11 +139,11 @@ fn follow_file(edit watch: Watch) {
   }
 
   // A load that fails or is thrown away gets no warning.
-  claim before warn_of_future_dates(list) {
+  claim before warnings.warn_of_future_dates(list) {
     last Live.replace(taken_up) returned _ and identical(list, taken_up.value)
   }
 
-  claim before warn_of_skipped_lines(skipped) {
+  claim before warnings.warn_of_skipped_lines(skipped) {
     last Live.replace(taken_up) returned _ and skipped == taken_up.records.skipped
   }
 
@@ -184,60 +157,13 @@ fn follow_file(edit watch: Watch) {
 
     if take ready is some((text, list)) {
       Live.replace(list)
-      log_warnings(list.value)
+      warnings.log(list.value)
       log_reload(watch.file, watch.text_in_use.size, text.size)
       watch.mark_taken_up(text)
     } else if cue == :changing(changes_before_warning) {
       log_failed_reload(
         "a file keeps changing, so it won't be read until it stays the same between two checks, or a SIGHUP arrives"
       )
-    }
-  }
-}
-
-fn handle_datagram(socket: net.Socket, zone: Zone, sender: net.Peer, datagram: [u8]) {
-  // What's sent is the reply to this datagram, from the list for the date on the clock.
-  claim before Udp.reply(_, receiver, bytes) {
-    receiver == sender and any answers.reply_to(asked, _, _, _) returned reply {
-      asked == datagram and reply == bytes
-    }
-  }
-
-  claim before answers.reply_to(_, _, list, moment) {
-    list.day == moment.seconds().floor_div(86_400)
-      and last Clock.now returned time
-      and time == moment
-  }
-
-  // That list is the one in use, and there's no other way to send.
-  claim before answers.reply_to(_, served, list, _) {
-    served == zone and last live.blocklist_on returned current and identical(list, current.value)
-  }
-
-  claim never uses network except [Udp.reply]
-
-  now = Clock.now()
-  blocklist = live.blocklist_on(complaints.day_of(now))
-  reply = answers.reply_to(datagram, zone, blocklist.value, now) else return
-  _ = Udp.reply(socket, sender, reply)  // A client that hears nothing asks again.
-}
-
-// Returns true if it was canceled, and false if the socket failed.
-fn serve(socket: net.Socket, zone: Zone) -> Bool {
-  // Only a clock that's thousands of years out can cause a panic.
-  claim never panics except [complaints.day_of]
-
-  // A lookup may have to work through the whole file, for a new date. If a limit stopped that one,
-  // it would stop every later one too. Only `tasks` can put work under a limit.
-  claim never uses tasks
-
-  loop {
-    var datagram = List<u8>()
-    match Udp.receive(socket, edit datagram, max_datagram_size) {
-      :ok(_, sender) => handle_datagram(socket, zone, sender, datagram)
-      :refused | :timed_out => {}
-      :canceled => return true
-      :closed | :malformed => return false
     }
   }
 }
@@ -258,12 +184,12 @@ pub fn main() -> u8 {
   }
 
   port = net.LocalPort.of_socket(socket) else panic("an open UDP socket has a port")
-  log_warnings(blocklist.value)
+  warnings.log(blocklist.value)
   Console.line("listening on {listen.line_with_port(port)}")
   with Live = live.Current { blocklist } {
     was_told_to_stop = tasks.cancel_when_with(
       edit watch,
-      () => serve(socket, zone),
+      () => datagrams.serve(socket, zone),
       lent => {
         tasks.cancel_when(() => follow_file(edit lent), () => { _ = Signal.wait_for_term() })
       },
