@@ -2,7 +2,6 @@
 //
 // Answers mail servers' DNS blocklist lookups over UDP, and takes up changes to the file.
 
-import addr { Addr }
 import cli
 import cores
 import error
@@ -12,9 +11,9 @@ import serving
 import settings
 import tasks
 import ./blocklist { Blocklist }
-import ./complaints { Today }
 import ./datagrams
 import ./live { Live }
+import ./loading { LoadedFile }
 import ./records
 import ./warnings
 import ./watching { Cue, Watch }
@@ -39,39 +38,6 @@ data Options is cli.Cli {
   records: cli.File,    // the file of complaints, exemptions and delistings
 }
 
-fn blocklist_in(text: [u8], today: Today) -> Blocklist {
-  claim never panics
-  claim terminates
-  claim if succeeds { records.is_whole_file(text) }
-  claim if succeeds { identical(result.records.value, records.parse_lines(text)) }
-
-  // No address that an `exempt` line covers is listed, whatever the other lines say.
-  claim if succeeds {
-    every line in records.lines_of(text) {
-      every sender: Addr {
-        if records.exempts(line, sender) { result.look_up(sender) is none }
-      }
-    }
-  }
-
-  Blocklist(Frozen.of(records.parse_whole_file(text)), today)
-}
-
-// A large file takes seconds to work through, so that's done on another thread.
-fn load(text: [u8]) -> Frozen<Blocklist> {
-  // A list comes from all of a file's text, which isn't empty or cut inside a line.
-  claim if succeeds {
-    records.is_whole_file(text) and identical(result.records.value, records.parse_lines(text))
-  }
-
-  today = complaints.day_of(Clock.now())
-  loaded = cores.compute(() => Frozen.of(blocklist_in(text, today))) catch e {
-    fail settings.invalid("--records", "{e}")
-  }
-
-  loaded else fail error.other("the server is stopping")
-}
-
 // Newly skipped lines mustn't empty a running server's list, as when a script spoils every date.
 fn refuse_if_skipping_empties(next: Blocklist, text: [u8], text_in_use: [u8]) {
   // A line that's already being skipped never holds back a reload.
@@ -81,7 +47,7 @@ fn refuse_if_skipping_empties(next: Blocklist, text: [u8], text_in_use: [u8]) {
 
   skipped = next.records.skipped
   first_line = skipped.first_lines.first() else return
-  in_use = Live.get().records
+  in_use = Live.get().list.records
   is_emptied = cores.compute(() => {
     next.loses_every_listing(in_use.value) and records.has_newly_skipped_line(text, text_in_use)
   }) else fail error.other("the server is stopping")
@@ -94,28 +60,28 @@ fn refuse_if_skipping_empties(next: Blocklist, text: [u8], text_in_use: [u8]) {
   }
 }
 
-// Returns the file's text and its list, or none if there's nothing to take up yet.
-fn load_if_ready(watch: Watch, cue: Cue) -> (List<u8>, Frozen<Blocklist>)? {
+// Returns none if there's nothing to take up yet.
+fn load_if_ready(watch: Watch, cue: Cue, text_in_use: [u8]) -> LoadedFile? {
   // An edit that may be unfinished never loses any of the text in use.
-  claim if succeeds and cue is :changing(_) and result is some((next, _)) {
-    next.starts_with(watch.text_in_use)
+  claim if succeeds and cue is :changing(_) and result is some(next) {
+    next.text.value.starts_with(text_in_use)
   }
 
-  if cue is :changing(_) and not watch.is_longer() { return none }
+  if cue is :changing(_) and not watch.is_longer_than(text_in_use.size) { return none }
   text = watch.read_again()
-  has_only_grown = text.starts_with(watch.text_in_use)
+  has_only_grown = text.starts_with(text_in_use)
   if cue is :changing(_) and not has_only_grown { return none }
-  if cue is :first_check and text == watch.text_in_use { return none }
+  if cue is :first_check and text == text_in_use { return none }
 
-  list = load(text)
-  refuse_if_skipping_empties(list.value, text, watch.text_in_use)
+  next = loading.load(text)
+  refuse_if_skipping_empties(next.list.value, next.text.value, text_in_use)
 
   // Appends may come faster than a large file loads, so they mustn't get its load thrown away.
   if not has_only_grown and watch.has_changed() {
     fail error.other("a file changed while it was read")
   }
 
-  (text, list)
+  next
 }
 
 fn log_failed_reload(reason: LogLine) {
@@ -132,34 +98,35 @@ fn log_reload(file: Path, old_size: Size, size: Size) {
 // Returns once it's canceled.
 fn follow_file(edit watch: Watch) {
   // A reload has no other way to get a list.
-  claim before Live.replace(list) {
+  claim before Live.replace(next) {
     last io.read returned contents
       and records.is_whole_file(contents)
-      and identical(list.records.value, records.parse_lines(contents))
+      and identical(next.list.records.value, records.parse_lines(contents))
   }
 
   // A load that fails or is thrown away gets no warning.
   claim before warnings.warn_of_future_dates(list) {
-    last Live.replace(taken_up) returned _ and identical(list, taken_up.value)
+    last Live.replace(taken_up) returned _ and identical(list, taken_up.list.value)
   }
 
   claim before warnings.warn_of_skipped_lines(skipped) {
-    last Live.replace(taken_up) returned _ and skipped == taken_up.records.skipped
+    last Live.replace(taken_up) returned _ and skipped == taken_up.list.records.skipped
   }
 
   while watch.next_cue() is some(cue) {
-    ready = load_if_ready(watch, cue) catch e {
+    text_in_use = live.text_in_use()
+    ready = load_if_ready(watch, cue, text_in_use.value) catch e {
       if tasks.is_canceled() { return }
       log_failed_reload("{e}")
       watch.mark_failed(cue)
       continue
     }
 
-    if take ready is some((text, list)) {
-      Live.replace(list)
-      warnings.log(list.value)
-      log_reload(watch.file, watch.text_in_use.size, text.size)
-      watch.mark_taken_up(text)
+    if ready is some(next) {
+      Live.replace(next)
+      warnings.log(next.list.value)
+      log_reload(watch.file, text_in_use.size, next.text.size)
+      watch.mark_taken_up()
     } else if cue == :changing(changes_before_warning) {
       log_failed_reload(
         "a file keeps changing, so it won't be read until it stays the same between two checks, or a SIGHUP arrives"
@@ -176,17 +143,17 @@ pub fn main() -> u8 {
     return cli.report(e)
   }
 
-  var watch = Watch(file.path()) catch e { return io.report(2, "blocklist: {e}") }
-  blocklist = load(watch.text_in_use) catch e { return io.report(2, "blocklist: {e}") }
+  var watch = Watch(file.path())
+  loaded = loading.load(watch.read()) catch e { return io.report(2, "blocklist: {e}") }
   _serving = serving.begin()
   socket = net.listen_udp(listen.host, listen.port) catch e {
     return io.report(1, "blocklist: {e}")
   }
 
   port = net.LocalPort.of_socket(socket) else panic("an open UDP socket has a port")
-  warnings.log(blocklist.value)
+  warnings.log(loaded.list.value)
   Console.line("listening on {listen.line_with_port(port)}")
-  with Live = live.Current { blocklist } {
+  with Live = live.Current { file: loaded } {
     was_told_to_stop = tasks.cancel_when_with(
       edit watch,
       () => datagrams.serve(socket, zone),

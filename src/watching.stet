@@ -18,17 +18,13 @@ type State = just_started | up_to_date | changing(checks: Int) | failed(checks_s
 
 pub type Watch {
   pub readonly file: Path,
-  pub readonly text_in_use: List<u8>,
   seen: io.Stat?,
   state: State = :just_started,
   sighups: Int = 0,
 }
 
-// Reads the file for the first time.
-pub fn Watch.new(file: Path) -> Watch {
-  seen = look_at(file)  // This comes first, so that a change during the reading is noticed.
-  Watch { file, text_in_use: io.read(file, max_file_size), seen }
-}
+// Make this before the file is first read, so that a change during that reading is noticed.
+pub fn Watch.new(file: Path) -> Watch { Watch { file, seen: look_at(file) } }
 
 // Returns none unless it's a regular file that can be opened. The next reading reports why not.
 fn look_at(file: Path) -> io.Stat? {
@@ -78,23 +74,22 @@ fn Watch.check(edit self, earlier: io.Stat?) -> Cue? {
   }
 }
 
+pub fn Watch.read(self) -> List<u8> { io.read(@file, max_file_size) }
+
 pub fn Watch.read_again(self) -> List<u8> {
   if io.stat(@file)?.kind is some(:pipe) {
     fail error.other("{@file} is a pipe, which can only be read once")
   }
 
-  io.read(@file, max_file_size)
+  @read()
 }
 
-pub fn Watch.is_longer(self) -> Bool { @seen is some(stat) and stat.size > @text_in_use.size }
+pub fn Watch.is_longer_than(self, size: Size) -> Bool { @seen is some(stat) and stat.size > size }
 
 // Whether the file has changed since the latest cue.
 pub fn Watch.has_changed(self) -> Bool { look_at(@file) != @seen }
 
-pub fn Watch.mark_taken_up(edit self, take text: List<u8>) {
-  @text_in_use = text
-  @state = :up_to_date
-}
+pub fn Watch.mark_taken_up(edit self) { @state = :up_to_date }
 
 pub fn Watch.mark_failed(edit self, cue: Cue) {
   if cue is not :retry { @state = :failed(0) }
