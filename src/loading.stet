@@ -10,8 +10,7 @@ import ./records
 // A reload compares the new text with the one that the list in use came from. The two are one
 // value, so that neither can be replaced without the other.
 pub type LoadedFile { pub readonly text: Frozen<List<u8>>, pub readonly list: Frozen<Blocklist> }
-  claim records.is_whole_file(@text.value)
-  claim records.parse_lines(@text.value) returns parsed and identical(@list.records.value, parsed)
+  claim records.has_records_of(@list.records.value, records.lines_of(@text.value))
 
 // Works out the same file's listings for another day.
 pub fn LoadedFile.on(self, today: Today) -> LoadedFile {

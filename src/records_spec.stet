@@ -315,7 +315,7 @@ pub proof fn skipped_lines_change_nothing(text: [u8], blanked: [u8]) {
   }
 }
 
-spec fn has_records_of(records: Records, lines: [List<u8>]) -> Bool {
+pub spec fn has_records_of(records: Records, lines: [List<u8>]) -> Bool {
   has_exemptions_of(records, lines)
     and has_complaints_of(records, lines)
     and has_delistings_of(records, lines)
