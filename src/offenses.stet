@@ -46,6 +46,41 @@ fn lifetime_of(day: Day, complaint_days: [Day]) -> Lifetime {
   min(first_lifetime + lifetime_per_repeat * repeats, max_lifetime)
 }
 
+// Of the complaints that are dated after `start` and no later than today, returns the wanted ones.
+fn strikes_after(
+  history: [Complaint],
+  start: Int,
+  today: Day,
+  is_wanted: fn(Strike) -> Bool,
+) -> List<Strike> {
+  proved require today <= start + max_lifetime  // `recent_days` goes back no further.
+  claim result
+    == history
+      .filter(each => start < each.day <= today and is_wanted(strike_of(each, history)))
+      .map(each => strike_of(each, history))
+
+  complaint_days = recent_days(history, today)
+  var strikes = List<Strike>()
+  for at, complaint in history {
+    invariant strikes
+      == history[..at]
+        .filter(each => start < each.day <= today and is_wanted(strike_of(each, history)))
+        .map(each => strike_of(each, history))
+
+    Complaint { day, category, .. } = complaint
+    if not (start < day <= today) { continue }
+    lifetime = lifetime_of(day, complaint_days)
+    prove lifetime == lifetime_in(history, day) by {
+      dates_count_bad_days(complaint_days, history, day - memory_days, day)
+    }
+
+    strike = Strike { day, category, lifetime }
+    if is_wanted(strike) { strikes.push(strike) }
+  }
+
+  strikes
+}
+
 fn strikes_in_force(history: [Complaint], today: Day) -> List<Strike> {
   claim result.size == history.count(complaint => share_of(complaint, history, today, today) > 0)
   claim every later: Int {
@@ -58,64 +93,12 @@ fn strikes_in_force(history: [Complaint], today: Day) -> List<Strike> {
     result.any(strike => strike.day <= date) == has_weight_from(history, date, today)
   }
 
-  complaint_days = recent_days(history, today)
-  var strikes = List<Strike>()
-  for at, complaint in history {
-    invariant every date: Day {
-      strikes.any(strike => strike.day <= date)
-        == history[..at].any(each => each.day <= date and share_of(each, history, today, today) > 0)
-    }
-
-    invariant every later: Int {
-      if later >= today {
-        strikes.sum(strike => strike.weight_on(later))
-          == history[..at].sum(each => share_of(each, history, today, later))
-      }
-    }
-
-    Complaint { day, category, .. } = complaint
-    if not (day <= today < day + max_lifetime) { continue }
-    lifetime = lifetime_of(day, complaint_days)
-    prove lifetime == lifetime_in(history, day) by {
-      dates_count_bad_days(complaint_days, history, day - memory_days, day)
-    }
-
-    if today < day + lifetime { strikes.push(Strike { day, category, lifetime }) }
-  }
-
-  strikes
-}
-
-// This includes those that have run out, since they may have caused a relapse before they did.
-fn strikes_after(history: [Complaint], delisted: Day, today: Day) -> List<Strike> {
-  proved require today < delisted + max_lifetime  // `recent_days` goes back no further.
-  claim every day: Day {
-    if day <= today {
-      result.sum(strike => strike.weight_on(day)) == weight_after(history, delisted, day)
-    }
-  }
-
-  complaint_days = recent_days(history, today)
-  var strikes = List<Strike>()
-  for at, complaint in history {
-    invariant every day: Day {
-      if day <= today {
-        strikes.sum(strike => strike.weight_on(day))
-          == history[..at].sum(each => share_after(each, history, delisted, day))
-      }
-    }
-
-    Complaint { day, category, .. } = complaint
-    if not (delisted < day <= today) { continue }
-    lifetime = lifetime_of(day, complaint_days)
-    prove lifetime == lifetime_in(history, day) by {
-      dates_count_bad_days(complaint_days, history, day - memory_days, day)
-    }
-
-    strikes.push(Strike { day, category, lifetime })
-  }
-
-  strikes
+  strikes_after(
+    history,
+    today - max_lifetime,
+    today,
+    strike => today < strike.day + strike.lifetime,
+  )
 }
 
 // The weight falls in a straight line, to nothing at the end of the lifetime.
@@ -149,7 +132,13 @@ fn find_relapse(history: [Complaint], delisted: Day, today: Day) -> Day? {
   claim (result is not none) == has_relapsed(history, delisted, today)
   claim if result is some(day) { day <= today and is_relapse(day, history, delisted) }
 
-  strikes = strikes_after(history, delisted, today)
+  // Even those that have run out may have caused a relapse before they did.
+  strikes = strikes_after(history, delisted, today, _ => true)
+  prove every day: Day {
+    if day <= today {
+      strikes.sum(strike => strike.weight_on(day)) == weight_after(history, delisted, day)
+    }
+  }
 
   // Later complaints weigh nothing until after the delisting, so the search can start there.
   prove every day: Day { day > delisted or weight_after(history, delisted, day) == 0 }

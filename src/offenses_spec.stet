@@ -14,6 +14,11 @@ spec fn lifetime_in(history: [Complaint], day: Int) -> Int {
   min(14 + 7 * bad_days(history, day - 180, day), 84)
 }
 
+spec fn strike_of(complaint: Complaint, history: [Complaint]) -> Strike {
+  Complaint { day, category, .. } = complaint
+  Strike { day, category, lifetime: lifetime_in(history, day) }
+}
+
 spec fn faded(category: Category, age: Int, lifetime: Int) -> Int {
   opaque
 
