@@ -66,8 +66,12 @@ spec fn has_all_offenders(offenders: Map<Addr, Offense>, records: Records, day: 
   }
 }
 
+spec fn offenders_in(network: Net, offenders: Map<Addr, Offense>) -> [MapEntry<Addr, Offense>] {
+  offenders.entry_list().filter(member => network_of(member.key) == network)
+}
+
 spec fn offender_count(network: Net, offenders: Map<Addr, Offense>) -> Int {
-  offenders.entry_list().filter(member => network_of(member.key) == network).size
+  offenders_in(network, offenders).size
 }
 
 spec fn are_outbreaks(outbreaks: Map<Net, Outbreak>, offenders: Map<Addr, Offense>) -> Bool {
@@ -83,7 +87,7 @@ spec fn has_all_outbreaks(outbreaks: Map<Net, Outbreak>, offenders: Map<Addr, Of
 // A listed network has at least five separate offenders, and its counts are exactly theirs. It
 // expires on the first day that fewer than five are left.
 spec fn is_outbreak(outbreak: Outbreak, network: Net, offenders: Map<Addr, Offense>) -> Bool {
-  members = offenders.entry_list().filter(member => network_of(member.key) == network)
+  members = offenders_in(network, offenders)
   members.size >= 5
     and outbreak.network == network
     and outbreak.offender_count == members.size
@@ -159,7 +163,7 @@ fn find_outbreaks(offenders: Map<Addr, Offense>) -> Map<Net, Outbreak> {
       if offender_count(other, offenders) >= 5 { outbreaks.has(other) or _rest.has(other) }
     }
 
-    prove members == offenders.entry_list().filter(member => network_of(member.key) == network)
+    prove members == offenders_in(network, offenders)
     if networks.assess(network, members.map(member => member.value)) is some(outbreak) {
       prove members.count(member => member.value.expiry >= outbreak.expiry) >= 5
       prove members.count(member => member.value.expiry > outbreak.expiry) < 5
@@ -232,7 +236,7 @@ proof fn lone_culprit_is_only_offender(list: Blocklist, culprit: Addr, network: 
 
   prove every address, _ in list.offenders { address == culprit or network_of(address) != network }
 
-  members = list.offenders.entry_list().filter(member => network_of(member.key) == network)
+  members = offenders_in(network, list.offenders)
   prove every member in members { member.key == culprit }
   prove if members.size > 1 { members[0].key == members[1].key }
   prove members.size <= 1

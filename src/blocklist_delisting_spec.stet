@@ -183,10 +183,16 @@ proof fn outbreak_outlasts_its_offenders(
   require list.outbreaks.get(network) is some(outbreak) and day < outbreak.expiry
   claim other.outbreaks.get(network) is some(outbreak) and day < outbreak.expiry
 
-  ours = list.offenders.entry_list().filter(member => network_of(member.key) == network)
-  theirs = other.offenders.entry_list().filter(member => network_of(member.key) == network)
+  ours = offenders_in(network, list.offenders)
+  theirs = offenders_in(network, other.offenders)
 
-  lasting_members_count_no_less(ours, theirs, day)
+  matching_offenders_count_no_less(
+    network,
+    list.offenders,
+    offense => offense.expiry > day,
+    other.offenders,
+    offense => offense.expiry > day,
+  )
   if list.outbreaks.get(network) is some(outbreak) {
     prove is_outbreak(outbreak, network, list.offenders)
     five_members_outlast(ours, outbreak.expiry, day)
@@ -197,24 +203,4 @@ proof fn outbreak_outlasts_its_offenders(
     prove is_outbreak(outbreak, network, other.offenders)
     five_members_outlast(theirs, outbreak.expiry, day)
   }
-}
-
-proof fn lasting_members_count_no_less(
-  ours: [MapEntry<Addr, Offense>],
-  theirs: [MapEntry<Addr, Offense>],
-  day: Int,
-) {
-  require ours.all_distinct(member => member.key)
-  require every member in ours {
-    member.value.expiry <= day
-      or theirs.any(each => each.key == member.key and each.value.expiry > day)
-  }
-
-  claim ours.count(member => member.value.expiry > day)
-    <= theirs.count(member => member.value.expiry > day)
-
-  few = ours.filter(member => member.value.expiry > day)
-  many = theirs.filter(member => member.value.expiry > day)
-  prove every member in few { many.any(each => each.key == member.key) }
-  pigeonhole(few, member => member.key, many.map(member => member.key))
 }

@@ -71,8 +71,23 @@ proof fn outbreak_lasts_until_expiry(list: Blocklist, later: Blocklist, network:
     offender_lasts_until_expiry(list, later, address)
   }
 
-  members = list.offenders.entry_list().filter(member => network_of(member.key) == network)
-  lasting_members_are_left(list.offenders, later.offenders, network, later.day)
+  members = offenders_in(network, list.offenders)
+  matching_offenders_count_no_less(
+    network,
+    list.offenders,
+    offense => offense.expiry > later.day,
+    later.offenders,
+    _ => true,
+  )
+  matching_offenders_count_no_less(
+    network,
+    later.offenders,
+    _ => true,
+    list.offenders,
+    offense => offense.expiry > later.day,
+  )
+  prove offender_count(network, later.offenders)
+    == members.count(member => member.value.expiry > later.day)
   prove later.outbreaks.has(network) == (offender_count(network, later.offenders) >= 5)
   if list.outbreaks.get(network) is some(outbreak) {
     prove is_outbreak(outbreak, network, list.offenders)
@@ -81,31 +96,6 @@ proof fn outbreak_lasts_until_expiry(list: Blocklist, later: Blocklist, network:
   } else {
     prove offender_count(network, list.offenders) < 5
   }
-}
-
-proof fn lasting_members_are_left(
-  offenders: Map<Addr, Offense>,
-  left: Map<Addr, Offense>,
-  network: Net,
-  day: Int,
-) {
-  require every address: Addr {
-    left.has(address) == (offenders.get(address) is some(offense) and day < offense.expiry)
-  }
-
-  claim offender_count(network, left)
-    == offenders.entry_list()
-      .filter(member => network_of(member.key) == network)
-      .count(member => member.value.expiry > day)
-
-  lasting = offenders.entry_list()
-    .filter(member => network_of(member.key) == network)
-    .filter(member => member.value.expiry > day)
-  members = left.entry_list().filter(member => network_of(member.key) == network)
-  prove every member in lasting { members.any(other => other.key == member.key) }
-  prove every member in members { lasting.any(other => other.key == member.key) }
-  pigeonhole(lasting, member => member.key, members.map(member => member.key))
-  pigeonhole(members, member => member.key, lasting.map(member => member.key))
 }
 
 // Nobody but the test entry is listed for complaints that are 84 days old.
@@ -152,19 +142,39 @@ pub proof fn repeat_offender_is_never_let_off_sooner(
     )
   }
 
-  more_offenders_count_more(first.offenders, repeat.offenders, network_of(canonical(sender)))
+  network = network_of(canonical(sender))
+  matching_offenders_count_no_less(network, first.offenders, _ => true, repeat.offenders, _ => true)
 }
 
-proof fn more_offenders_count_more(
-  fewer: Map<Addr, Offense>,
-  more: Map<Addr, Offense>,
+// If each offender that counts in one map also counts in another, no network has fewer there.
+proof fn matching_offenders_count_no_less(
   network: Net,
+  ours: Map<Addr, Offense>,
+  counts_here: fn(Offense) -> Bool,
+  theirs: Map<Addr, Offense>,
+  counts_there: fn(Offense) -> Bool,
 ) {
-  require every address, _ in fewer { more.has(address) }
-  claim offender_count(network, fewer) <= offender_count(network, more)
+  require every address, offense in ours {
+    if counts_here(offense) { theirs.get(address) is some(other) and counts_there(other) }
+  }
 
-  few = fewer.entry_list().filter(member => network_of(member.key) == network)
-  many = more.entry_list().filter(member => network_of(member.key) == network)
+  claim offenders_in(network, ours).count(member => counts_here(member.value))
+    <= offenders_in(network, theirs).count(member => counts_there(member.value))
+
+  few = offenders_in(network, ours).filter(member => counts_here(member.value))
+  many = offenders_in(network, theirs).filter(member => counts_there(member.value))
+  prove every member in few {
+    network_of(member.key) == network
+      and theirs.get(member.key) is some(other)
+      and counts_there(other)
+  }
+
+  prove every address, offense in theirs {
+    if network_of(address) == network and counts_there(offense) {
+      many.has(MapEntry { key: address, value: offense })
+    }
+  }
+
   prove every member in few { many.any(other => other.key == member.key) }
   pigeonhole(few, member => member.key, many.map(member => member.key))
 }
@@ -227,8 +237,8 @@ proof fn same_offenders_make_same_outbreak(a: Blocklist, b: Blocklist, network: 
   require every address: Addr { have_same_offense(a.offenders, b.offenders, address) }
   claim a.outbreaks.get(network) == b.outbreaks.get(network)
 
-  ours = a.offenders.entry_list().filter(member => network_of(member.key) == network)
-  theirs = b.offenders.entry_list().filter(member => network_of(member.key) == network)
+  ours = offenders_in(network, a.offenders)
+  theirs = offenders_in(network, b.offenders)
   prove every member in ours {
     theirs.any(
       other => other.key == member.key
@@ -236,8 +246,8 @@ proof fn same_offenders_make_same_outbreak(a: Blocklist, b: Blocklist, network: 
     )
   }
 
-  more_offenders_count_more(a.offenders, b.offenders, network)
-  more_offenders_count_more(b.offenders, a.offenders, network)
+  matching_offenders_count_no_less(network, a.offenders, _ => true, b.offenders, _ => true)
+  matching_offenders_count_no_less(network, b.offenders, _ => true, a.offenders, _ => true)
   same_members_add_up_the_same(ours, theirs, offense => offense.complaint_count)
   if a.outbreaks.get(network) is some(one) and b.outbreaks.get(network) is some(other) {
     prove is_outbreak(one, network, a.offenders) and is_outbreak(other, network, b.offenders)
@@ -346,8 +356,7 @@ proof fn evidence_is_in_range(list: Blocklist, address: Addr) {
 
   counts_are_in_range(list.offenders, list.records.value, list.day)
   if list.outbreaks.get(network_of(address)) is some(outbreak) {
-    members =
-      list.offenders.entry_list().filter(member => network_of(member.key) == network_of(address))
+    members = offenders_in(network_of(address), list.offenders)
     prove is_outbreak(outbreak, network_of(address), list.offenders)
     prove every member in members { is_offense_in_range(member.value) }
     prove 0 <= outbreak.complaint_count < 1 << 32
