@@ -1,5 +1,5 @@
 // Everything that's listed on one day, worked out in advance so that a lookup is quick.
-part blocklist_spec, blocklist_delisting_spec
+part blocklist_spec, blocklist_delisting_spec, blocklist_lemmas
 
 import addr { Addr, Net }
 import ./complaints { Complaint, Day, Today }
@@ -227,17 +227,4 @@ pub fn Blocklist.look_up(self, sender: Addr) -> Listing? {
   outbreak: Outbreak? = @outbreaks.get(network_of(address))
   if @offenders.get(address) is some(offense) { return :offender(offense, outbreak) }
   :neighbor(try outbreak)
-}
-
-proof fn lone_culprit_is_only_offender(list: Blocklist, culprit: Addr, network: Net) {
-  require is_only_accused(culprit, network, list.records.value)
-  claim every address, _ in list.offenders { address == culprit or network_of(address) != network }
-  claim not list.outbreaks.has(network)
-
-  prove every address, _ in list.offenders { address == culprit or network_of(address) != network }
-
-  members = offenders_in(network, list.offenders)
-  prove every member in members { member.key == culprit }
-  prove if members.size > 1 { members[0].key == members[1].key }
-  prove members.size <= 1
 }

@@ -87,15 +87,6 @@ pub proof fn delistings_never_list_anyone(list: Blocklist, plain: Blocklist, sen
   }
 }
 
-proof fn delistings_add_no_offender(list: Blocklist, plain: Blocklist, address: Addr) {
-  require differ_only_in_delistings(list, plain), plain.records.delistings.size == 0
-  claim if list.offenders.get(address) is some(offense) {
-    plain.offenders.get(address) is some(other) and other.expiry == offense.expiry
-  }
-
-  prove delisting_of(address, plain.records.value, plain.day) is none
-}
-
 // When a delisting's date comes, a listing may end sooner than was expected, but never later.
 pub proof fn delistings_never_put_off_an_expiry(list: Blocklist, later: Blocklist, sender: Addr) {
   require has_same_complaints(list, later)
@@ -119,22 +110,6 @@ pub proof fn delistings_never_put_off_an_expiry(list: Blocklist, later: Blocklis
   }
 }
 
-proof fn later_offender_was_foreseen(list: Blocklist, later: Blocklist, address: Addr) {
-  require has_same_complaints(list, later), later.offenders.has(address)
-  claim list.offenders.get(address) is some(offense) and later.day < offense.expiry
-
-  history = history_of(address, list.records.value)
-  first = delisting_of(address, list.records.value, list.day)
-  second = delisting_of(address, later.records.value, later.day)
-  offenses.weight_is_foreseen(history, list.day, later.day)
-  offenses.delisting_only_holds_back(history, first, list.day)
-  offenses.delisting_only_holds_back(history, second, later.day)
-  if first is some(earlier) and second is some(date) {
-    offenses.later_delisting_forgives_more(history, earlier, date, later.day)
-    offenses.relapse_needs_a_complaint(history, earlier, list.day, later.day)
-  }
-}
-
 // The lists have the same delistings, apart from any that are in the future or 84 days old.
 spec fn differ_only_in_idle_delistings(list: Blocklist, other: Blocklist) -> Bool {
   differ_only_in_delistings(list, other) and every delisting: delistings.Delisting {
@@ -154,53 +129,4 @@ pub proof fn idle_delistings_change_nothing(list: Blocklist, other: Blocklist, s
   }
 
   same_offenders_make_same_outbreak(list, other, network_of(canonical(sender)))
-}
-
-proof fn idle_delistings_change_no_offense(list: Blocklist, other: Blocklist, address: Addr) {
-  require differ_only_in_idle_delistings(list, other)
-  claim have_same_offense(list.offenders, other.offenders, address)
-
-  history = history_of(address, list.records.value)
-  ours = delisting_of(address, list.records.value, list.day)
-  theirs = delisting_of(address, other.records.value, list.day)
-  prove if ours is some(date) and list.day < date + 84 { theirs == ours }
-  prove if theirs is some(date) and list.day < date + 84 { theirs == ours }
-  offenses.delisting_only_holds_back(history, ours, list.day)
-  offenses.delisting_only_holds_back(history, theirs, list.day)
-}
-
-// If each offender that lasts past `day` in one list does in another, so does each network.
-proof fn outbreak_outlasts_its_offenders(
-  list: Blocklist,
-  other: Blocklist,
-  network: Net,
-  day: Int,
-) {
-  require every address, offense in list.offenders {
-    offense.expiry <= day or (other.offenders.get(address) is some(same) and day < same.expiry)
-  }
-
-  require list.outbreaks.get(network) is some(outbreak) and day < outbreak.expiry
-  claim other.outbreaks.get(network) is some(outbreak) and day < outbreak.expiry
-
-  ours = offenders_in(network, list.offenders)
-  theirs = offenders_in(network, other.offenders)
-
-  matching_offenders_count_no_less(
-    network,
-    list.offenders,
-    offense => offense.expiry > day,
-    other.offenders,
-    offense => offense.expiry > day,
-  )
-  if list.outbreaks.get(network) is some(outbreak) {
-    prove is_outbreak(outbreak, network, list.offenders)
-    five_members_outlast(ours, outbreak.expiry, day)
-  }
-
-  prove offender_count(network, other.offenders) >= 5
-  if other.outbreaks.get(network) is some(outbreak) {
-    prove is_outbreak(outbreak, network, other.offenders)
-    five_members_outlast(theirs, outbreak.expiry, day)
-  }
 }
