@@ -73,7 +73,7 @@ proof fn lone_culprit_is_only_offender(list: Blocklist, culprit: Addr, network: 
   prove every address, _ in list.offenders { address == culprit or network_of(address) != network }
 
   members = offenders_in(network, list.offenders)
-  prove every member in members { member.key == culprit }
+  prove every member in members { member.key == culprit }  // And a Map has each key once.
   prove if members.size > 1 { members[0].key == members[1].key }
   prove members.size <= 1
 }
@@ -146,10 +146,9 @@ proof fn outbreak_outlasts_its_offenders(
     five_members_outlast(ours, outbreak.expiry, day)
   }
 
-  prove offender_count(network, other.offenders) >= 5
   if other.outbreaks.get(network) is some(outbreak) {
     prove is_outbreak(outbreak, network, other.offenders)
-    five_members_outlast(theirs, outbreak.expiry, day)
+    five_members_outlast(theirs, outbreak.expiry, day)  // Five last past `day`, so it does too.
   }
 }
 

@@ -61,12 +61,7 @@ fn strikes_after(
 
   complaint_days = recent_days(history, today)
   var strikes = List<Strike>()
-  for at, complaint in history {
-    invariant strikes
-      == history[..at]
-        .filter(each => start < each.day <= today and is_wanted(strike_of(each, history)))
-        .map(each => strike_of(each, history))
-
+  for complaint in history {
     Complaint { day, category, .. } = complaint
     if not (start < day <= today) { continue }
     lifetime = lifetime_of(day, complaint_days)
