@@ -210,7 +210,8 @@ type LineKind =
   | delisting(date: [u8], network: [u8])
   | unknown
 
-fn kind_of(words: [[u8]]) -> LineKind {
+// This and `add_line` run for every line, and a load is a few percent slower if they aren't inline.
+inline fn kind_of(words: [[u8]]) -> LineKind {
   match words {
     [] => :blank
     ["complaint", id, date, address, category] => {
@@ -226,7 +227,7 @@ fn kind_of(words: [[u8]]) -> LineKind {
   }
 }
 
-fn Records.add_line(edit self, line: [u8], number: Int) fails Mistake {
+inline fn Records.add_line(edit self, line: [u8], number: Int) fails Mistake {
   // No line undoes an earlier one.
   claim every address: Addr {
     if (old @exemptions).covers(address) { @exemptions.covers(address) }
